@@ -1,0 +1,83 @@
+// What runs show for certain about the need for one resource, before any statistics.
+
+import ./amount { Amount }
+
+must only panic explicitly
+
+// A run that finished shows exactly what its job needed. One that was cut short gives a bound.
+pub type Need = exactly(Amount) | more_than(Shortfall)
+
+// An amount that's known to be too small, or -1 if even nothing might do.
+pub type Shortfall = Int where it >= -1
+
+pub data Observation { input: Amount, need: Need }
+
+// Returns the largest amount that wouldn't have been enough.
+pub fn Need.too_small(self) -> Shortfall {
+  match self {
+    :exactly(peak) => peak - 1
+    :more_than(limit) => limit
+  }
+}
+
+// An observation stands until a job with at least as large an input finishes within an amount that
+// was too small for it.
+pub spec fn stands(seen: Observation, observations: [Observation]) -> Bool {
+  every other in observations {
+    if other.need is :exactly(peak) and other.input >= seen.input { peak > seen.need.too_small() }
+  }
+}
+
+// Returns the observations that stand. A fit can dismiss a lone run as an outlier, but if that run
+// is all that's known about inputs of its size, advice mustn't fall below it.
+pub fn standing(observations: [Observation]) -> List<Observation> {
+  claim every seen in observations {
+    if stands(seen, observations) { result.has(seen) }
+  }
+
+  claim every seen in result { observations.has(seen) and stands(seen, observations) }
+
+  // In this order, whatever could overturn an observation comes before it.
+  ordered = observations.sorted_by(seen => (-seen.input, Int(seen.need.too_small())))
+  var kept = List<Observation>(), most_frugal: Observation? = none
+  for at, seen in ordered {
+    invariant every other in ordered[..at] {
+      if other.need is :exactly(_) {
+        most_frugal is some(frugal) and frugal.need.too_small() <= other.need.too_small()
+      }
+    }
+
+    invariant if most_frugal is some(frugal) {
+      ordered[..at].has(frugal) and frugal.need is :exactly(_)
+    }
+
+    invariant every other in ordered[..at] {
+      if stands(other, ordered) { kept.has(other) }
+    }
+
+    invariant every other in kept { ordered.has(other) and stands(other, ordered) }
+
+    if most_frugal is some(frugal) and frugal.need.too_small() < seen.need.too_small() { continue }
+    kept.push(seen)
+    if seen.need is :exactly(_) { most_frugal = seen }
+  }
+
+  kept
+}
+
+// Returns the largest amount that was too small for a job with this input or a smaller one.
+pub fn too_small_for(input: Amount, observations: [Observation]) -> Shortfall {
+  claim every seen in observations {
+    if seen.input <= input { seen.need.too_small() <= result }
+  }
+
+  claim result == -1
+    or any seen in observations { seen.input <= input and seen.need.too_small() == result }
+
+  var largest: Shortfall = -1
+  for seen in observations {
+    if seen.input <= input { largest = max(largest, seen.need.too_small()) }
+  }
+
+  largest
+}

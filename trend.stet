@@ -1,0 +1,181 @@
+// Fits need against input size, as a straight line that never falls.
+//
+// The fit is by maximum likelihood, with errors from Student's t distribution with two degrees of
+// freedom. Its heavy tails keep a few runaway jobs from tilting the line. A run that was cut short
+// counts for the chance of needing more than its limit, and not as a point on the line.
+
+import ./amount { Amount }
+import ./evidence { Observation }
+
+must only panic explicitly
+
+// How many times wider errors may be at the largest input than at an input of 0. Real jobs range
+// from a fixed noise to one that's in proportion to their size, so the data chooses.
+const widenings: [F64; 5] = [4.0, 16.0, 64.0, 256.0, 1024.0]
+
+// How much better the log likelihood must be to believe that errors widen at all.
+const evidence_for_widening = 2.0
+
+// Amounts are whole numbers, so even a perfect line has this much noise.
+const least_scale = 0.25
+
+// A fit usually settles in about ten rounds. One that hasn't settled is still usable, since its
+// errors are measured afterward.
+const max_rounds = 100
+
+// A round that gains about this little in log likelihood is the last.
+const negligible_gain = 0.01
+
+pub type Trend {
+  // Inputs are measured from the smallest one, so that large, close inputs keep their precision.
+  origin: Amount,
+  base: F64 = 0.0,
+  pub readonly rate: F64 = 0.0,
+  widening_rate: F64,
+  pub readonly scale: F64 = least_scale,
+}
+
+pub fn Trend.at(self, input: Amount) -> F64 { @base + @rate * F64(input - @origin) }
+
+// Returns how many times wider errors are at this input than at an input of 0.
+pub fn Trend.width(self, input: Amount) -> F64 { 1.0 + @widening_rate * F64(input) }
+
+// Returns how far an observation is above the line, as it would be at an input of 0.
+pub fn Trend.error(self, seen: Observation) -> F64 {
+  (height(seen) - @at(seen.input)) / @width(seen.input)
+}
+
+// A limit lies between the last amount that was too small and the first that might have done.
+fn height(seen: Observation) -> F64 {
+  match seen.need {
+    :exactly(peak) => F64(peak)
+    :more_than(limit) => F64(limit) + 0.5
+  }
+}
+
+pub fn fit(observations: [Observation]) -> Trend {
+  require observations.size > 0
+
+  inputs = observations.map(seen => seen.input)
+  origin = inputs.min() else panic("there are observations")
+  largest = inputs.max() else panic("there are observations")
+  var best = fit_line(observations, origin, 0.0)
+  if origin == largest or not has_finished(observations) { return best }
+
+  var score_to_beat = best.log_likelihood(observations) + evidence_for_widening
+  for widening in widenings {
+    trend = fit_line(observations, origin, (widening - 1.0) / F64(largest))
+    score = trend.log_likelihood(observations)
+    if score > score_to_beat {
+      best = trend
+      score_to_beat = score
+    }
+  }
+
+  best
+}
+
+fn has_finished(observations: [Observation]) -> Bool {
+  observations.any(seen => seen.need is :exactly(_))
+}
+
+fn fit_line(observations: [Observation], origin: Amount, widening_rate: F64) -> Trend {
+  var trend = Trend { origin, widening_rate }, squares = LeastSquares {}
+  for seen in observations {
+    squares.add(F64(seen.input - origin), height(seen), 1.0 / trend.width(seen.input).powi(2))
+  }
+
+  (trend.base, trend.rate) = squares.line()
+  variance = observations.sum(seen => trend.error(seen).powi(2)) / F64(observations.size)
+  trend.scale = max(variance.sqrt(), least_scale)
+
+  // With only limits to go by, a higher line is always likelier, so this one stays through them.
+  if not has_finished(observations) { return trend }
+  for _ in 0..max_rounds {
+    if trend.improve(observations) < negligible_gain { break }
+  }
+
+  trend
+}
+
+// Does one round of reweighted least squares, and returns roughly what that gained.
+fn Trend.improve(edit self, observations: [Observation]) -> F64 {
+  // The scale is right when what pulls it wider balances what pulls it narrower.
+  var squares = LeastSquares {}, wider = 0.0, narrower = 0.0
+  for seen in observations {
+    width = @width(seen.input)
+    z = @error(seen) / @scale
+    var weight = 3.0 / (2.0 + z * z), target = z
+    if seen.need is :exactly(_) {
+      wider += weight * z * z
+      narrower += 1.0
+    } else {
+      // A limit always pulls the line up, and hardly at all once the line is well above it. The
+      // likelihood curves gently enough that a step of 0.8 can't overshoot.
+      pull = density(z) / survival(z)
+      target = max(z, 0.8)
+      weight = pull / target
+      if z > 0.0 { wider += pull * z } else { narrower -= pull * z }
+    }
+
+    y = @at(seen.input) + target * @scale * width
+    squares.add(F64(seen.input - @origin), y, weight / (width * width))
+  }
+
+  (base, rate) = squares.line()
+  scale = max(@scale * (wider / narrower).sqrt(), least_scale)
+  line_gain = squares.size_of(base - @base, rate - @rate) / @scale.powi(2)
+  scale_gain = narrower * (scale / @scale).ln().powi(2)
+  self = Trend { ..self, base, rate, scale }
+  line_gain + scale_gain
+}
+
+fn Trend.log_likelihood(self, observations: [Observation]) -> F64 {
+  observations.sum(seen => {
+    z = @error(seen) / @scale
+    match seen.need {
+      :exactly(_) => (density(z) / (@scale * @width(seen.input))).ln()
+      :more_than(_) => survival(z).ln()
+    }
+  })
+}
+
+fn density(z: F64) -> F64 { 1.0 / (2.0 + z * z).sqrt().powi(3) }
+
+// Returns the chance of an error above z. Each form avoids subtracting nearly equal numbers.
+fn survival(z: F64) -> F64 {
+  root = (2.0 + z * z).sqrt()
+  if z > 0.0 { 1.0 / (root * (root + z)) } else { (root - z) / (2.0 * root) }
+}
+
+// The running sums of a weighted fit. `xx` and `xy` are taken about the means.
+data LeastSquares {
+  weight: F64 = 0.0,
+  mean_x: F64 = 0.0,
+  mean_y: F64 = 0.0,
+  xx: F64 = 0.0,
+  xy: F64 = 0.0,
+}
+
+fn LeastSquares.add(edit self, x: F64, y: F64, weight: F64) {
+  share = weight / (@weight + weight)
+  dx = x - @mean_x
+  dy = y - @mean_y
+  @xx += @weight * share * dx * dx
+  @xy += @weight * share * dx * dy
+  @mean_x += share * dx
+  @mean_y += share * dy
+  @weight += weight
+}
+
+// Returns the base and rate of the best line that doesn't fall. A falling line is nearly always
+// noise, and would starve the largest jobs.
+fn LeastSquares.line(self) -> (F64, F64) {
+  rate = if @xy > 0.0 and @xx > 0.0 { @xy / @xx } else { 0.0 }
+  (@mean_y - rate * @mean_x, rate)
+}
+
+// Returns the weighted sum of the squares of a line's heights at the points that were added.
+fn LeastSquares.size_of(self, base: F64, rate: F64) -> F64 {
+  @weight * (base + rate * @mean_x).powi(2) + @xx * rate * rate
+}

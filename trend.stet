@@ -32,7 +32,7 @@ pub type Trend {
   base: F64 = 0.0,
   pub readonly rate: F64 = 0.0,
   widening_rate: F64,
-  pub readonly scale: F64 = least_scale,
+  scale: F64 = least_scale,
 }
 
 pub fn Trend.at(self, input: Amount) -> F64 { @base + @rate * F64(input - @origin) }
@@ -43,6 +43,16 @@ pub fn Trend.width(self, input: Amount) -> F64 { 1.0 + @widening_rate * F64(inpu
 // Returns how far an observation is above the line, as it would be at an input of 0.
 pub fn Trend.error(self, seen: Observation) -> F64 {
   (height(seen) - @at(seen.input)) / @width(seen.input)
+}
+
+// Returns the standard error of the rate, given the inputs of the runs that finished.
+pub fn Trend.rate_error(self, inputs: [Amount]) -> F64 {
+  var squares = LeastSquares {}
+  for input in inputs {
+    squares.add(F64(input - @origin), 0.0, 1.0 / @width(input).powi(2))
+  }
+
+  @scale / squares.xx.sqrt()
 }
 
 // A limit lies between the last amount that was too small and the first that might have done.

@@ -1,0 +1,65 @@
+import random
+
+import ./evidence { finished, ran_out }
+
+fn exact_line() -> Model {
+  Model(List.filled_by(99, i => finished(i + 1, 500 + 10 * (i + 1))))
+}
+
+test "on an exact line, only a new record is a risk" {
+  model = exact_line()
+  expect model.risk(50, 999) == 1.0
+  expect model.risk(50, 1000).is_near(0.01, 0.001)
+  expect model.least_need(50) == 1000.0
+}
+
+test "a well-established line carries on past the largest input" {
+  model = exact_line()
+  expect model.risk(1000, 10_450) == 1.0 and model.risk(1000, 10_550) < 0.01
+}
+
+test "with one input size, need could be level or in proportion" {
+  model = Model(List.filled(99, finished(100, 3000)))
+  expect model.least_need(1000) == 3000.0 and model.least_need(10) == 300.0
+  expect model.risk(1000, 29_000) > 0.3 and model.risk(1000, 30_000) < 0.01
+  expect model.risk(10, 2900) > 0.3 and model.risk(10, 3000) < 0.01
+}
+
+test "noise between two close inputs isn't taken for a steep line" {
+  model = Model([finished(100, 3000), finished(101, 3300)])
+  expect model.least_need(1000) == 3300.0
+  expect model.risk(1000, 40_000) < 0.1
+}
+
+test "if every run ran out, the limit is sure to fail, and twice it probably won't" {
+  model = Model([ran_out(10, 4096), ran_out(10, 2048)])
+  expect model.risk(10, 4096) == 1.0 and model.risk(10, 8192).is_near(0.25, 0.001)
+  expect model.least_need(10) is none
+}
+
+test "risks match the truth, even when a third of the runs were cut short" {
+  // Need is 1000 + 10 * input, times a factor that's uniform from 0.8 to 1.2.
+  var rng = random.new(each(0..3))
+  model = Model(List.filled_by(4000, _ => {
+    input = rng.below(1000)
+    need = (1000 + 10 * input) * (800 + rng.below(401)) / 1000
+    limit = (1000 + 10 * input) * (700 + rng.below(900)) / 1000
+    if need > limit { ran_out(input, limit) } else { finished(input, need) }
+  }))
+
+  input = each(100, 500, 900)
+  for (percent, risk) in [(70, 1.0), (90, 0.75), (100, 0.5), (110, 0.25), (135, 0.0)] {
+    expect model.risk(input, (1000 + 10 * input) * percent / 100).is_near(risk, 0.08)
+  }
+}
+
+test "a risk is above 0, at most 1, and no higher for a larger size" (
+  first: Observation,
+  rest: List<Observation>,
+  input: Amount,
+  a: Amount,
+  b: Amount,
+) {
+  model = Model([first] + rest)
+  expect 0.0 < model.risk(input, max(a, b)) <= model.risk(input, min(a, b)) <= 1.0
+}

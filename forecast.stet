@@ -95,6 +95,6 @@ fn Model.risk_around(self, center: F64, width: F64, size: Int) -> F64 {
 // Returns what the most frugal run so far would have needed for this input, on the most hopeful
 // line. Returns none if no run has finished, since limits alone are no ground for an estimate.
 pub fn Model.least_need(self, input: Amount) -> F64? {
-  if @finished_runs == 0 { return none }
-  (@line_range(input).0 + @residuals.lowest() * @trend.width(input)).round()
+  error = try @residuals.lowest()
+  (@line_range(input).0 + error * @trend.width(input)).round()
 }

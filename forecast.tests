@@ -37,6 +37,10 @@ test "if every run ran out, the limit is sure to fail, and twice it probably won
   expect model.least_need(10) is none
 }
 
+test "a run that was killed early isn't taken for a frugal one" {
+  expect Model([finished(10, 5000), ran_out(10, 16)]).least_need(10) == 5000.0
+}
+
 test "risks match the truth, even when a third of the runs were cut short" {
   // Need is 1000 + 10 * input, times a factor that's uniform from 0.8 to 1.2.
   var rng = random.new(each(0..3))

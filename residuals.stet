@@ -27,7 +27,8 @@ pub fn Residuals.new(residuals: [Residual]) -> Residuals {
   Residuals { steps }
 }
 
-pub fn Residuals.lowest(self) -> F64 { @steps[0].error }
+// Returns the lowest error of a run that finished, which is where the risk first falls.
+pub fn Residuals.lowest(self) -> F64? { @steps.first_where(step => step.risk < 1.0)?.error }
 
 pub fn Residuals.highest(self) -> F64 { @steps[@steps.size - 1].error }
 

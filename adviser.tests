@@ -1,0 +1,115 @@
+import json
+
+const doublings: [Amount; 6] = [512, 1024, 2048, 4096, 8192, 16_384]
+
+fn new_adviser() -> Adviser {
+  Adviser([Resource("memory", doublings), Resource("disk", [10, 20, 50])])
+}
+
+fn fitted(grant: Amount, peak: Amount) -> Usage { Usage { grant, peak, ran_out: false } }
+
+fn killed(grant: Amount) -> Usage { Usage { grant, peak: grant, ran_out: true } }
+
+fn run_of(input_size: Amount, memory: Usage, disk: Usage? = none) -> Run {
+  var usage = Map<Text, Usage>()
+  usage["memory"] = memory
+  if disk is some(used) { usage["disk"] = used }
+  Run { kind: "align", input_size, usage }
+}
+
+// Memory is 400 plus 30 for each unit of input, and disk is always 15.
+fn trained() -> Adviser {
+  var adviser = new_adviser()
+  for input in 1..=100 {
+    adviser.report(run_of(input, fitted(8192, 400 + 30 * input), fitted(50, 15)))
+  }
+
+  adviser
+}
+
+fn Adviser.memory_for(edit self, input_size: Amount) -> Amount {
+  @advise("align", input_size)["memory"].grant
+}
+
+test "the grant follows the input, rounded up to an allowed size" {
+  var adviser = trained()
+  expect [3, 4, 20, 21, 100, 200].map(input => adviser.memory_for(input))
+    == [512, 1024, 1024, 2048, 4096, 8192]
+  plans = adviser.advise("align", 50)
+  expect plans["memory"].retries == [4096, 8192, 16_384]
+  expect plans["disk"].grant == 20 and plans["disk"].retries == [50]
+}
+
+test "a kind with no runs gets no advice, and an unreported resource no plan" {
+  var adviser = new_adviser()
+  adviser.report(run_of(5, fitted(1024, 600)))
+  expect adviser.advise("sort", 5) fails NoRuns { kind: "sort" }
+  expect adviser.advise("align", 5).keys() == ["memory"]
+}
+
+test "a run that ran out needs more than its grant, even if a lower peak was sampled" {
+  var adviser = new_adviser()
+  adviser.report(run_of(5, Usage { grant: 2048, peak: each(0, 700, 2048), ran_out: true }))
+  expect adviser.memory_for(5) == 4096
+}
+
+test "a report changes the next advice, though the fit calls the run an outlier" {
+  var adviser = trained()
+  expect adviser.memory_for(101) == 4096
+  adviser.report(run_of(101, killed(8192)))
+  expect adviser.memory_for(101) == 16_384 and adviser.memory_for(20) == 1024
+}
+
+test "one failure among many like jobs that finished doesn't raise the grant" {
+  var adviser = trained()
+  adviser.report(run_of(20, killed(16_384)))
+  expect adviser.memory_for(20) == 1024
+}
+
+test "runs that were killed early don't lower the advice for another resource" {
+  var adviser = trained()
+  for _ in 0..500 { adviser.report(run_of(50, killed(512), fitted(50, 1))) }
+  expect adviser.advise("align", 50)["disk"].grant == 20
+}
+
+test "the adviser says when no size is large enough" {
+  var adviser = trained()
+  expect adviser.advise("align", 1000) fails NoSizeFits {
+    resource: "memory",
+    largest: 16_384,
+    reason: :estimated(_),
+  }
+
+  adviser.report(run_of(101, killed(16_384)))
+  expect adviser.advise("align", 101) fails NoSizeFits { reason: :seen_above(16_384), .. }
+  expect adviser.memory_for(20) == 1024
+}
+
+test "a large job that didn't fit doesn't condemn a small one" {
+  var adviser = new_adviser()
+  adviser.report(run_of(1000, killed(16_384)))
+  expect adviser.memory_for(10) <= 16_384
+}
+
+test "kinds are kept apart" {
+  var adviser = trained()
+  before = adviser.advise("align", 50)
+  adviser.report(Run { ..run_of(50, killed(16_384)), kind: "sort" })
+  expect adviser.advise("align", 50) == before
+}
+
+test "mistakes are refused" {
+  expect Adviser([Resource("a", [1]), Resource("a", [2])]) fails :duplicate_resource("a")
+  var adviser = Adviser([Resource("memory", doublings)])
+  expect adviser.report(run_of(5, killed(512), fitted(1, 1))) fails :unknown_resource("disk")
+  expect adviser.report(Run { kind: "align", input_size: 5, usage: Map() }) fails :no_usage
+  expect adviser.advise("align", 5) fails NoRuns { .. }
+}
+
+test "a run can be kept as JSON, which can't bring in a negative amount" {
+  text =
+    `{"kind":"align","input_size":5,"usage":{"memory":{"grant":512,"peak":512,"ran_out":true}}}`
+  expect json.encode(run_of(5, killed(512))) == text
+  expect json.decode<Run>(text) == run_of(5, killed(512))
+  expect json.try_decode<Run>(text.replace("512", "-1")) is none
+}

@@ -1,0 +1,55 @@
+// What one kind of job has used of one resource.
+
+import ./amount { Amount }
+import ./evidence { Observation, stands }
+import ./forecast { Model }
+import ./resource { NoSizeFits, Plan, Resource }
+
+must only panic explicitly
+
+// The study is made when it's first needed, and dropped by the next report.
+pub type History { pub readonly observations: List<Observation>, study: Study? }
+  claim @observations.size > 0
+  claim if @study is some(study) { study.is_of(@observations) }
+
+type Study { model: Model, standing: List<Observation> }
+
+spec fn Study.is_of(self, observations: [Observation]) -> Bool {
+  (every seen in observations {
+    if stands(seen, observations) { @standing.has(seen) }
+  }) and every seen in @standing { observations.has(seen) and stands(seen, observations) }
+}
+
+pub fn History.new(first: Observation) -> History {
+  claim result.observations == [first]
+
+  History { observations: [first], study: none }
+}
+
+pub fn History.add(edit self, seen: Observation) {
+  claim @observations == old @observations + [seen]
+
+  @study = none
+  @observations.push(seen)
+}
+
+pub fn History.plan(edit self, resource: Resource, input: Amount) -> Plan fails NoSizeFits {
+  claim @observations == old @observations
+  claim if succeeds {
+    resource.allows(result) and clears(result.grant, input, @observations)
+  }
+
+  if @study is none {
+    @study = Study { model: Model(@observations), standing: evidence.standing(@observations) }
+  }
+
+  study = @study else panic("the study was just made")
+  resource.plan(study.model, input, evidence.too_small_for(input, study.standing))
+}
+
+// The grant is more than whatever still stands as too small for this input or a smaller one.
+pub spec fn clears(grant: Int, input: Int, observations: [Observation]) -> Bool {
+  every seen in observations {
+    if seen.input <= input and stands(seen, observations) { grant > seen.need.too_small() }
+  }
+}

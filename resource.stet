@@ -1,0 +1,123 @@
+// A resource, the sizes in which it can be requested, and plans made of those sizes.
+
+import ./amount { Amount }
+import ./evidence { Shortfall }
+import ./forecast { Model }
+import ./ladder { Candidate }
+
+must only panic explicitly
+
+pub type Resource {
+  pub readonly name: Text,
+  pub readonly sizes: List<Amount>,
+  pub readonly lost_percent: Amount,
+  pub readonly failure_penalty: Amount,
+}
+  claim @sizes.size > 0 and rises(@sizes)
+
+pub spec fn rises(sizes: [Amount]) -> Bool {
+  every i in 0..sizes.size {
+    every j in 0..i { sizes[j] < sizes[i] }
+  }
+}
+
+// What to request of one resource.
+pub data Plan {
+  grant: Amount,
+  // What to request after each failure, in order. The last is the largest size, unless `grant` is.
+  retries: List<Amount>,
+  // The estimated chances that the job needs more than `grant`, and more than the largest size.
+  risk: F64,
+  risk_of_no_fit: F64,
+}
+
+pub data NoSizes { resource: Text }
+
+NoSizes is Shown {
+  fn text(self) -> Text { "{@resource} needs at least one allowed size" }
+}
+
+// Even the largest size is too small.
+pub data NoSizeFits { resource: Text, largest: Amount, reason: Shortage }
+
+// Either this job or one with no larger an input was seen to need more than an amount, or else the
+// fit says that the job needs about this much at the very least.
+pub type Shortage = seen_above(Amount) | estimated(F64)
+
+NoSizeFits is Shown {
+  fn text(self) -> Text {
+    need = match @reason {
+      :seen_above(amount) => "more than {amount}"
+      :estimated(amount) => "an estimated {amount.to_fixed(0)} or more"
+    }
+
+    "no size of {@resource} is large enough: the job needs {need}, and the largest is {@largest}"
+  }
+}
+
+// `sizes` are the amounts that can be requested, in any order. A run that fails is taken to waste
+// `lost_percent` of its grant, plus `failure_penalty`, which is in the resource's own unit.
+pub fn Resource.new(
+  name: Str,
+  sizes: [Amount],
+  lost_percent: Amount = 100,
+  failure_penalty: Amount = 0,
+) -> Resource fails NoSizes {
+  claim fails == sizes.is_empty()
+  claim if succeeds {
+    result.name == name and every size: Amount { result.sizes.has(size) == sizes.has(size) }
+  }
+
+  if sizes.is_empty() { fail NoSizes { resource: name } }
+  var rising = sizes.sorted()
+  rising.dedup()
+  Resource { name, sizes: rising, lost_percent, failure_penalty }
+}
+
+pub fn Resource.largest(self) -> Amount {
+  claim @sizes.has(result) and every size in @sizes { size <= result }
+
+  @sizes[@sizes.size - 1]
+}
+
+// Every step of the plan can be requested, each is larger than the last, and they end at the top.
+pub spec fn Resource.allows(self, plan: Plan) -> Bool {
+  @sizes.has(plan.grant)
+    and (every size in plan.retries { @sizes.has(size) and size > plan.grant })
+    and (every i in 1..plan.retries.size { plan.retries[i - 1] < plan.retries[i] })
+    and (plan.retries.last() else plan.grant) == @largest()
+}
+
+// Returns the cheapest plan for a job that's known to need more than `too_small`.
+internal fn Resource.plan(self, model: Model, input: Amount, too_small: Shortfall) -> Plan
+    fails NoSizeFits {
+  claim if succeeds { @allows(result) and result.grant > too_small }
+  claim fails
+    == (too_small >= @largest()
+      or (model.least_need(input) is some(need) and need > F64(@largest())))
+
+  largest = @largest()
+  if too_small >= largest {
+    fail NoSizeFits { resource: @name, largest, reason: :seen_above(too_small) }
+  }
+
+  if model.least_need(input) is some(need) and need > F64(largest) {
+    fail NoSizeFits { resource: @name, largest, reason: :estimated(need) }
+  }
+
+  sizes = @sizes[@sizes.partition_point(size => size <= too_small)..]
+  candidates = sizes.map(size => Candidate {
+    size,
+    risk: model.risk(input, size),
+    failure_cost: F64(size) * F64(@lost_percent) / 100.0 + F64(@failure_penalty),
+  })
+
+  waiting = model.risk(input, too_small)
+  rungs = ladder.cheapest(candidates, waiting)
+  Plan {
+    grant: sizes[rungs[0]],
+    retries: rungs[1..].map(position => sizes[position]),
+    risk: candidates[rungs[0]].risk / waiting,
+    risk_of_no_fit: candidates[candidates.size - 1].risk / waiting,
+  }
+}

@@ -29,7 +29,7 @@ NoRuns is Shown {
 }
 
 // The caller's mistake. The call changed nothing.
-pub type Invalid = duplicate_resource(Text) | unknown_resource(Text) | no_usage
+pub type Invalid = duplicate_resource(Text) | unknown_resource(Text) | no_usage | nothing_ran_out
 
 Invalid is Shown {
   fn text(self) -> Text {
@@ -37,6 +37,7 @@ Invalid is Shown {
       :duplicate_resource(name) => "two resources are named {name}"
       :unknown_resource(name) => "no resource is named {name}"
       :no_usage => "the run gives no resource's usage"
+      :nothing_ran_out => "the run needs no retry, since nothing ran out"
     }
   }
 }
@@ -88,5 +89,35 @@ pub fn Adviser.advise(edit self, kind: Str, input_size: Amount) -> Map<Text, Pla
   }
 
   if plans.is_empty() { fail NoRuns { kind } }
+  plans
+}
+
+// Returns a plan for each resource of a run that ran out, for the job's next try. Whatever ran out
+// gets strictly more, and the rest get no less. The run's grants needn't have come from the
+// adviser.
+//
+// This doesn't record the run, so `report` it too.
+pub fn Adviser.retry(edit self, run: Run) -> Map<Text, Plan> fails Invalid | NoSizeFits {
+  claim if succeeds {
+    every name, usage in run.usage {
+      result.get(name) is some(plan)
+        and @resources.get(name) is some(resource)
+        and resource.allows(plan)
+        and (if usage.ran_out { plan.grant > usage.grant })
+        and plan.grant >= max(usage.peak, min(usage.grant, resource.largest()))
+    }
+  }
+
+  @check(run)
+  if not run.ran_out() { fail Invalid.nothing_ran_out }
+  var plans = Map<Text, Plan>()
+  for name, usage in run.usage {
+    resource = @resources.get(name) else panic("the run's resources were checked")
+    seen = run.observe(usage)
+    var this_run_alone = History(seen)
+    edit history = @histories.get((run.kind, name)) else this_run_alone
+    plans[name] = history.plan(resource, run.input_size, seen.need.too_small(), usage.grant)
+  }
+
   plans
 }

@@ -113,3 +113,53 @@ test "a run can be kept as JSON, which can't bring in a negative amount" {
   expect json.decode<Run>(text) == run_of(5, killed(512))
   expect json.try_decode<Run>(text.replace("512", "-1")) is none
 }
+
+test "a retry gets more of what ran out, and keeps the rest" {
+  var adviser = trained()
+  plans = adviser.retry(run_of(50, killed(2048), fitted(50, 3)))
+  expect plans["memory"].grant == 4096 and plans["memory"].retries == [8192, 16_384]
+  expect plans["disk"].grant == 50
+  both = adviser.retry(run_of(50, killed(2048), killed(20)))
+  expect both["memory"].grant == 4096 and both["disk"].grant == 50
+}
+
+test "a retry after a poor guess goes straight to what the job needs" {
+  var adviser = trained()
+  plans = adviser.retry(run_of(200, killed(512), fitted(10, 3)))
+  expect plans["memory"].grant == 8192 and plans["disk"].grant == 20
+}
+
+test "a retry is an allowed size, even if the last grant wasn't" {
+  var adviser = trained()
+  plans = adviser.retry(run_of(50, killed(3000), fitted(999, 3)))
+  expect plans["memory"].grant == 4096 and plans["disk"].grant == 50
+}
+
+test "a retry covers a peak that passed the grant" {
+  var adviser = trained()
+  run = run_of(50, Usage { grant: 2048, peak: 9000, ran_out: true }, fitted(20, 21))
+  expect adviser.retry(run)["memory"].grant == 16_384 and adviser.retry(run)["disk"].grant == 50
+}
+
+test "with nothing else to go by, retries double, and the run isn't recorded" {
+  var adviser = Adviser([Resource("memory", List.filled_by(64, i => Amount(100 * (i + 1))))])
+  plan = adviser.retry(run_of(5, killed(400)))["memory"]
+  expect plan.grant == 800 and plan.retries == [1600, 3200, 6400]
+  expect adviser.advise("align", 5) fails NoRuns { .. }
+}
+
+test "there's no retry beyond the largest size" {
+  var adviser = trained()
+  grant = each(16_384, 20_000, Int.max_value())
+  expect adviser.retry(run_of(50, killed(grant))) fails NoSizeFits { resource: "memory", .. }
+  expect adviser.retry(run_of(50, killed(512), killed(50))) fails NoSizeFits {
+    resource: "disk",
+    ..,
+  }
+}
+
+test "a run that finished, or names an unknown resource, gets no retry" {
+  var adviser = Adviser([Resource("memory", doublings)])
+  expect adviser.retry(run_of(5, fitted(512, 512))) fails Invalid.nothing_ran_out
+  expect adviser.retry(run_of(5, killed(512), killed(1))) fails Invalid.unknown_resource("disk")
+}

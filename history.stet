@@ -1,7 +1,7 @@
 // What one kind of job has used of one resource.
 
 import ./amount { Amount }
-import ./evidence { Observation, stands }
+import ./evidence { Observation, Shortfall, stands }
 import ./forecast { Model }
 import ./resource { NoSizeFits, Plan, Resource }
 
@@ -33,10 +33,21 @@ pub fn History.add(edit self, seen: Observation) {
   @observations.push(seen)
 }
 
-pub fn History.plan(edit self, resource: Resource, input: Amount) -> Plan fails NoSizeFits {
+// For a retry, `too_small` and `at_least` give what this job's own last run showed and was granted.
+pub fn History.plan(
+  edit self,
+  resource: Resource,
+  input: Amount,
+  too_small: Shortfall = -1,
+  at_least: Amount = 0,
+) -> Plan fails NoSizeFits {
   claim @observations == old @observations
   claim if succeeds {
     resource.allows(result) and clears(result.grant, input, @observations)
+  }
+
+  claim if succeeds {
+    result.grant > too_small and result.grant >= min(at_least, resource.largest())
   }
 
   if @study is none {
@@ -44,7 +55,8 @@ pub fn History.plan(edit self, resource: Resource, input: Amount) -> Plan fails 
   }
 
   study = @study else panic("the study was just made")
-  resource.plan(study.model, input, evidence.too_small_for(input, study.standing))
+  known = max(too_small, evidence.too_small_for(input, study.standing))
+  resource.plan(study.model, input, known, at_least)
 }
 
 // The grant is more than whatever still stands as too small for this input or a smaller one.

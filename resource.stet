@@ -88,10 +88,17 @@ pub spec fn Resource.allows(self, plan: Plan) -> Bool {
     and (plan.retries.last() else plan.grant) == @largest()
 }
 
-// Returns the cheapest plan for a job that's known to need more than `too_small`.
-internal fn Resource.plan(self, model: Model, input: Amount, too_small: Shortfall) -> Plan
-    fails NoSizeFits {
+// Returns the cheapest plan for a job that's known to need more than `too_small`. Its grant is no
+// less than `at_least`, if there's a size that large.
+internal fn Resource.plan(
+  self,
+  model: Model,
+  input: Amount,
+  too_small: Shortfall,
+  at_least: Amount = 0,
+) -> Plan fails NoSizeFits {
   claim if succeeds { @allows(result) and result.grant > too_small }
+  claim if succeeds { result.grant >= min(at_least, @largest()) }
   claim fails
     == (too_small >= @largest()
       or (model.least_need(input) is some(need) and need > F64(@largest())))
@@ -105,7 +112,8 @@ internal fn Resource.plan(self, model: Model, input: Amount, too_small: Shortfal
     fail NoSizeFits { resource: @name, largest, reason: :estimated(need) }
   }
 
-  sizes = @sizes[@sizes.partition_point(size => size <= too_small)..]
+  least = max(too_small + 1, min(at_least, largest))
+  sizes = @sizes[@sizes.partition_point(size => size < least)..]
   candidates = sizes.map(size => Candidate {
     size,
     risk: model.risk(input, size),

@@ -63,7 +63,7 @@ pub fn Adviser.report(edit self, run: Run) fails Invalid {
   for name, usage in run.usage {
     seen = run.observe(usage)
     if edit @histories.get((run.kind, name)) is some(history) {
-      history.add(seen)
+      history.add(seen, run.is_retry)
     } else {
       @histories[(run.kind, name)] = History(seen)
     }

@@ -107,8 +107,7 @@ test "mistakes are refused" {
 }
 
 test "a run can be kept as JSON, which can't bring in a negative amount" {
-  text =
-    `{"kind":"align","input_size":5,"usage":{"memory":{"grant":512,"peak":512,"ran_out":true}}}`
+  text = `{"kind":"align","input_size":5,"usage":{"memory":{"grant":512,"peak":512,"ran_out":true}},"is_retry":false}`
   expect json.encode(run_of(5, killed(512))) == text
   expect json.decode<Run>(text) == run_of(5, killed(512))
   expect json.try_decode<Run>(text.replace("512", "-1")) is none
@@ -162,4 +161,32 @@ test "a run that finished, or names an unknown resource, gets no retry" {
   var adviser = Adviser([Resource("memory", doublings)])
   expect adviser.retry(run_of(5, fitted(512, 512))) fails Invalid.nothing_ran_out
   expect adviser.retry(run_of(5, killed(512), killed(1))) fails Invalid.unknown_resource("disk")
+}
+
+test "a job that's retried counts once" {
+  var retried = new_adviser(), direct = new_adviser()
+  for job in 0..100 {
+    is_large = job % 10 == 0
+    last_run = run_of(5, fitted(8192, if is_large { 7000 } else { 900 }))
+    if is_large {
+      retried.report(run_of(5, killed(1024)))
+      retried.report(Run { ..run_of(5, killed(2048)), is_retry: true })
+    }
+
+    retried.report(Run { ..last_run, is_retry: is_large })
+    direct.report(last_run)
+  }
+
+  expect retried.advise("align", 5) == direct.advise("align", 5)
+  expect retried.advise("align", 5)["memory"].risk.is_near(0.1, 0.02)
+}
+
+test "a retry that needed less, or had another input, doesn't erase a limit" {
+  var marked = new_adviser(), unmarked = new_adviser()
+  later = each(run_of(5, fitted(4096, 2048)), run_of(6, fitted(4096, 3000)))
+  marked.report(run_of(5, killed(2048)))
+  marked.report(Run { ..later, is_retry: true })
+  unmarked.report(run_of(5, killed(2048)))
+  unmarked.report(later)
+  expect marked.advise("align", 5) == unmarked.advise("align", 5)
 }

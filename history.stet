@@ -7,9 +7,16 @@ import ./resource { NoSizeFits, Plan, Resource }
 
 must only panic explicitly
 
-// The study is made when it's first needed, and dropped by the next report.
-pub type History { pub readonly observations: List<Observation>, study: Study? }
-  claim @observations.size > 0
+pub type History {
+  // There's an observation for every run, but the fit is of `jobs`, in which a retry takes the
+  // place of the run before it. Otherwise a job would count once for each try, and large jobs would
+  // look commoner than they are.
+  pub readonly observations: List<Observation>,
+  jobs: List<Observation>,
+  // This is made when it's first needed, and dropped by the next report.
+  study: Study?,
+}
+  claim @jobs.size > 0
   claim if @study is some(study) { study.is_of(@observations) }
 
 type Study { model: Model, standing: List<Observation> }
@@ -23,14 +30,26 @@ spec fn Study.is_of(self, observations: [Observation]) -> Bool {
 pub fn History.new(first: Observation) -> History {
   claim result.observations == [first]
 
-  History { observations: [first], study: none }
+  History { observations: [first], jobs: [first], study: none }
 }
 
-pub fn History.add(edit self, seen: Observation) {
+pub fn History.add(edit self, seen: Observation, is_retry: Bool) {
   claim @observations == old @observations + [seen]
 
   @study = none
   @observations.push(seen)
+  if is_retry and @jobs.find_last_where(earlier => supersedes(seen, earlier)) is some(at) {
+    @jobs[at] = seen
+  } else {
+    @jobs.push(seen)
+  }
+}
+
+// A retry stands in for an earlier run only if it confirms that run's limit, so no limit is lost.
+fn supersedes(retry: Observation, earlier: Observation) -> Bool {
+  earlier.input == retry.input
+    and earlier.need is :more_than(limit)
+    and limit <= retry.need.too_small()
 }
 
 // For a retry, `too_small` and `at_least` give what this job's own last run showed and was granted.
@@ -51,7 +70,7 @@ pub fn History.plan(
   }
 
   if @study is none {
-    @study = Study { model: Model(@observations), standing: evidence.standing(@observations) }
+    @study = Study { model: Model(@jobs), standing: evidence.standing(@observations) }
   }
 
   study = @study else panic("the study was just made")

@@ -7,8 +7,14 @@ import ./evidence { Observation }
 
 must only panic explicitly
 
-// `usage` is keyed by the names of resources.
-pub data Run is Json { kind: Text, input_size: Amount, usage: Map<Text, Usage> }
+pub data Run is Json {
+  kind: Text,
+  input_size: Amount,
+  // The keys are the names of resources.
+  usage: Map<Text, Usage>,
+  // Whether this repeats a reported run that ran out. It keeps the job from being counted twice.
+  is_retry: Bool = false,
+}
 
 pub data Usage is Json { grant: Amount, peak: Amount, ran_out: Bool }
 

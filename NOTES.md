@@ -3,7 +3,7 @@
 ## Open questions
 - **Are sizes requested one resource at a time?** I assumed so: any allowed amount of memory can go with any allowed amount of disk. A menu of whole machines isn't modeled.
 - **What does a failure cost?** The spec doesn't say. By default it wastes its whole grant, and the caller can change that share and add a fixed penalty. All runs count as equally long, since no durations are reported.
-- **What shape is the fit?** I chose a straight line that never falls. A job whose use curves is still served, by its leftover errors and its ladder, but with more waste.
+- **What shape is the fit?** I chose a base amount plus a multiple of the input, its square or its square root, which never falls. A job that grows some other way is still served, by its leftover errors and its ladder, but with more waste.
 
 ## Rules that always hold
 1. I'm never told to request a size that I can't request.

@@ -48,25 +48,27 @@ fn coverage_of(observations: [Observation], line: Trend) -> Coverage {
 
   // A line through two or three runs fits well by luck, so its standard error isn't enough. This
   // adds a quarter of the typical need across the range for two runs, and a hundredth for ten.
-  span = largest - smallest
-  luck = line.at(smallest + span / 2).abs() / F64(inputs.size).powi(2) / F64(span)
+  typical = (line.at(smallest) + line.at(largest)).abs() / 2.0
+  luck = typical / F64(inputs.size).powi(2) / line.shape.growth(smallest, largest)
   Coverage { smallest, largest, rate_doubt: 2.0 * (line.rate_error(inputs) + luck) }
 }
 
 // Returns the lowest and highest that the line could be at this input. They differ only outside
-// the inputs that were seen. There, need changes no faster than in proportion to the input, unless
-// the runs clearly show that it grows faster.
+// the inputs that were seen. There, need changes no faster than in proportion to the trend's shape,
+// unless the runs clearly show that it grows faster.
 fn Model.line_range(self, input: Amount) -> (F64, F64) {
   edge = input.clamp(@coverage.smallest, @coverage.largest)
   at_edge = @trend.at(edge)
-  proportional = max(at_edge, 0.0) / F64(max(edge, 1))
+  proportional = max(at_edge, 0.0) / @trend.shape.growth(0, max(edge, 1))
   slowest = max(@trend.rate - @coverage.rate_doubt, 0.0)
   fastest = min(@trend.rate + @coverage.rate_doubt, proportional)
-  distance = F64(input - edge)
+  growth = @trend.shape.growth(edge, input)
   if input >= edge {
-    (at_edge + slowest * distance, at_edge + max(slowest, fastest) * distance)
+    // A curve that steepens may not go on doing so.
+    steady = @trend.shape.steady_growth(edge, input)
+    (at_edge + slowest * steady, at_edge + max(slowest, fastest) * growth)
   } else {
-    (at_edge + fastest * distance, at_edge + min(slowest, fastest) * distance)
+    (at_edge + fastest * growth, at_edge + min(slowest, fastest) * growth)
   }
 }
 

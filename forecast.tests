@@ -18,6 +18,12 @@ test "a well-established line carries on past the largest input" {
   expect model.risk(1000, 10_450) == 1.0 and model.risk(1000, 10_550) < 0.01
 }
 
+test "past the largest input, a square may or may not keep steepening" {
+  model = Model(List.filled_by(100, i => finished(i + 1, (i + 1) * (i + 1))))
+  expect model.least_need(200) is some(need) and need.is_near(30_000.0, 100.0)
+  expect model.risk(200, 39_000) > 0.3 and model.risk(200, 40_100) < 0.01
+}
+
 test "with one input size, need could be level or in proportion" {
   model = Model(List.filled(99, finished(100, 3000)))
   expect model.least_need(1000) == 3000.0 and model.least_need(10) == 300.0

@@ -1,4 +1,5 @@
-// Fits need against input size, as a straight line that never falls.
+// Fits need against input size, as a line that never falls. The line is straight in the input, or
+// in its square or square root if the runs clearly favor that.
 //
 // The fit is by maximum likelihood, with errors from Student's t distribution with two degrees of
 // freedom. Its heavy tails keep a few runaway jobs from tilting the line. A run that was cut short
@@ -6,6 +7,7 @@
 
 import ./amount { Amount }
 import ./evidence { Observation }
+import ./shape { Shape }
 
 must only panic explicitly
 
@@ -15,6 +17,10 @@ const widenings: [F64; 5] = [4.0, 16.0, 64.0, 256.0, 1024.0]
 
 // How much better the log likelihood must be to believe that errors widen at all.
 const evidence_for_widening = 2.0
+
+// The same for a curve. With fewer finished runs than this, one could fit well by luck.
+const evidence_for_curve = 4.0
+const least_runs_for_curve = 10
 
 // Amounts are whole numbers, so even a perfect line has this much noise.
 const least_scale = 0.25
@@ -27,7 +33,8 @@ const max_rounds = 100
 const negligible_gain = 0.01
 
 pub type Trend {
-  // Inputs are measured from the smallest one, so that large, close inputs keep their precision.
+  pub readonly shape: Shape,
+  // The smallest input, and the line's height there.
   origin: Amount,
   base: F64 = 0.0,
   pub readonly rate: F64 = 0.0,
@@ -35,10 +42,12 @@ pub type Trend {
   scale: F64 = least_scale,
 }
 
-pub fn Trend.at(self, input: Amount) -> F64 { @base + @rate * F64(input - @origin) }
+pub fn Trend.at(self, input: Amount) -> F64 { @base + @rate * @x(input) }
+
+fn Trend.x(self, input: Amount) -> F64 { @shape.growth(@origin, input) }
 
 // Returns how many times wider errors are at this input than at an input of 0.
-pub fn Trend.width(self, input: Amount) -> F64 { 1.0 + @widening_rate * F64(input) }
+pub fn Trend.width(self, input: Amount) -> F64 { 1.0 + @widening_rate * @shape.growth(0, input) }
 
 // Returns how far an observation is above the line, as it would be at an input of 0.
 pub fn Trend.error(self, seen: Observation) -> F64 {
@@ -48,9 +57,7 @@ pub fn Trend.error(self, seen: Observation) -> F64 {
 // Returns the standard error of the rate, given the inputs of the runs that finished.
 pub fn Trend.rate_error(self, inputs: [Amount]) -> F64 {
   var squares = LeastSquares {}
-  for input in inputs {
-    squares.add(F64(input - @origin), 0.0, 1.0 / @width(input).powi(2))
-  }
+  for input in inputs { squares.add(@x(input), 0.0, 1.0 / @width(input).powi(2)) }
 
   @scale / squares.xx.sqrt()
 }
@@ -69,30 +76,47 @@ pub fn fit(observations: [Observation]) -> Trend {
   inputs = observations.map(seen => seen.input)
   origin = inputs.min() else panic("there are observations")
   largest = inputs.max() else panic("there are observations")
-  var best = fit_line(observations, origin, 0.0)
-  if origin == largest or not has_finished(observations) { return best }
+  finished_runs = observations.count(seen => seen.need is :exactly(_))
+  if origin == largest or finished_runs == 0 {
+    return fit_line(observations, :straight, origin, 0.0)
+  }
 
-  var score_to_beat = best.log_likelihood(observations) + evidence_for_widening
+  var best = fit_shape(observations, :straight, origin, largest)
+  if finished_runs < least_runs_for_curve { return best.trend }
+
+  best.score += evidence_for_curve
+  for shape in [Shape.square, Shape.square_root] {
+    curve = fit_shape(observations, shape, origin, largest)
+    if curve.score > best.score { best = curve }
+  }
+
+  best.trend
+}
+
+// `score` is the log likelihood, less the evidence that the trend's widening had to show.
+data Scored { trend: Trend, score: F64 }
+
+fn fit_shape(observations: [Observation], shape: Shape, origin: Amount, largest: Amount) -> Scored {
+  even = fit_line(observations, shape, origin, 0.0)
+  var best = Scored { trend: even, score: even.log_likelihood(observations) }
   for widening in widenings {
-    trend = fit_line(observations, origin, (widening - 1.0) / F64(largest))
-    score = trend.log_likelihood(observations)
-    if score > score_to_beat {
-      best = trend
-      score_to_beat = score
-    }
+    trend = fit_line(observations, shape, origin, (widening - 1.0) / shape.growth(0, largest))
+    score = trend.log_likelihood(observations) - evidence_for_widening
+    if score > best.score { best = Scored { trend, score } }
   }
 
   best
 }
 
-fn has_finished(observations: [Observation]) -> Bool {
-  observations.any(seen => seen.need is :exactly(_))
-}
-
-fn fit_line(observations: [Observation], origin: Amount, widening_rate: F64) -> Trend {
-  var trend = Trend { origin, widening_rate }, squares = LeastSquares {}
+fn fit_line(
+  observations: [Observation],
+  shape: Shape,
+  origin: Amount,
+  widening_rate: F64,
+) -> Trend {
+  var trend = Trend { shape, origin, widening_rate }, squares = LeastSquares {}
   for seen in observations {
-    squares.add(F64(seen.input - origin), height(seen), 1.0 / trend.width(seen.input).powi(2))
+    squares.add(trend.x(seen.input), height(seen), 1.0 / trend.width(seen.input).powi(2))
   }
 
   (trend.base, trend.rate) = squares.line()
@@ -100,7 +124,7 @@ fn fit_line(observations: [Observation], origin: Amount, widening_rate: F64) -> 
   trend.scale = max(variance.sqrt(), least_scale)
 
   // With only limits to go by, a higher line is always likelier, so this one stays through them.
-  if not has_finished(observations) { return trend }
+  if observations.all(seen => seen.need is :more_than(_)) { return trend }
   for _ in 0..max_rounds {
     if trend.improve(observations) < negligible_gain { break }
   }
@@ -129,7 +153,7 @@ fn Trend.improve(edit self, observations: [Observation]) -> F64 {
     }
 
     y = @at(seen.input) + target * @scale * width
-    squares.add(F64(seen.input - @origin), y, weight / (width * width))
+    squares.add(@x(seen.input), y, weight / (width * width))
   }
 
   (base, rate) = squares.line()

@@ -65,6 +65,15 @@ test "errors widen with the input only if the runs' errors do" {
   expect fit(sample(seed, 500, input => 10.0 + F64(input))).width(1000) > 10.0
 }
 
+test "a curve is chosen only if the runs clearly follow it" {
+  square = fit(List.filled_by(20, i => finished(10 * i, 500 + 100 * i * i)))
+  expect square.shape == :square and square.at(55).is_near(3525.0, 0.1)
+  root = fit(List.filled_by(20, i => finished(i * i, 500 + 100 * i)))
+  expect root.shape == :square_root and root.at(900).is_near(3500.0, 0.1)
+  expect fit(List.filled_by(9, i => finished(i, 100 * i * i))).shape == :straight
+  expect fit(sample(each(0..10), each(12, 200), _ => 200.0)).shape == :straight
+}
+
 test "any observations give a finite trend" (first: Observation, rest: List<Observation>) {
   observations = [first] + rest
   trend = fit(observations)

@@ -42,12 +42,14 @@ fn coverage_of(observations: [Observation], line: Trend) -> Coverage {
   inputs = observations.map(seen => seen.input)
   smallest = inputs.min() else panic("there are observations")
   largest = inputs.max() else panic("there are observations")
-  if smallest == largest {
+
+  // Any two runs lie on a line, so they say nothing about how far it can be trusted.
+  if smallest == largest or inputs.size < 3 {
     return Coverage { smallest, largest, rate_doubt: F64.infinity() }
   }
 
-  // A line through two or three runs fits well by luck, so its standard error isn't enough. This
-  // adds a quarter of the typical need across the range for two runs, and a hundredth for ten.
+  // A line through a few runs can still fit well by luck, so its standard error isn't enough. This
+  // adds a ninth of the typical need across the range for three runs, and a hundredth for ten.
   typical = (line.at(smallest) + line.at(largest)).abs() / 2.0
   luck = typical / F64(inputs.size).powi(2) / line.shape.growth(smallest, largest)
   Coverage { smallest, largest, rate_doubt: 2.0 * (line.rate_error(inputs) + luck) }

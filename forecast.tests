@@ -37,6 +37,10 @@ test "noise between two close inputs isn't taken for a steep line" {
   expect model.risk(1000, 40_000) < 0.1
 }
 
+test "two runs aren't enough to rule out a larger job" {
+  expect Model([finished(700, 2470), finished(839, 26_304)]).least_need(990) == 26_304.0
+}
+
 test "if every run ran out, the limit is sure to fail, and twice it probably won't" {
   model = Model([ran_out(10, 4096), ran_out(10, 2048)])
   expect model.risk(10, 4096) == 1.0 and model.risk(10, 8192).is_near(0.25, 0.001)

@@ -1,0 +1,94 @@
+// Tries the package's rules on generated reports, from the tiniest amounts to the largest.
+
+import adviser { Adviser, Amount, NoSizeFits, Plan, Resource, Run, Usage }
+
+data Report { input_size: Amount, memory: Usage, disk: Usage, is_retry: Bool }
+
+fn Report.run(self) -> Run {
+  usage: Map<Text, Usage> = Map.of_pairs([("memory", @memory), ("disk", @disk)])
+  Run { kind: "job", input_size: @input_size, usage, is_retry: @is_retry }
+}
+
+data Setup { size: Amount, other_sizes: List<Amount>, lost_percent: Amount, penalty: Amount }
+
+fn Setup.sizes(self) -> List<Amount> { [@size] + @other_sizes }
+
+fn Setup.after(self, reports: [Report]) -> Adviser {
+  var advice =
+    Adviser(["memory", "disk"].map(name => Resource(name, @sizes(), @lost_percent, @penalty)))
+  for report in reports { advice.report(report.run()) }
+  advice
+}
+
+fn Setup.expect_sound(self, plan: Plan) {
+  rungs = [plan.grant] + plan.retries
+  expect rungs.all(size => @sizes().has(size)) and rungs.last() == @sizes().max()
+  for i in 1..rungs.size { expect rungs[i - 1] < rungs[i] }
+  expect 0.0 < plan.risk_of_no_fit <= plan.risk <= 1.0
+}
+
+test "advice is a rising ladder of allowed sizes" (
+  setup: Setup,
+  first: Report,
+  rest: List<Report>,
+  input_size: Amount,
+) {
+  var advice = setup.after([first] + rest)
+  plans = advice.advise("job", input_size) catch NoSizeFits(_) { return }
+  expect plans.size == 2
+  for _, plan in plans { setup.expect_sound(plan) }
+}
+
+test "a retry is larger in what ran out" (setup: Setup, reports: List<Report>, last: Report) {
+  var advice = setup.after(reports)
+  failed = Report { ..last, memory: Usage { ..last.memory, ran_out: true } }
+  plans = advice.retry(failed.run()) catch NoSizeFits(_) { return }
+  expect plans["memory"].grant > failed.memory.grant
+  for _, plan in plans { setup.expect_sound(plan) }
+}
+
+test "while every run has run out, the only refusal is for lack of a larger size" (
+  setup: Setup,
+  limits: List<(Amount, Amount)>,
+  input_size: Amount,
+  limit: Amount,
+) {
+  runs = limits + [(input_size, limit)]
+  var advice = setup.after(runs.map(((input, grant)) => {
+    usage = Usage { grant, peak: 0, ran_out: true }
+    Report { input_size: input, memory: usage, disk: usage, is_retry: false }
+  }))
+
+  highest = runs.filter(run => run.0 <= input_size).map(run => run.1).max() else panic("one is")
+  if setup.sizes().any(size => size > highest) {
+    expect advice.advise("job", input_size)["memory"].grant > highest
+  } else {
+    expect advice.advise("job", input_size) fails NoSizeFits { .. }
+  }
+}
+
+// A stale fit would show as a difference between the two.
+test "asking for advice doesn't change later advice" (
+  reports: List<(u8, u8, Bool)>,
+  input_size: u8,
+) {
+  setup = Setup {
+    size: 100_000,
+    other_sizes: List.filled_by(40, i => Amount(8 * i)),
+    lost_percent: 100,
+    penalty: 0,
+  }
+
+  var asked = setup.after([]), quiet = setup.after([])
+  for (input, peak, ran_out) in reports {
+    usage = Usage { grant: peak, peak, ran_out }
+    run = Report { input_size: input, memory: usage, disk: usage, is_retry: false }.run()
+    asked.report(run)
+    quiet.report(run)
+    _ = asked.advise("job", input)
+  }
+
+  if not reports.is_empty() {
+    expect asked.advise("job", input_size) == quiet.advise("job", input_size)
+  }
+}

@@ -6,7 +6,8 @@
 pub module
 
 import ./amount
-import ./history { History }
+import ./evidence { Observation }
+import ./history { History, clears }
 import ./resource as resources
 import ./run as runs
 
@@ -46,6 +47,10 @@ Invalid is Shown {
 pub type Adviser { resources: Map<Text, Resource>, histories: Map<(Text, Text), History> }
 
 pub fn Adviser.new(offered: [Resource]) -> Adviser fails Invalid {
+  claim if succeeds {
+    every name, resource in result.resources { resource.name == name and offered.has(resource) }
+  }
+
   var by_name = Map<Text, Resource>()
   for resource in offered {
     if by_name.has(resource.name) { fail :duplicate_resource(resource.name) }
@@ -55,9 +60,26 @@ pub fn Adviser.new(offered: [Resource]) -> Adviser fails Invalid {
   Adviser { resources: by_name, histories: Map() }
 }
 
+spec fn Adviser.observations(self, kind: Text, name: Text) -> [Observation] {
+  if @histories.get((kind, name)) is some(history) { history.observations } else { [] }
+}
+
 // Records a run, whether it finished or ran out. It may leave out resources that weren't measured.
 pub fn Adviser.report(edit self, run: Run) fails Invalid {
+  claim fails
+    == (run.usage.is_empty() or any name, _ in run.usage { not (old @resources).has(name) })
   claim if fails { identical(self, old self) }
+  claim identical(@resources, old @resources)
+  claim if succeeds {
+    every name, usage in run.usage {
+      @observations(run.kind, name)
+        == (old self).observations(run.kind, name) + [run.observe(usage)]
+    }
+  }
+
+  claim every key: (Text, Text) {
+    key.0 == run.kind or identical(@histories.get(key), (old @histories).get(key))
+  }
 
   @check(run)
   for name, usage in run.usage {
@@ -82,6 +104,23 @@ fn Adviser.check(self, run: Run) fails Invalid {
 // It takes `edit self` only to keep the fit until the next report.
 pub fn Adviser.advise(edit self, kind: Str, input_size: Amount) -> Map<Text, Plan>
     fails NoRuns | NoSizeFits {
+  claim identical(@resources, old @resources)
+  claim every key: (Text, Text) {
+    @observations(key.0, key.1) == (old self).observations(key.0, key.1)
+  }
+
+  claim if succeeds {
+    every name, plan in result {
+      @resources.get(name) is some(resource)
+        and resource.allows(plan)
+        and clears(plan.grant, input_size, (old self).observations(kind, name))
+    }
+  }
+
+  claim if succeeds {
+    every name, _ in @resources { result.has(name) == (old @histories).has((kind, name)) }
+  }
+
   var plans = Map<Text, Plan>()
   for name, resource in @resources {
     edit history = @histories.get((kind, name)) else continue
@@ -98,6 +137,11 @@ pub fn Adviser.advise(edit self, kind: Str, input_size: Amount) -> Map<Text, Pla
 //
 // This doesn't record the run, so `report` it too.
 pub fn Adviser.retry(edit self, run: Run) -> Map<Text, Plan> fails Invalid | NoSizeFits {
+  claim identical(@resources, old @resources)
+  claim every key: (Text, Text) {
+    @observations(key.0, key.1) == (old self).observations(key.0, key.1)
+  }
+
   claim if succeeds {
     every name, usage in run.usage {
       result.get(name) is some(plan)

@@ -14,6 +14,9 @@ pub data Observation { input: Amount, need: Need }
 
 // Returns the largest amount that wouldn't have been enough.
 pub fn Need.too_small(self) -> Shortfall {
+  claim if self is :exactly(peak) { result < peak <= result + 1 }
+  claim if self is :more_than(limit) { result == limit }
+
   match self {
     :exactly(peak) => peak - 1
     :more_than(limit) => limit

@@ -5,6 +5,8 @@
 // freedom. Its heavy tails keep a few runaway jobs from tilting the line. A run that was cut short
 // counts for the chance of needing more than its limit, and not as a point on the line.
 
+import random
+
 import ./amount { Amount }
 import ./evidence { Observation }
 import ./shape { Shape }
@@ -22,6 +24,9 @@ const evidence_for_widening = 2.0
 const evidence_for_curve = 4.0
 const least_runs_for_curve = 10
 
+// Comparing shapes and widenings takes 18 fits, and this many runs are plenty to choose by.
+const runs_to_compare_on = 2000
+
 // Amounts are whole numbers, so even a perfect line has this much noise.
 const least_scale = 0.25
 
@@ -34,7 +39,7 @@ const negligible_gain = 0.01
 
 pub type Trend {
   pub readonly shape: Shape,
-  // The smallest input, and the line's height there.
+  // An input at the low end of those seen, and the line's height there.
   origin: Amount,
   base: F64 = 0.0,
   pub readonly rate: F64 = 0.0,
@@ -71,6 +76,17 @@ fn height(seen: Observation) -> F64 {
 }
 
 pub fn fit(observations: [Observation]) -> Trend {
+  require observations.size > 0
+
+  if observations.size <= runs_to_compare_on { return best_trend(observations) }
+
+  // The seed is fixed, so that the same runs always give the same advice.
+  var rng = random.new(0)
+  form = best_trend(rng.sample(observations, runs_to_compare_on))
+  fit_line(observations, form.shape, form.origin, form.widening_rate)
+}
+
+fn best_trend(observations: [Observation]) -> Trend {
   require observations.size > 0
 
   inputs = observations.map(seen => seen.input)

@@ -74,6 +74,16 @@ test "a curve is chosen only if the runs clearly follow it" {
   expect fit(sample(each(0..10), each(12, 200), _ => 200.0)).shape == :straight
 }
 
+test "a long history is fitted whole, though its shape is chosen from a sample" {
+  square = fit(List.filled_by(20_000, i => finished(i, 500 + i * i)))
+  expect square.shape == :square and square.at(0).is_near(500.0, 0.1)
+
+  // Only one run in 20,000 shows the slope.
+  expect fit(List.filled(20_000, finished(10, 100)) + [finished(20, 300)])
+    .at(20)
+    .is_near(300.0, 0.1)
+}
+
 test "any observations give a finite trend" (first: Observation, rest: List<Observation>) {
   observations = [first] + rest
   trend = fit(observations)

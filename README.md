@@ -1,3 +1,65 @@
 # adviser
 
-Recommends how much memory, or other capacity, to grant each kind of batch job. SPEC.md describes it.
+A Stet package that recommends how much memory, or other capacity, to grant each kind of batch job. You report runs, and it returns the first grant with the lowest expected waste and a ladder of larger grants for retries, all in sizes that you can request.
+
+Add it to your project with `stet add PATH/TO/THIS/FOLDER local/adviser`, and then:
+
+```stet
+import local/adviser { Adviser, Amount, Resource, Run, Usage }
+
+fn run_of(input_size: Amount, memory: Usage) -> Run {
+  Run { kind: "align", input_size, usage: Map.of_pairs([("memory", memory)]) }
+}
+
+fn main() {
+  var sizer = Adviser([Resource("memory", [1024, 2048, 4096, 8192, 16_384])])
+  sizer.report(run_of(10, Usage { grant: 8192, peak: 700, ran_out: false }))
+  sizer.report(run_of(50, Usage { grant: 8192, peak: 1850, ran_out: false }))
+  sizer.report(run_of(90, Usage { grant: 8192, peak: 3100, ran_out: false }))
+
+  plan = sizer.advise("align", 70)["memory"]
+  Console.print("{plan.grant}, then {plan.retries}")  // 4096, then [8192, 16384]
+
+  failed = run_of(70, Usage { grant: 4096, peak: 4096, ran_out: true })
+  sizer.report(failed)
+  Console.print("{sizer.retry(failed)["memory"].grant}")  // 8192
+}
+```
+
+demo/main.stet is a whole scheduler loop, which also handles a kind's first job and a job that can't fit. Build it with `stet build demo/main.stet -o tmp/demo`, and run tmp/demo.
+
+## Calls
+| Call | What it does |
+|-|-|
+| `Resource(name, sizes, lost_percent: 100, failure_penalty: 0)` | Describes a resource. A failed run is taken to waste `lost_percent` of its grant, plus `failure_penalty`, in the resource's unit. Raise the penalty if lost hours hurt more than idle capacity. |
+| `Adviser(resources)` | Makes an adviser with no runs. |
+| `report(run)` | Records a run. Set `is_retry: true` on one that repeats a failed run, so that the job isn't counted twice. |
+| `advise(kind, input_size)` | Returns a `Plan` for each resource that the kind's runs have reported. |
+| `retry(run)` | Returns a `Plan` for each resource of a run that ran out. It doesn't record the run. |
+
+A `Plan` has the `grant`, its `retries`, the `risk` that the grant is too small, and the `risk_of_no_fit` in even the largest size. Amounts are whole numbers from 0 up, in any unit.
+
+`advise` and `retry` fail with `NoSizeFits` when no size is large enough, and its `reason` says whether that was seen or estimated. `advise` fails with `NoRuns` for a new kind, so make your own guess for its first job. `Invalid` and `NoSizes` are mistakes in what you passed.
+
+The adviser saves nothing. A `Run` can be written as JSON, so keep your runs, and report them again when you restart.
+
+## How it decides
+1. It fits use against input size, for each kind and resource. A run that ran out counts as a lower bound, and a few runaway jobs don't tilt the fit (trend.stet).
+2. It takes the leftover errors as they are, without assuming a bell curve, and allows for a new record (residuals.stet, forecast.stet).
+3. Of all the ladders of allowed sizes, it picks the one whose headroom and failures are expected to waste least (ladder.stet).
+
+The first advice after a report fits that kind again, which takes about 10 ms for 10,000 runs and a quarter of a second for a million.
+
+## What's proved
+- Every grant and retry is one of the resource's sizes. A ladder strictly rises, and ends at the largest size.
+- A retry gets strictly more of whatever ran out. In every resource it covers the failed run's peak, and is no less than its grant, unless that was above the largest size. If no size can do that, there's no plan.
+- A run that ran out is recorded as needing more than its grant, and no less than its peak. `advise` then offers at least that much to any job of the kind whose input is as large, until such a job has finished with less.
+- A report that's refused changes nothing, and one that's accepted leaves other kinds' records alone. Asking for advice changes no recorded run.
+- No index or sum can go out of range.
+
+## What's only tested
+- That the chosen ladder wastes least. It's compared with every other ladder, on small generated cases.
+- The fit and the risks, which are estimates. On simulated workloads, after 60 jobs, the waste is within 1.2 to 1.4 times that of a planner who knows the true distribution, or 3 times if a tenth of the jobs are eight times the usual size.
+- That jobs which can fit aren't refused, that jobs which clearly can't are refused before they run, and that a kept fit is never stale.
+
+That amounts aren't negative is checked at run time. A negative one panics, or is refused if it's read from JSON.

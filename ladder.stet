@@ -26,6 +26,7 @@ fn Route.cost(self, waiting: F64) -> F64 { waiting * F64(@size) + @offset }
 // candidates, which is less than 1 for a retry. The time is linear in the number of candidates.
 pub fn cheapest(candidates: [Candidate], waiting: F64) -> List<Int> {
   require candidates.size > 0
+  claim terminates
   claim result.size > 0 and result[result.size - 1] == candidates.size - 1
   claim every position in result { 0 <= position < candidates.size }
   claim every i in 1..result.size { result[i - 1] < result[i] }

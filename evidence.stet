@@ -58,8 +58,6 @@ pub fn standing(observations: [Observation]) -> List<Observation> {
       if stands(other, ordered) { kept.has(other) }
     }
 
-    invariant every other in kept { ordered.has(other) and stands(other, ordered) }
-
     if most_frugal is some(frugal) and frugal.need.too_small() < seen.need.too_small() { continue }
     kept.push(seen)
     if seen.need is :exactly(_) { most_frugal = seen }

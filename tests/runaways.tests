@@ -1,0 +1,113 @@
+// A runaway is a job that needed more than the largest size. These test what it means for others.
+
+import adviser { Adviser, Amount, NoSizeFits, Plan, Resource, Run, Usage }
+
+const sizes: [Amount; 5] = [1024, 2048, 4096, 8192, 16_384]
+const largest: Amount = 16_384
+
+fn new_adviser() -> Adviser { Adviser([Resource("memory", sizes)]) }
+
+fn run_of(input_size: Amount, memory: Usage, is_retry: Bool = false) -> Run {
+  Run { kind: "nightly", input_size, usage: Map.of_pairs([("memory", memory)]), is_retry }
+}
+
+fn finished(input_size: Amount, grant: Amount, peak: Amount) -> Run {
+  run_of(input_size, Usage { grant, peak, ran_out: false })
+}
+
+fn ran_out(input_size: Amount, grant: Amount, is_retry: Bool = false) -> Run {
+  run_of(input_size, Usage { grant, peak: grant, ran_out: true }, is_retry)
+}
+
+// Inputs 1 to 100 finish, and then a job with each of these inputs runs out of the largest size.
+fn hundred_runs_then(runaways: [Amount]) -> Adviser {
+  var advice = new_adviser()
+  for input in 1..=100 { advice.report(finished(input, 8192, 1000 + 5 * input)) }
+  for input in runaways { advice.report(ran_out(input, largest)) }
+  advice
+}
+
+fn Adviser.plan_for(edit self, input_size: Amount) -> Plan {
+  @advise("nightly", input_size)["memory"]
+}
+
+fn is_largest_alone(plan: Plan) -> Bool { plan.grant == largest and plan.retries.is_empty() }
+
+test "after one runaway, later jobs get the largest size, and will probably fit" {
+  var advice = hundred_runs_then([101])
+  plan = advice.plan_for(each(101, 102, 150))
+  expect is_largest_alone(plan) and plan.risk_of_no_fit < 0.5
+  expect advice.plan_for(100).grant == 2048
+}
+
+test "a runaway gets no retry, but another job does" {
+  var advice = hundred_runs_then([101])
+  expect advice.retry(ran_out(101, largest)) fails NoSizeFits { reason: :seen_above(16_384), .. }
+  expect is_largest_alone(advice.retry(ran_out(102, 1024))["memory"])
+}
+
+test "a job that finishes brings the advice back down" {
+  var advice = hundred_runs_then([101])
+  advice.report(finished(102, largest, 1510))
+  expect advice.plan_for(103).grant == 2048
+}
+
+test "three runaways refuse jobs with as large an input, until one finishes" {
+  var advice = hundred_runs_then([101, 102, 103])
+  expect advice.plan_for(each(103, 104)) fails NoSizeFits { reason: :seen_above(16_384), .. }
+  expect is_largest_alone(advice.plan_for(102))
+  expect advice.plan_for(100).grant == 2048
+  advice.report(finished(104, largest, 1520))
+  expect advice.plan_for(105).grant == 2048
+}
+
+test "a runaway and its marked retries are one job" {
+  var advice = hundred_runs_then([101])
+  for _ in 0..2 { advice.report(ran_out(101, largest, is_retry: true)) }
+  expect is_largest_alone(advice.plan_for(102))
+}
+
+test "when every fiftieth job leaks, all the others finish" {
+  set_time_limit(120s)
+  var advice = new_adviser(), finishes = 0, refused_retries = 0
+  for input in 101..=500 {
+    leaks = input % 50 == 0
+    need = 1000 + 5 * input
+    var grant: Amount = if input == 101 { 2048 } else { advice.plan_for(input).grant }
+    var is_retry = false
+    loop {
+      if not leaks and need <= grant {
+        advice.report(Run { ..finished(input, grant, need), is_retry })
+        finishes += 1
+        break
+      }
+
+      run = ran_out(input, grant, is_retry)
+      advice.report(run)
+      is_retry = true
+      grant = advice.retry(run)["memory"].grant catch NoSizeFits(_) {
+        expect leaks and grant == largest
+        refused_retries += 1
+        break
+      }
+    }
+  }
+
+  expect finishes == 392 and refused_retries == 8
+}
+
+test "three jobs with the same input are three runaways" {
+  var advice = new_adviser()
+  for _ in 0..2 {
+    advice.report(ran_out(10, largest))
+    expect is_largest_alone(advice.plan_for(10))
+  }
+
+  advice.report(ran_out(10, largest))
+  expect advice.plan_for(10) fails NoSizeFits { reason: :seen_above(16_384), .. }
+}
+
+test "a job that's far too large is refused on an estimate" {
+  var advice = hundred_runs_then([])
+  expect advice.plan_for(4000) fails NoSizeFits { reason: :estimated(_), .. }
+}

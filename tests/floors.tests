@@ -1,0 +1,101 @@
+// Runs made-up jobs, and checks every answer against a model that knows which job made each run.
+
+import random
+
+import adviser { Adviser, Amount, Invalid, NoRuns, NoSizeFits, Plan, Resource, Run, Usage }
+
+const sizes: [Amount; 3] = [10, 20, 40]
+const largest: Amount = 40
+
+// Many runs need more than the largest size, and by different amounts.
+const amounts: [Amount; 8] = [5, 10, 20, 39, 40, 41, 60, 90]
+const inputs = 4
+
+type Ending = finished | out_of_memory | out_of_disk
+
+data Try { job: Int, input: Amount, amount: Amount, ending: Ending, is_retry: Bool }
+
+fn Try.run(self) -> Run {
+  memory = Usage { grant: @amount, peak: @amount, ran_out: @ending is :out_of_memory }
+  disk = Usage { grant: 1, peak: 1, ran_out: @ending is :out_of_disk }
+  usage: Map<Text, Usage> = Map.of_pairs([("memory", memory), ("disk", disk)])
+  Run { kind: "job", input_size: @input, usage, is_retry: @is_retry }
+}
+
+fn Try.least_need(self) -> Int {
+  if @ending is :out_of_memory { @amount + 1 } else { @amount }
+}
+
+// Returns a new job's first run, or a retry of the latest job with its input, if that was stopped.
+fn next_try(tries: [Try], edit rng: random.Rng) -> Try {
+  input = rng.below(inputs)
+  amount = amounts[rng.below(amounts.size)]
+  ending: Ending = if rng.chance(0.15) {
+    :finished
+  } else if rng.chance(0.2) {
+    :out_of_disk
+  } else {
+    :out_of_memory
+  }
+
+  if tries.last_where(each => each.input == input) is some(last)
+      and last.ending is not :finished
+      and rng.chance(0.6) {
+    return Try { job: last.job, input, amount, ending, is_retry: true }
+  }
+
+  Try { job: tries.size, input, amount, ending, is_retry: false }
+}
+
+// Returns the runs with no larger an input whose floors no finished job has lifted.
+fn floors(tries: [Try], input: Amount) -> List<Try> {
+  tries.filter(
+    floor => floor.input <= input and not tries.any(other => {
+      other.ending is :finished and other.input >= floor.input and other.amount < floor.least_need()
+    })
+  )
+}
+
+type Answer = plan(Plan) | seen | estimated
+
+fn answer_to(ask: fn() -> Map<Text, Plan> fails NoSizeFits) -> Answer {
+  plans = ask() catch refusal {
+    return if refusal.reason is :seen_above(_) { :seen } else { :estimated }
+  }
+
+  :plan(plans["memory"])
+}
+
+// `own_need` is the least that the job's own run showed it to need.
+fn expect_right(answer: Answer, tries: [Try], input: Amount, own_need: Int) {
+  standing = floors(tries, input)
+  runaways = Set.of(standing.filter(run => run.least_need() > largest).map(run => run.job)).size
+  expect (answer is :seen) == (own_need > largest or runaways >= 3)
+  if answer is :estimated { expect tries.any(run => run.ending is :finished) }
+  if answer is :plan(plan) {
+    expect plan.grant >= own_need
+    expect plan.grant == largest or standing.all(run => plan.grant >= run.least_need())
+    if runaways > 0 { expect plan.grant == largest and plan.retries.is_empty() }
+  }
+}
+
+test "floors are kept, and only a job's own run or three runaways show that it can't fit" (
+  seed: u32,
+) {
+  var rng = random.new(seed), tries = List<Try>()
+  var advice = Adviser([Resource("memory", sizes), Resource("disk", [Int.max_value()])])
+  for _ in 0..16 {
+    run = next_try(tries, edit rng)
+    tries.push(run)
+    advice.report(run.run())
+    for input in 0..inputs {
+      answer = answer_to(() => advice.advise("job", input) catch NoRuns(_) { panic("one ran") })
+      expect_right(answer, tries, input, 0)
+    }
+
+    if run.ending is not :finished {
+      answer = answer_to(() => advice.retry(run.run()) catch Invalid(_) { panic("it ran out") })
+      expect_right(answer, tries, run.input, run.least_need())
+    }
+  }
+}

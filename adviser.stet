@@ -73,7 +73,8 @@ pub fn Adviser.report(edit self, run: Run) fails Invalid {
   claim if succeeds {
     every name, usage in run.usage {
       @observations(run.kind, name)
-        == (old self).observations(run.kind, name) + [run.observe(usage)]
+        == (old self).observations(run.kind, name)
+          + [run.observe(usage, (old self).observations(run.kind, name))]
     }
   }
 
@@ -83,11 +84,10 @@ pub fn Adviser.report(edit self, run: Run) fails Invalid {
 
   @check(run)
   for name, usage in run.usage {
-    seen = run.observe(usage)
     if edit @histories.get((run.kind, name)) is some(history) {
-      history.add(seen, run.is_retry)
+      history.add(run.observe(usage, history.observations), run.is_retry)
     } else {
-      @histories[(run.kind, name)] = History(seen)
+      @histories[(run.kind, name)] = History(run.observe(usage, []))
     }
   }
 }
@@ -157,7 +157,7 @@ pub fn Adviser.retry(edit self, run: Run) -> Map<Text, Plan> fails Invalid | NoS
   var plans = Map<Text, Plan>()
   for name, usage in run.usage {
     resource = @resources.get(name) else panic("the run's resources were checked")
-    seen = run.observe(usage)
+    seen = run.observe(usage, [])
     var this_run_alone = History(seen)
     edit history = @histories.get((run.kind, name)) else this_run_alone
     plans[name] = history.plan(resource, run.input_size, seen.need.too_small(), usage.grant)

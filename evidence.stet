@@ -10,7 +10,8 @@ pub type Need = exactly(Amount) | more_than(Shortfall)
 // An amount that's known to be too small, or -1 if even nothing might do.
 pub type Shortfall = Int where it >= -1
 
-pub data Observation { input: Amount, need: Need }
+// A job's runs share a `job` number, which is the position of its first run in the history.
+pub data Observation { input: Amount, need: Need, job: Size }
 
 // Returns the largest amount that wouldn't have been enough.
 pub fn Need.too_small(self) -> Shortfall {

@@ -1,9 +1,9 @@
 pub fn finished(input: Amount, peak: Amount) -> Observation {
-  Observation { input, need: :exactly(peak) }
+  Observation { input, need: :exactly(peak), job: 0 }
 }
 
 pub fn ran_out(input: Amount, limit: Amount) -> Observation {
-  Observation { input, need: :more_than(limit) }
+  Observation { input, need: :more_than(limit), job: 0 }
 }
 
 fn floor_at(input: Amount, observations: [Observation]) -> Int {

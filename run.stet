@@ -21,9 +21,32 @@ pub data Usage is Json { grant: Amount, peak: Amount, ran_out: Bool }
 // Returns whether the run was stopped for lack of any resource.
 pub fn Run.ran_out(self) -> Bool { @usage.any((_, usage) => usage.ran_out) }
 
+// Runs don't name their jobs, so a retry is taken to repeat the latest stopped run with its input,
+// whatever that run used. Any other run starts a job.
+fn Run.job(self, earlier: [Observation]) -> Size {
+  claim if not @is_retry or not earlier.any(seen => @could_repeat(seen)) { result == earlier.size }
+  claim every at, seen in earlier {
+    if @is_retry
+        and @could_repeat(seen)
+        and not earlier[at + 1..].any(later => @could_repeat(later)) {
+      result == seen.job
+    }
+  }
+
+  if @is_retry and earlier.last_where(seen => @could_repeat(seen)) is some(repeated) {
+    repeated.job
+  } else {
+    earlier.size
+  }
+}
+
+fn Run.could_repeat(self, seen: Observation) -> Bool {
+  seen.input == @input_size and seen.need is :more_than(_)
+}
+
 // A run that's stopped for lack of one resource may not have reached its peak in the others, so
-// their peaks are only lower bounds too.
-internal fn Run.observe(self, usage: Usage) -> Observation {
+// their peaks are only lower bounds too. `earlier` is what the kind's runs showed of this resource.
+internal fn Run.observe(self, usage: Usage, earlier: [Observation]) -> Observation {
   claim result.input == @input_size and result.need.too_small() >= usage.peak - 1
   claim if usage.ran_out { result.need is :more_than(limit) and limit >= usage.grant }
   claim (result.need is :exactly(_)) == not (usage.ran_out or @ran_out())
@@ -38,5 +61,6 @@ internal fn Run.observe(self, usage: Usage) -> Observation {
     } else {
       :exactly(usage.peak)
     },
+    job: @job(earlier),
   }
 }

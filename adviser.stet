@@ -6,7 +6,7 @@
 pub module
 
 import ./amount
-import ./evidence { Observation }
+import ./evidence { Observation, has_three_runaways }
 import ./history { History, clears }
 import ./resource as resources
 import ./run as runs
@@ -45,6 +45,7 @@ Invalid is Shown {
 
 // A history's key is the kind of job and the resource's name.
 pub type Adviser { resources: Map<Text, Resource>, histories: Map<(Text, Text), History> }
+  claim every name, resource in @resources { resource.name == name }
 
 pub fn Adviser.new(offered: [Resource]) -> Adviser fails Invalid {
   claim if succeeds {
@@ -62,6 +63,12 @@ pub fn Adviser.new(offered: [Resource]) -> Adviser fails Invalid {
 
 spec fn Adviser.observations(self, kind: Text, name: Text) -> [Observation] {
   if @histories.get((kind, name)) is some(history) { history.observations } else { [] }
+}
+
+// Three jobs of the kind, with no larger an input, still stand as needing more than any size.
+spec fn Adviser.is_seen_too_large(self, kind: Text, name: Text, input_size: Int) -> Bool {
+  @resources.get(name) is some(resource)
+    and has_three_runaways(input_size, resource.largest(), @observations(kind, name))
 }
 
 // Records a run, whether it finished or ran out. It may leave out resources that weren't measured.
@@ -117,6 +124,10 @@ pub fn Adviser.advise(edit self, kind: Str, input_size: Amount) -> Map<Text, Pla
     }
   }
 
+  claim if fails NoSizeFits { resource: name, reason: :seen_above(_), .. } {
+    (old self).is_seen_too_large(kind, name, input_size)
+  }
+
   claim if succeeds {
     every name, _ in @resources { result.has(name) == (old @histories).has((kind, name)) }
   }
@@ -150,6 +161,12 @@ pub fn Adviser.retry(edit self, run: Run) -> Map<Text, Plan> fails Invalid | NoS
         and (if usage.ran_out { plan.grant > usage.grant })
         and plan.grant >= max(usage.peak, min(usage.grant, resource.largest()))
     }
+  }
+
+  claim if fails NoSizeFits { resource: name, largest, reason: :seen_above(_) } {
+    (old self).is_seen_too_large(run.kind, name, run.input_size)
+      or (run.usage.get(name) is some(usage)
+        and (usage.peak > largest or (usage.ran_out and usage.grant >= largest)))
   }
 
   @check(run)

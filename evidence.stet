@@ -83,3 +83,29 @@ pub fn too_small_for(input: Amount, observations: [Observation]) -> Shortfall {
 
   largest
 }
+
+// The run is a runaway's, since it needed more than the largest size, and is a floor for this
+// input.
+pub spec fn is_runaway(
+  seen: Observation,
+  input: Int,
+  largest: Int,
+  observations: [Observation],
+) -> Bool {
+  seen.input <= input and seen.need.too_small() >= largest and stands(seen, observations)
+}
+
+pub spec fn has_three_runaways(input: Int, largest: Int, observations: [Observation]) -> Bool {
+  any a in observations {
+    any b in observations {
+      any c in observations {
+        a.job != b.job
+          and a.job != c.job
+          and b.job != c.job
+          and is_runaway(a, input, largest, observations)
+          and is_runaway(b, input, largest, observations)
+          and is_runaway(c, input, largest, observations)
+      }
+    }
+  }
+}

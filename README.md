@@ -43,6 +43,13 @@ A `Plan` has the `grant`, its `retries`, the `risk` that the grant is too small,
 
 The adviser saves nothing. A `Run` can be written as JSON, so keep your runs, and report them again when you restart.
 
+## Runaway jobs
+A runaway is a job that needed more than the largest size, perhaps because it leaked. It gets no retry. What other jobs of its kind get depends on how many runaways had no larger an input than theirs, counting a job and its marked retries as one.
+- **One or two:** the plan for that resource is the largest size, with no retries, unless the job is refused on an estimate.
+- **Three or more:** `advise` and `retry` fail with `NoSizeFits`, whose reason is `seen_above`.
+
+To lift that refusal, run a job anyway at the largest size, with an input at least as large as the runaways', and report it. If it finishes within that size, they stop counting.
+
 ## How it decides
 1. It fits use against input size, for each kind and resource. A run that ran out counts as a lower bound, and a few runaway jobs don't tilt the fit (trend.stet).
 2. It takes the leftover errors as they are, without assuming a bell curve, and allows for a new record (residuals.stet, forecast.stet).
@@ -53,13 +60,15 @@ The first advice after a report fits that kind again, which takes about 10 ms fo
 ## What's proved
 - Every grant and retry is one of the resource's sizes. A ladder strictly rises, and ends at the largest size.
 - A retry gets strictly more of whatever ran out. In every resource it covers the failed run's peak, and is no less than its grant, unless that was above the largest size. If no size can do that, there's no plan.
-- A run that ran out is recorded as needing more than its grant, and no less than its peak. `advise` then offers at least that much to any job of the kind whose input is as large, until such a job has finished with less.
+- A run that ran out is recorded as needing more than its grant, and no less than its peak. `advise` and `retry` then offer at least that much, or else the largest size, to any job of the kind whose input is as large, until such a job has finished with less.
+- A job is refused as `seen_above` only if the run passed to `retry` needed more than the largest size, or three runaways still count against it. With three, it gets no plan. A marked retry is counted with the latest stopped run that had its input.
 - A report that's refused changes nothing, and one that's accepted leaves other kinds' records alone. Asking for advice changes no recorded run.
 - No index or sum can go out of range.
 
 ## What's only tested
 - That the chosen ladder wastes least. It's compared with every other ladder, on small generated cases.
 - The fit and the risks, which are estimates. On simulated workloads, after 60 jobs, the waste is within 1.2 to 1.4 times that of a planner who knows the true distribution, or 3 times if a tenth of the jobs are eight times the usual size.
+- That each unmarked run is counted as a separate job, and which amount a refusal quotes.
 - That jobs which can fit aren't refused, that jobs which clearly can't are refused before they run, and that a kept fit is never stale.
 
 That amounts aren't negative is checked at run time. A negative one panics, or is refused if it's read from JSON.

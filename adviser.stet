@@ -120,7 +120,7 @@ pub fn Adviser.advise(edit self, kind: Str, input_size: Amount) -> Map<Text, Pla
     every name, plan in result {
       @resources.get(name) is some(resource)
         and resource.allows(plan)
-        and clears(plan.grant, input_size, (old self).observations(kind, name))
+        and clears(plan.grant, input_size, resource.largest(), (old self).observations(kind, name))
     }
   }
 
@@ -129,11 +129,17 @@ pub fn Adviser.advise(edit self, kind: Str, input_size: Amount) -> Map<Text, Pla
   }
 
   claim if succeeds {
+    every name, _ in result { not (old self).is_seen_too_large(kind, name, input_size) }
+  }
+
+  claim if succeeds {
     every name, _ in @resources { result.has(name) == (old @histories).has((kind, name)) }
   }
 
   var plans = Map<Text, Plan>()
   for name, resource in @resources {
+    invariant every planned, _ in plans { (old @histories).has((kind, planned)) }
+
     edit history = @histories.get((kind, name)) else continue
     plans[name] = history.plan(resource, input_size)
   }
@@ -160,13 +166,27 @@ pub fn Adviser.retry(edit self, run: Run) -> Map<Text, Plan> fails Invalid | NoS
         and resource.allows(plan)
         and (if usage.ran_out { plan.grant > usage.grant })
         and plan.grant >= max(usage.peak, min(usage.grant, resource.largest()))
+        and clears(
+          plan.grant,
+          run.input_size,
+          resource.largest(),
+          (old self).observations(run.kind, name),
+        )
     }
   }
 
-  claim if fails NoSizeFits { resource: name, largest, reason: :seen_above(_) } {
+  claim if fails NoSizeFits { resource: name, reason: :seen_above(_), .. } {
     (old self).is_seen_too_large(run.kind, name, run.input_size)
       or (run.usage.get(name) is some(usage)
-        and (usage.peak > largest or (usage.ran_out and usage.grant >= largest)))
+        and @resources.get(name) is some(resource)
+        and (usage.peak > resource.largest()
+          or (usage.ran_out and usage.grant >= resource.largest())))
+  }
+
+  claim if succeeds {
+    every name, _ in run.usage {
+      not (old self).is_seen_too_large(run.kind, name, run.input_size)
+    }
   }
 
   @check(run)

@@ -80,7 +80,7 @@ test "the adviser says when no size is large enough" {
     reason: :estimated(_),
   }
 
-  adviser.report(run_of(101, killed(16_384)))
+  for _ in 0..3 { adviser.report(run_of(101, killed(16_384))) }
   expect adviser.advise("align", 101) fails NoSizeFits { reason: :seen_above(16_384), .. }
   expect adviser.memory_for(20) == 1024
 }

@@ -84,17 +84,13 @@ pub fn too_small_for(input: Amount, observations: [Observation]) -> Shortfall {
   largest
 }
 
-// The run is a runaway's, since it needed more than the largest size, and is a floor for this
-// input.
-pub spec fn is_runaway(
-  seen: Observation,
-  input: Int,
-  largest: Int,
-  observations: [Observation],
-) -> Bool {
-  seen.input <= input and seen.need.too_small() >= largest and stands(seen, observations)
+// A runaway is a job that needed more than the largest size. This run shows one, with no larger an
+// input than `input`.
+spec fn is_runaway(seen: Observation, input: Int, largest: Int) -> Bool {
+  seen.input <= input and seen.need.too_small() >= largest
 }
 
+// The floors of three different runaways still stand for this input.
 pub spec fn has_three_runaways(input: Int, largest: Int, observations: [Observation]) -> Bool {
   any a in observations {
     any b in observations {
@@ -102,10 +98,44 @@ pub spec fn has_three_runaways(input: Int, largest: Int, observations: [Observat
         a.job != b.job
           and a.job != c.job
           and b.job != c.job
-          and is_runaway(a, input, largest, observations)
-          and is_runaway(b, input, largest, observations)
-          and is_runaway(c, input, largest, observations)
+          and is_runaway(a, input, largest)
+          and stands(a, observations)
+          and is_runaway(b, input, largest)
+          and stands(b, observations)
+          and is_runaway(c, input, largest)
+          and stands(c, observations)
       }
     }
   }
+}
+
+// Returns a run of each of the first `limit` runaways that have no larger an input.
+pub fn runaways(
+  input: Amount,
+  largest: Amount,
+  observations: [Observation],
+  limit: Size,
+) -> List<Observation> {
+  claim every seen in result { observations.has(seen) and is_runaway(seen, input, largest) }
+  claim every i in 0..result.size {
+    every j in 0..i { result[i].job != result[j].job }
+  }
+
+  claim result.size >= limit or every seen in observations {
+    if is_runaway(seen, input, largest) {
+      any found in result { found.job == seen.job }
+    }
+  }
+
+  var found = List<Observation>()
+  for seen in observations {
+    if found.size >= limit { break }
+    if seen.input <= input
+        and seen.need.too_small() >= largest
+        and found.all(other => other.job != seen.job) {
+      found.push(seen)
+    }
+  }
+
+  found
 }

@@ -1,11 +1,14 @@
 // What one kind of job has used of one resource.
 
 import ./amount { Amount }
-import ./evidence { Observation, Shortfall, stands }
+import ./evidence { Observation, Shortfall, has_three_runaways, stands }
 import ./forecast { Model }
 import ./resource { NoSizeFits, Plan, Resource }
 
 must only panic explicitly
+
+// One or two runaways may just have leaked, and a job that's refused never runs to show otherwise.
+const runaways_to_refuse = 3
 
 pub type History {
   // There's an observation for every run, but the fit is of `jobs`, in which a retry takes the
@@ -62,25 +65,38 @@ pub fn History.plan(
 ) -> Plan fails NoSizeFits {
   claim @observations == old @observations
   claim if succeeds {
-    resource.allows(result) and clears(result.grant, input, @observations)
+    resource.allows(result) and clears(result.grant, input, resource.largest(), @observations)
   }
 
   claim if succeeds {
     result.grant > too_small and result.grant >= min(at_least, resource.largest())
   }
 
+  claim (fails NoSizeFits { reason: :seen_above(_), .. })
+    == (too_small >= resource.largest()
+      or has_three_runaways(input, resource.largest(), @observations))
+
   if @study is none {
     @study = Study { model: Model(@jobs), standing: evidence.standing(@observations) }
   }
 
   study = @study else panic("the study was just made")
-  known = max(too_small, evidence.too_small_for(input, study.standing))
-  resource.plan(study.model, input, known, at_least)
+  floor = evidence.too_small_for(input, study.standing)
+  largest = resource.largest()
+  if floor >= largest
+      and evidence.runaways(input, largest, study.standing, runaways_to_refuse).size
+        < runaways_to_refuse {
+    // The risks take no floor as known, since a runaway's earlier tries leave lower floors too.
+    return resource.plan(study.model, input, too_small, at_least: largest)
+  }
+
+  resource.plan(study.model, input, max(too_small, floor), at_least)
 }
 
-// The grant is more than whatever still stands as too small for this input or a smaller one.
-pub spec fn clears(grant: Int, input: Int, observations: [Observation]) -> Bool {
-  every seen in observations {
+// The grant is the largest size, or else more than whatever still stands as too small for this
+// input or a smaller one.
+pub spec fn clears(grant: Int, input: Int, largest: Int, observations: [Observation]) -> Bool {
+  grant == largest or every seen in observations {
     if seen.input <= input and stands(seen, observations) { grant > seen.need.too_small() }
   }
 }

@@ -40,8 +40,8 @@ NoSizes is Shown {
 // Even the largest size is too small.
 pub data NoSizeFits { resource: Text, largest: Amount, reason: Shortage }
 
-// Either this job or one with no larger an input was seen to need more than an amount, or else the
-// fit says that the job needs about this much at the very least.
+// Either this job or three with no larger an input were seen to need too much, and one of them more
+// than this amount, or else the fit says that the job needs about this much at the very least.
 pub type Shortage = seen_above(Amount) | estimated(F64)
 
 NoSizeFits is Shown {

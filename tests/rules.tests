@@ -60,8 +60,11 @@ test "while every run has run out, the only refusal is for lack of a larger size
   }))
 
   highest = runs.filter(run => run.0 <= input_size).map(run => run.1).max() else panic("one is")
-  if setup.sizes().any(size => size > highest) {
+  largest = setup.sizes().max() else panic("there is a size")
+  if largest > highest {
     expect advice.advise("job", input_size)["memory"].grant > highest
+  } else if runs.count(run => run.0 <= input_size and run.1 >= largest) < 3 {
+    expect advice.advise("job", input_size)["memory"].grant == largest
   } else {
     expect advice.advise("job", input_size) fails NoSizeFits { .. }
   }

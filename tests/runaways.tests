@@ -108,6 +108,34 @@ test "three jobs with the same input are three runaways" {
 }
 
 test "a job that's far too large is refused on an estimate" {
-  var advice = hundred_runs_then([])
+  var advice = hundred_runs_then(List.filled(each(0, 1, 2), 101))
   expect advice.plan_for(4000) fails NoSizeFits { reason: :estimated(_), .. }
+}
+
+test "a runaway's climb through the smaller sizes doesn't raise the next job's risk" {
+  var climbed = hundred_runs_then([]), direct = hundred_runs_then([101])
+  for grant in sizes {
+    climbed.report(ran_out(101, grant, is_retry: grant != sizes[0]))
+  }
+
+  expect climbed.plan_for(102) == direct.plan_for(102)
+  expect climbed.retry(ran_out(102, 1024)) == direct.retry(ran_out(102, 1024))
+
+  // That's the one runaway in 101 jobs, and the chance of a new record.
+  expect climbed.plan_for(102).risk_of_no_fit.is_near(2.0 / 102.0, 0.001)
+}
+
+test "a runaway is one job even if each retry peaks lower" {
+  var advice = hundred_runs_then([])
+  for at, peak in [19_000, 18_000, 17_000] {
+    advice.report(run_of(101, Usage { grant: largest, peak, ran_out: true }, is_retry: at > 0))
+  }
+
+  expect is_largest_alone(advice.plan_for(102))
+}
+
+test "a refused retry doesn't quote a lone runaway's need" {
+  var advice = hundred_runs_then([])
+  advice.report(ran_out(101, 50_000))
+  expect advice.retry(ran_out(102, largest)) fails NoSizeFits { reason: :seen_above(16_384), .. }
 }

@@ -6,7 +6,7 @@
 pub module
 
 import ./amount
-import ./evidence { Observation, has_three_runaways }
+import ./evidence { Observation, has_fitted, has_three_runaways }
 import ./history { History, clears }
 import ./resource as resources
 import ./run as runs
@@ -71,6 +71,12 @@ spec fn Adviser.is_seen_too_large(self, kind: Text, name: Text, input_size: Int)
     and has_three_runaways(input_size, resource.largest(), @observations(kind, name))
 }
 
+// A job of the kind, with at least as large an input, has finished within the largest size.
+spec fn Adviser.has_fitted(self, kind: Text, name: Text, input_size: Int) -> Bool {
+  @resources.get(name) is some(resource)
+    and has_fitted(input_size, resource.largest(), @observations(kind, name))
+}
+
 // Records a run, whether it finished or ran out. It may leave out resources that weren't measured.
 pub fn Adviser.report(edit self, run: Run) fails Invalid {
   claim fails
@@ -128,6 +134,10 @@ pub fn Adviser.advise(edit self, kind: Str, input_size: Amount) -> Map<Text, Pla
     (old self).is_seen_too_large(kind, name, input_size)
   }
 
+  claim if fails NoSizeFits { resource: name, reason: :estimated(_), .. } {
+    not (old self).has_fitted(kind, name, input_size)
+  }
+
   claim if succeeds {
     every name, _ in result { not (old self).is_seen_too_large(kind, name, input_size) }
   }
@@ -181,6 +191,10 @@ pub fn Adviser.retry(edit self, run: Run) -> Map<Text, Plan> fails Invalid | NoS
         and @resources.get(name) is some(resource)
         and (usage.peak > resource.largest()
           or (usage.ran_out and usage.grant >= resource.largest())))
+  }
+
+  claim if fails NoSizeFits { resource: name, reason: :estimated(_), .. } {
+    not (old self).has_fitted(run.kind, name, run.input_size)
   }
 
   claim if succeeds {

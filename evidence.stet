@@ -41,6 +41,11 @@ pub fn standing(observations: [Observation]) -> List<Observation> {
 
   claim every seen in result { observations.has(seen) and stands(seen, observations) }
 
+  // A finished run is only left out for one that took on as large an input with less.
+  claim every seen in observations {
+    if seen.need is :exactly(peak) { has_fitted(seen.input, peak, result) }
+  }
+
   // In this order, whatever could overturn an observation comes before it.
   ordered = observations.sorted_by(seen => (-seen.input, Int(seen.need.too_small())))
   var kept = List<Observation>(), most_frugal: Observation? = none
@@ -52,7 +57,11 @@ pub fn standing(observations: [Observation]) -> List<Observation> {
     }
 
     invariant if most_frugal is some(frugal) {
-      ordered[..at].has(frugal) and frugal.need is :exactly(_)
+      ordered[..at].has(frugal) and kept.has(frugal) and frugal.need is :exactly(_)
+    }
+
+    invariant every other in ordered[..at] {
+      if other.need is :exactly(peak) { has_fitted(other.input, peak, kept) }
     }
 
     invariant every other in ordered[..at] {
@@ -82,6 +91,19 @@ pub fn too_small_for(input: Amount, observations: [Observation]) -> Shortfall {
   }
 
   largest
+}
+
+// A job with at least this input finished within this size.
+pub spec fn has_fitted(input: Int, size: Int, observations: [Observation]) -> Bool {
+  any seen in observations {
+    seen.input >= input and seen.need is :exactly(peak) and peak <= size
+  }
+}
+
+pub fn any_fitted(input: Amount, size: Amount, observations: [Observation]) -> Bool {
+  claim result == has_fitted(input, size, observations)
+
+  observations.any(seen => seen.input >= input and seen.need is :exactly(peak) and peak <= size)
 }
 
 // A runaway is a job that needed more than the largest size. This run shows one, with no larger an

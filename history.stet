@@ -1,7 +1,7 @@
 // What one kind of job has used of one resource.
 
 import ./amount { Amount }
-import ./evidence { Observation, Shortfall, has_three_runaways, stands }
+import ./evidence { Observation, Shortfall, has_fitted, has_three_runaways, stands }
 import ./forecast { Model }
 import ./resource { NoSizeFits, Plan, Resource }
 
@@ -27,7 +27,11 @@ type Study { model: Model, standing: List<Observation> }
 spec fn Study.is_of(self, observations: [Observation]) -> Bool {
   (every seen in observations {
     if stands(seen, observations) { @standing.has(seen) }
-  }) and every seen in @standing { observations.has(seen) and stands(seen, observations) }
+  })
+    and (every seen in @standing { observations.has(seen) and stands(seen, observations) })
+    and every seen in observations {
+      if seen.need is :exactly(peak) { has_fitted(seen.input, peak, @standing) }
+    }
 }
 
 pub fn History.new(first: Observation) -> History {
@@ -76,6 +80,10 @@ pub fn History.plan(
     == (too_small >= resource.largest()
       or has_three_runaways(input, resource.largest(), @observations))
 
+  claim if fails NoSizeFits { reason: :estimated(_), .. } {
+    not has_fitted(input, resource.largest(), @observations)
+  }
+
   if @study is none {
     @study = Study { model: Model(@jobs), standing: evidence.standing(@observations) }
   }
@@ -83,14 +91,15 @@ pub fn History.plan(
   study = @study else panic("the study was just made")
   floor = evidence.too_small_for(input, study.standing)
   largest = resource.largest()
+  fitted = evidence.any_fitted(input, largest, study.standing)
   if floor >= largest
       and evidence.runaways(input, largest, study.standing, runaways_to_refuse).size
         < runaways_to_refuse {
     // The risks take no floor as known, since a runaway's earlier tries leave lower floors too.
-    return resource.plan(study.model, input, too_small, at_least: largest)
+    return resource.plan(study.model, input, too_small, largest, fitted)
   }
 
-  resource.plan(study.model, input, max(too_small, floor), at_least)
+  resource.plan(study.model, input, max(too_small, floor), at_least, fitted)
 }
 
 // The grant is the largest size, or else more than whatever still stands as too small for this

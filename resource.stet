@@ -89,26 +89,28 @@ pub spec fn Resource.allows(self, plan: Plan) -> Bool {
 }
 
 // Returns the cheapest plan for a job that's known to need more than `too_small`. Its grant is no
-// less than `at_least`, if there's a size that large.
+// less than `at_least`, if there's a size that large. If `has_fitted`, as large a job has finished
+// within the largest size, which outweighs any estimate.
 internal fn Resource.plan(
   self,
   model: Model,
   input: Amount,
   too_small: Shortfall,
   at_least: Amount = 0,
+  has_fitted: Bool = false,
 ) -> Plan fails NoSizeFits {
   claim if succeeds { @allows(result) and result.grant > too_small }
   claim if succeeds { result.grant >= min(at_least, @largest()) }
   claim fails
     == (too_small >= @largest()
-      or (model.least_need(input) is some(need) and need > F64(@largest())))
+      or (not has_fitted and model.least_need(input) is some(need) and need > F64(@largest())))
 
   largest = @largest()
   if too_small >= largest {
     fail NoSizeFits { resource: @name, largest, reason: :seen_above(too_small) }
   }
 
-  if model.least_need(input) is some(need) and need > F64(largest) {
+  if not has_fitted and model.least_need(input) is some(need) and need > F64(largest) {
     fail NoSizeFits { resource: @name, largest, reason: :estimated(need) }
   }
 

@@ -7,7 +7,7 @@ pub module
 
 import ./amount
 import ./evidence { Observation, has_fitted, has_three_runaways }
-import ./history { History, clears }
+import ./history { Answer, History, Runs, clears }
 import ./resource as resources
 import ./run as runs
 
@@ -61,8 +61,23 @@ pub fn Adviser.new(offered: [Resource]) -> Adviser fails Invalid {
   Adviser { resources: by_name, histories: Map() }
 }
 
+spec fn Adviser.runs(self, kind: Text, name: Text) -> Runs? { @histories.get((kind, name))?.runs }
+
 spec fn Adviser.observations(self, kind: Text, name: Text) -> [Observation] {
-  if @histories.get((kind, name)) is some(history) { history.observations } else { [] }
+  if @runs(kind, name) is some(runs) { runs.observations } else { [] }
+}
+
+// What a new fit of the kind's runs would advise for one resource.
+spec fn Adviser.fresh_advice(self, kind: Text, name: Text, input_size: Amount) -> Answer? {
+  (try @runs(kind, name)).answer(try @resources.get(name), input_size, -1, 0)
+}
+
+// The same for a retry, which has only its own run to go by if the kind has no others.
+spec fn Adviser.fresh_retry(self, run: Run, name: Text) -> Answer? {
+  usage = try run.usage.get(name)
+  seen = run.observe(usage, [])
+  runs = @runs(run.kind, name) else Runs(seen)
+  runs.answer(try @resources.get(name), run.input_size, seen.need.too_small(), usage.grant)
 }
 
 // Three jobs of the kind, with no larger an input, still stand as needing more than any size.
@@ -98,7 +113,7 @@ pub fn Adviser.report(edit self, run: Run) fails Invalid {
   @check(run)
   for name, usage in run.usage {
     if edit @histories.get((run.kind, name)) is some(history) {
-      history.add(run.observe(usage, history.observations), run.is_retry)
+      history.add(run.observe(usage, history.runs.observations), run.is_retry)
     } else {
       @histories[(run.kind, name)] = History(run.observe(usage, []))
     }
@@ -119,7 +134,7 @@ pub fn Adviser.advise(edit self, kind: Str, input_size: Amount) -> Map<Text, Pla
     fails NoRuns | NoSizeFits {
   claim identical(@resources, old @resources)
   claim every key: (Text, Text) {
-    @observations(key.0, key.1) == (old self).observations(key.0, key.1)
+    identical(@runs(key.0, key.1), (old self).runs(key.0, key.1))
   }
 
   claim if succeeds {
@@ -146,6 +161,19 @@ pub fn Adviser.advise(edit self, kind: Str, input_size: Amount) -> Map<Text, Pla
     every name, _ in @resources { result.has(name) == (old @histories).has((kind, name)) }
   }
 
+  // Each plan or refusal is the one that a new fit of this kind's runs would give.
+  claim if succeeds {
+    every name, plan in result {
+      (old self).fresh_advice(kind, name, input_size) is some(:plan(fresh))
+        and identical(fresh, plan)
+    }
+  }
+
+  claim if fails NoSizeFits(refusal) {
+    (old self).fresh_advice(kind, refusal.resource, input_size) is some(:refusal(fresh))
+      and identical(fresh, refusal)
+  }
+
   var plans = Map<Text, Plan>()
   for name, resource in @resources {
     invariant every planned, _ in plans { (old @histories).has((kind, planned)) }
@@ -166,7 +194,7 @@ pub fn Adviser.advise(edit self, kind: Str, input_size: Amount) -> Map<Text, Pla
 pub fn Adviser.retry(edit self, run: Run) -> Map<Text, Plan> fails Invalid | NoSizeFits {
   claim identical(@resources, old @resources)
   claim every key: (Text, Text) {
-    @observations(key.0, key.1) == (old self).observations(key.0, key.1)
+    identical(@runs(key.0, key.1), (old self).runs(key.0, key.1))
   }
 
   claim if succeeds {
@@ -201,6 +229,18 @@ pub fn Adviser.retry(edit self, run: Run) -> Map<Text, Plan> fails Invalid | NoS
     every name, _ in run.usage {
       not (old self).is_seen_too_large(run.kind, name, run.input_size)
     }
+  }
+
+  // Each plan or refusal is the one that a new fit of this kind's runs would give.
+  claim if succeeds {
+    every name, plan in result {
+      (old self).fresh_retry(run, name) is some(:plan(fresh)) and identical(fresh, plan)
+    }
+  }
+
+  claim if fails NoSizeFits(refusal) {
+    (old self).fresh_retry(run, refusal.resource) is some(:refusal(fresh))
+      and identical(fresh, refusal)
   }
 
   @check(run)

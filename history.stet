@@ -11,18 +11,27 @@ must only panic explicitly
 const runaways_to_refuse = 3
 
 pub type History {
-  // There's an observation for every run, but the fit is of `jobs`, in which a retry takes the
-  // place of the run before it. Otherwise a job would count once for each try, and large jobs would
-  // look commoner than they are.
-  pub readonly observations: List<Observation>,
-  jobs: List<Observation>,
+  pub readonly runs: Runs,
   // This is made when it's first needed, and dropped by the next report.
   study: Study?,
 }
+  claim if @study is some(study) { study.is_of(@runs.observations) }
+  // A kept study is never stale.
+  claim if @study is some(study) { identical(study, Study(@runs)) }
+
+// There's an observation for every run, but the fit is of `jobs`, in which a retry takes the place
+// of the run before it. Otherwise a job would count once for each try, and large jobs would look
+// commoner than they are.
+pub type Runs { pub readonly observations: List<Observation>, pub readonly jobs: List<Observation> }
   claim @jobs.size > 0
-  claim if @study is some(study) { study.is_of(@observations) }
 
 type Study { model: Model, standing: List<Observation> }
+
+fn Study.new(runs: Runs) -> Study {
+  claim result.is_of(runs.observations)
+
+  Study { model: Model(runs.jobs), standing: evidence.standing(runs.observations) }
+}
 
 spec fn Study.is_of(self, observations: [Observation]) -> Bool {
   (every seen in observations {
@@ -35,15 +44,25 @@ spec fn Study.is_of(self, observations: [Observation]) -> Bool {
 }
 
 pub fn History.new(first: Observation) -> History {
+  claim identical(result.runs, Runs(first))
+
+  History { runs: Runs(first), study: none }
+}
+
+pub fn Runs.new(first: Observation) -> Runs {
   claim result.observations == [first]
 
-  History { observations: [first], jobs: [first], study: none }
+  Runs { observations: [first], jobs: [first] }
 }
 
 pub fn History.add(edit self, seen: Observation, is_retry: Bool) {
-  claim @observations == old @observations + [seen]
+  claim @runs.observations == old @runs.observations + [seen]
 
   @study = none
+  @runs.add(seen, is_retry)
+}
+
+fn Runs.add(edit self, seen: Observation, is_retry: Bool) {
   @observations.push(seen)
   if is_retry and @jobs.find_last_where(earlier => supersedes(seen, earlier)) is some(at) {
     @jobs[at] = seen
@@ -67,9 +86,21 @@ pub fn History.plan(
   too_small: Shortfall = -1,
   at_least: Amount = 0,
 ) -> Plan fails NoSizeFits {
-  claim @observations == old @observations
+  spec observations = old @runs.observations
+  spec fresh = (old @runs).answer(resource, input, too_small, at_least)
+
+  claim identical(@runs, old @runs)
+  claim if fails NoSizeFits(refusal) {
+    refusal.resource == resource.name and refusal.largest == resource.largest()
+  }
+
+  claim if succeeds { fresh is some(:plan(plan)) and identical(plan, result) }
+  claim if fails NoSizeFits(refusal) {
+    fresh is some(:refusal(other)) and identical(other, refusal)
+  }
+
   claim if succeeds {
-    resource.allows(result) and clears(result.grant, input, resource.largest(), @observations)
+    resource.allows(result) and clears(result.grant, input, resource.largest(), observations)
   }
 
   claim if succeeds {
@@ -78,28 +109,82 @@ pub fn History.plan(
 
   claim (fails NoSizeFits { reason: :seen_above(_), .. })
     == (too_small >= resource.largest()
-      or has_three_runaways(input, resource.largest(), @observations))
+      or has_three_runaways(input, resource.largest(), observations))
 
   claim if fails NoSizeFits { reason: :estimated(_), .. } {
-    not has_fitted(input, resource.largest(), @observations)
+    not has_fitted(input, resource.largest(), observations)
   }
 
-  if @study is none {
-    @study = Study { model: Model(@jobs), standing: evidence.standing(@observations) }
-  }
-
+  if @study is none { @study = Study(@runs) }
   study = @study else panic("the study was just made")
-  floor = evidence.too_small_for(input, study.standing)
-  largest = resource.largest()
-  fitted = evidence.any_fitted(input, largest, study.standing)
-  if floor >= largest
-      and evidence.runaways(input, largest, study.standing, runaways_to_refuse).size
-        < runaways_to_refuse {
-    // The risks take no floor as known, since a runaway's earlier tries leave lower floors too.
-    return resource.plan(study.model, input, too_small, largest, fitted)
+  study.plan(resource, input, too_small, at_least)
+}
+
+pub type Answer = plan(Plan) | refusal(NoSizeFits)
+
+// What these runs alone give, with nothing kept from an earlier call. Proofs about callers only
+// need to know that the same runs give the same answer, so it's opaque.
+pub spec fn Runs.answer(
+  self,
+  resource: Resource,
+  input: Amount,
+  too_small: Shortfall,
+  at_least: Amount,
+) -> Answer? {
+  opaque
+
+  @work_out(resource, input, too_small, at_least)
+}
+
+// It's optional only because a proof takes a call that doesn't return as none.
+fn Runs.work_out(
+  self,
+  resource: Resource,
+  input: Amount,
+  too_small: Shortfall,
+  at_least: Amount,
+) -> Answer? {
+  plan = Study(self).plan(resource, input, too_small, at_least) catch refusal {
+    return :refusal(refusal)
   }
 
-  resource.plan(study.model, input, max(too_small, floor), at_least, fitted)
+  :plan(plan)
+}
+
+fn Study.plan(
+  self,
+  resource: Resource,
+  input: Amount,
+  too_small: Shortfall,
+  at_least: Amount,
+) -> Plan fails NoSizeFits {
+  floor = evidence.too_small_for(input, @standing)
+  largest = resource.largest()
+  fitted = evidence.any_fitted(input, largest, @standing)
+  if floor >= largest and not @has_three_runaways(input, largest) {
+    // The risks take no floor as known, since a runaway's earlier tries leave lower floors too.
+    return resource.plan(@model, input, too_small, largest, fitted)
+  }
+
+  resource.plan(@model, input, max(too_small, floor), at_least, fitted)
+}
+
+fn Study.has_three_runaways(self, input: Amount, largest: Amount) -> Bool {
+  claim every observations: List<Observation> {
+    if @is_of(observations) { result == has_three_runaways(input, largest, observations) }
+  }
+
+  found = evidence.runaways(input, largest, @standing, runaways_to_refuse)
+  prove if found.size >= 3 {
+    found[0].job != found[1].job
+      and found[0].job != found[2].job
+      and found[1].job != found[2].job
+      and @standing.has(found[0])
+      and @standing.has(found[1])
+      and @standing.has(found[2])
+  }
+
+  found.size >= runaways_to_refuse
 }
 
 // The grant is the largest size, or else more than whatever still stands as too small for this

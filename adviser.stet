@@ -48,12 +48,25 @@ pub type Adviser { resources: Map<Text, Resource>, histories: Map<(Text, Text), 
   claim every name, resource in @resources { resource.name == name }
 
 pub fn Adviser.new(offered: [Resource]) -> Adviser fails Invalid {
+  claim fails == any i in 0..offered.size {
+    any j in 0..i { offered[i].name == offered[j].name }
+  }
+
   claim if succeeds {
     every name, resource in result.resources { resource.name == name and offered.has(resource) }
   }
 
+  claim if succeeds {
+    result.histories.is_empty()
+      and every resource in offered { result.resources.get(resource.name) == resource }
+  }
+
   var by_name = Map<Text, Resource>()
-  for resource in offered {
+  for at, resource in offered {
+    invariant every name, _ in by_name {
+      any j in 0..at { offered[j].name == name }
+    }
+
     if by_name.has(resource.name) { fail :duplicate_resource(resource.name) }
     by_name[resource.name] = resource
   }
@@ -161,6 +174,8 @@ pub fn Adviser.advise(edit self, kind: Str, input_size: Amount) -> Map<Text, Pla
     every name, _ in @resources { result.has(name) == (old @histories).has((kind, name)) }
   }
 
+  claim (fails NoRuns) == every name, _ in @resources { (old self).runs(kind, name) is none }
+
   // Each plan or refusal is the one that a new fit of this kind's runs would give.
   claim if succeeds {
     every name, plan in result {
@@ -230,6 +245,14 @@ pub fn Adviser.retry(edit self, run: Run) -> Map<Text, Plan> fails Invalid | NoS
       not (old self).is_seen_too_large(run.kind, name, run.input_size)
     }
   }
+
+  claim if succeeds {
+    every name, _ in result { run.usage.has(name) }
+  }
+
+  claim (fails Invalid)
+    == ((every _, usage in run.usage { not usage.ran_out })
+      or any name, _ in run.usage { not @resources.has(name) })
 
   // Each plan or refusal is the one that a new fit of this kind's runs would give.
   claim if succeeds {

@@ -68,6 +68,10 @@ pub fn Resource.new(
     result.name == name and every size: Amount { result.sizes.has(size) == sizes.has(size) }
   }
 
+  claim if succeeds {
+    result.lost_percent == lost_percent and result.failure_penalty == failure_penalty
+  }
+
   if sizes.is_empty() { fail NoSizes { resource: name } }
   var rising = sizes.sorted()
   rising.dedup()

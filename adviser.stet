@@ -5,9 +5,11 @@
 
 pub module
 
+part kinds
+
 import ./amount
 import ./evidence { Observation, has_fitted, has_three_runaways }
-import ./history { Answer, History, Runs, clears }
+import ./history { Answer, History, Runs, clears, jobs_after }
 import ./resource as resources
 import ./run as runs
 
@@ -80,6 +82,10 @@ spec fn Adviser.observations(self, kind: Text, name: Text) -> [Observation] {
   if @runs(kind, name) is some(runs) { runs.observations } else { [] }
 }
 
+spec fn Adviser.jobs(self, kind: Text, name: Text) -> [Observation] {
+  if @runs(kind, name) is some(runs) { runs.jobs } else { [] }
+}
+
 // What a new fit of the kind's runs would advise for one resource.
 spec fn Adviser.fresh_advice(self, kind: Text, name: Text, input_size: Amount) -> Answer? {
   (try @runs(kind, name)).answer(try @resources.get(name), input_size, -1, 0)
@@ -119,8 +125,19 @@ pub fn Adviser.report(edit self, run: Run) fails Invalid {
     }
   }
 
+  claim if succeeds {
+    every name, usage in run.usage {
+      @jobs(run.kind, name) == jobs_after(
+        (old self).jobs(run.kind, name),
+        run.observe(usage, (old self).observations(run.kind, name)),
+        run.is_retry,
+      )
+    }
+  }
+
   claim every key: (Text, Text) {
-    key.0 == run.kind or identical(@histories.get(key), (old @histories).get(key))
+    (key.0 == run.kind and run.usage.has(key.1))
+      or identical(@histories.get(key), (old @histories).get(key))
   }
 
   @check(run)
@@ -187,6 +204,13 @@ pub fn Adviser.advise(edit self, kind: Str, input_size: Amount) -> Map<Text, Pla
   claim if fails NoSizeFits(refusal) {
     (old self).fresh_advice(kind, refusal.resource, input_size) is some(:refusal(fresh))
       and identical(fresh, refusal)
+  }
+
+  // If several resources are too small, the first is named.
+  claim if fails NoSizeFits(refusal) {
+    @resources.position(refusal.resource) is some(at) and every earlier in 0..at {
+      (old self).fresh_advice(kind, @resources.key_at(earlier), input_size) is not some(:refusal(_))
+    }
   }
 
   var plans = Map<Text, Plan>()
@@ -264,6 +288,13 @@ pub fn Adviser.retry(edit self, run: Run) -> Map<Text, Plan> fails Invalid | NoS
   claim if fails NoSizeFits(refusal) {
     (old self).fresh_retry(run, refusal.resource) is some(:refusal(fresh))
       and identical(fresh, refusal)
+  }
+
+  // If several resources are too small, the run's first is named.
+  claim if fails NoSizeFits(refusal) {
+    run.usage.position(refusal.resource) is some(at) and every earlier in 0..at {
+      (old self).fresh_retry(run, run.usage.key_at(earlier)) is not some(:refusal(_))
+    }
   }
 
   @check(run)

@@ -98,6 +98,12 @@ test "kinds are kept apart" {
   expect adviser.advise("align", 50) == before
 }
 
+test "a retry of a new kind borrows nothing from another" {
+  var busy = trained(), empty = new_adviser()
+  run = Run { ..run_of(1000, killed(512), fitted(10, 3)), kind: "sort" }
+  expect busy.retry(run) == empty.retry(run)
+}
+
 test "mistakes are refused" {
   expect Adviser([Resource("a", [1]), Resource("a", [2])]) fails :duplicate_resource("a")
   var adviser = Adviser([Resource("memory", doublings)])

@@ -50,13 +50,14 @@ pub fn History.new(first: Observation) -> History {
 }
 
 pub fn Runs.new(first: Observation) -> Runs {
-  claim result.observations == [first]
+  claim result.observations == [first] and result.jobs == [first]
 
   Runs { observations: [first], jobs: [first] }
 }
 
 pub fn History.add(edit self, seen: Observation, is_retry: Bool) {
   claim @runs.observations == old @runs.observations + [seen]
+  claim @runs.jobs == jobs_after(old @runs.jobs, seen, is_retry)
 
   @study = none
   @runs.add(seen, is_retry)
@@ -69,6 +70,18 @@ fn Runs.add(edit self, seen: Observation, is_retry: Bool) {
   } else {
     @jobs.push(seen)
   }
+}
+
+// A retry replaces the latest stopped run with its input whose limit it confirms. Any other run is
+// one more job.
+pub spec fn jobs_after(jobs: [Observation], seen: Observation, is_retry: Bool) -> [Observation] {
+  opaque
+
+  repeated = jobs.find_last_where(job => {
+    job.input == seen.input and job.need is :more_than(limit) and seen.need.too_small() >= limit
+  })
+
+  if is_retry and repeated is some(at) { jobs.with_item_at(at, seen) } else { jobs + [seen] }
 }
 
 // A retry stands in for an earlier run only if it confirms that run's limit, so no limit is lost.

@@ -105,10 +105,24 @@ spec fn Adviser.is_seen_too_large(self, kind: Text, name: Text, input_size: Int)
     and has_three_runaways(input_size, resource.largest(), @observations(kind, name))
 }
 
-// A job of the kind, with at least as large an input, has finished within the largest size.
-spec fn Adviser.has_fitted(self, kind: Text, name: Text, input_size: Int) -> Bool {
+// The fit of the kind's runs puts the least that this job could need above the largest size.
+spec fn Adviser.is_hopeless(self, kind: Text, name: Text, input_size: Amount) -> Bool {
   @resources.get(name) is some(resource)
-    and has_fitted(input_size, resource.largest(), @observations(kind, name))
+    and @runs(kind, name) is some(runs)
+    and runs.is_hopeless(input_size, resource.largest())
+}
+
+spec fn Adviser.estimate(self, kind: Text, name: Text, input_size: Amount) -> F64? {
+  (try @runs(kind, name)).estimate(input_size)
+}
+
+// However wrong the fit is, it can refuse a job only if some run of the kind has finished, and none
+// with as large an input has done so within the largest size.
+spec fn Adviser.may_estimate(self, kind: Text, name: Text, input_size: Int) -> Bool {
+  @resources.get(name) is some(resource)
+    and @runs(kind, name) is some(runs)
+    and runs.any_finished()
+    and not has_fitted(input_size, resource.largest(), runs.observations)
 }
 
 // Records a run, whether it finished or ran out. It may leave out resources that weren't measured.
@@ -179,12 +193,17 @@ pub fn Adviser.advise(edit self, kind: Str, input_size: Amount) -> Map<Text, Pla
     (old self).is_seen_too_large(kind, name, input_size)
   }
 
-  claim if fails NoSizeFits { resource: name, reason: :estimated(_), .. } {
-    not (old self).has_fitted(kind, name, input_size)
+  claim if fails NoSizeFits { resource: name, reason: :estimated(need), .. } {
+    (old self).is_hopeless(kind, name, input_size)
+      and (old self).estimate(kind, name, input_size) == need
+      and (old self).may_estimate(kind, name, input_size)
   }
 
   claim if succeeds {
-    every name, _ in result { not (old self).is_seen_too_large(kind, name, input_size) }
+    every name, _ in result {
+      not (old self).is_seen_too_large(kind, name, input_size)
+        and not (old self).is_hopeless(kind, name, input_size)
+    }
   }
 
   claim if succeeds {
@@ -260,13 +279,16 @@ pub fn Adviser.retry(edit self, run: Run) -> Map<Text, Plan> fails Invalid | NoS
           or (usage.ran_out and usage.grant >= resource.largest())))
   }
 
-  claim if fails NoSizeFits { resource: name, reason: :estimated(_), .. } {
-    not (old self).has_fitted(run.kind, name, run.input_size)
+  claim if fails NoSizeFits { resource: name, reason: :estimated(need), .. } {
+    (old self).is_hopeless(run.kind, name, run.input_size)
+      and (old self).estimate(run.kind, name, run.input_size) == need
+      and (old self).may_estimate(run.kind, name, run.input_size)
   }
 
   claim if succeeds {
     every name, _ in run.usage {
       not (old self).is_seen_too_large(run.kind, name, run.input_size)
+        and not (old self).is_hopeless(run.kind, name, run.input_size)
     }
   }
 
@@ -301,6 +323,12 @@ pub fn Adviser.retry(edit self, run: Run) -> Map<Text, Plan> fails Invalid | NoS
   if not run.ran_out() { fail Invalid.nothing_ran_out }
   var plans = Map<Text, Plan>()
   for name, usage in run.usage {
+    // This makes the proof of which resource is named much quicker.
+    invariant every at in 0..run.usage.size {
+      _rest.has(run.usage.key_at(at))
+        or (old self).fresh_retry(run, run.usage.key_at(at)) is some(:plan(_))
+    }
+
     resource = @resources.get(name) else panic("the run's resources were checked")
     seen = run.observe(usage, [])
     var this_run_alone = History(seen)

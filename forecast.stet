@@ -17,6 +17,7 @@ data Coverage { smallest: Amount, largest: Amount, rate_doubt: F64 } where small
 
 pub fn Model.new(observations: [Observation]) -> Model {
   require observations.size > 0
+  claim if observations.all(seen => seen.need is :more_than(_)) { result.has_only_limits() }
 
   line = trend.fit(observations)
   finished = observations.filter(seen => seen.need is :exactly(_))
@@ -35,6 +36,8 @@ pub fn Model.new(observations: [Observation]) -> Model {
     },
   }
 }
+
+pub spec fn Model.has_only_limits(self) -> Bool { @residuals.has_no_lowest() }
 
 fn coverage_of(observations: [Observation], line: Trend) -> Coverage {
   require observations.size > 0
@@ -99,6 +102,8 @@ fn Model.risk_around(self, center: F64, width: F64, size: Int) -> F64 {
 // Returns what the most frugal run so far would have needed for this input, on the most hopeful
 // line. Returns none if no run has finished, since limits alone are no ground for an estimate.
 pub fn Model.least_need(self, input: Amount) -> F64? {
+  claim if @has_only_limits() { result is none }
+
   error = try @residuals.lowest()
   (@line_range(input).0 + error * @trend.width(input)).round()
 }

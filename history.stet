@@ -16,6 +16,7 @@ pub type History {
   study: Study?,
 }
   claim if @study is some(study) { study.is_of(@runs.observations) }
+  claim if @study is some(study) and not @runs.any_finished() { study.model.has_only_limits() }
   // A kept study is never stale.
   claim if @study is some(study) { identical(study, Study(@runs)) }
 
@@ -24,11 +25,23 @@ pub type History {
 // commoner than they are.
 pub type Runs { pub readonly observations: List<Observation>, pub readonly jobs: List<Observation> }
   claim @jobs.size > 0
+  // The fit sees only real runs, and loses no finished run and no limit.
+  claim every job in @jobs { @observations.has(job) }
+  claim every seen in @observations {
+    if seen.need is :exactly(_) {
+      @jobs.has(seen)
+    } else {
+      any job in @jobs {
+        job.input == seen.input and job.need.too_small() >= seen.need.too_small()
+      }
+    }
+  }
 
 type Study { model: Model, standing: List<Observation> }
 
 fn Study.new(runs: Runs) -> Study {
   claim result.is_of(runs.observations)
+  claim if not runs.any_finished() { result.model.has_only_limits() }
 
   Study { model: Model(runs.jobs), standing: evidence.standing(runs.observations) }
 }
@@ -124,44 +137,19 @@ pub fn History.plan(
     == (too_small >= resource.largest()
       or has_three_runaways(input, resource.largest(), observations))
 
-  claim if fails NoSizeFits { reason: :estimated(_), .. } {
-    not has_fitted(input, resource.largest(), observations)
+  claim if fails NoSizeFits { reason: :estimated(need), .. } {
+    @runs.is_hopeless(input, resource.largest()) and @runs.estimate(input) == need
   }
+
+  claim if fails NoSizeFits { reason: :estimated(_), .. } {
+    @runs.any_finished() and not has_fitted(input, resource.largest(), observations)
+  }
+
+  claim if succeeds { not @runs.is_hopeless(input, resource.largest()) }
 
   if @study is none { @study = Study(@runs) }
   study = @study else panic("the study was just made")
   study.plan(resource, input, too_small, at_least)
-}
-
-pub type Answer = plan(Plan) | refusal(NoSizeFits)
-
-// What these runs alone give, with nothing kept from an earlier call. Proofs about callers only
-// need to know that the same runs give the same answer, so it's opaque.
-pub spec fn Runs.answer(
-  self,
-  resource: Resource,
-  input: Amount,
-  too_small: Shortfall,
-  at_least: Amount,
-) -> Answer? {
-  opaque
-
-  @work_out(resource, input, too_small, at_least)
-}
-
-// It's optional only because a proof takes a call that doesn't return as none.
-fn Runs.work_out(
-  self,
-  resource: Resource,
-  input: Amount,
-  too_small: Shortfall,
-  at_least: Amount,
-) -> Answer? {
-  plan = Study(self).plan(resource, input, too_small, at_least) catch refusal {
-    return :refusal(refusal)
-  }
-
-  :plan(plan)
 }
 
 fn Study.plan(
@@ -206,4 +194,55 @@ pub spec fn clears(grant: Int, input: Int, largest: Int, observations: [Observat
   grant == largest or every seen in observations {
     if seen.input <= input and stands(seen, observations) { grant > seen.need.too_small() }
   }
+}
+
+pub type Answer = plan(Plan) | refusal(NoSizeFits)
+
+// What these runs alone give, with nothing kept from an earlier call. Proofs about callers only
+// need to know that the same runs give the same answer, so it's opaque.
+pub spec fn Runs.answer(
+  self,
+  resource: Resource,
+  input: Amount,
+  too_small: Shortfall,
+  at_least: Amount,
+) -> Answer? {
+  opaque
+
+  @work_out(resource, input, too_small, at_least)
+}
+
+// It's optional only because a proof takes a call that doesn't return as none.
+fn Runs.work_out(
+  self,
+  resource: Resource,
+  input: Amount,
+  too_small: Shortfall,
+  at_least: Amount,
+) -> Answer? {
+  plan = Study(self).plan(resource, input, too_small, at_least) catch refusal {
+    return :refusal(refusal)
+  }
+
+  :plan(plan)
+}
+
+pub spec fn Runs.any_finished(self) -> Bool {
+  any seen in @observations { seen.need is :exactly(_) }
+}
+
+// The least that a new fit of these runs says a job with this input could need.
+pub spec fn Runs.estimate(self, input: Amount) -> F64? {
+  opaque
+
+  @least_need(input)
+}
+
+fn Runs.least_need(self, input: Amount) -> F64? { Study(self).model.least_need(input) }
+
+// The estimate is above the largest size, and no job with as large an input has fitted in that.
+pub spec fn Runs.is_hopeless(self, input: Amount, largest: Amount) -> Bool {
+  @estimate(input) is some(need)
+    and need > F64(largest)
+    and not has_fitted(input, largest, @observations)
 }

@@ -1,6 +1,8 @@
 // Tests when a job is refused on an estimate. A refused job never runs, so a wrong refusal lasts.
 
-import adviser { Adviser, Amount, Resource, Run, Usage }
+import random
+
+import adviser { Adviser, Amount, Invalid, NoRuns, NoSizeFits, Plan, Resource, Run, Usage }
 
 const largest: Amount = 16_384
 
@@ -28,4 +30,86 @@ test "a job isn't refused on an estimate once one with a larger input has fitted
   input = each(0, 10, 90)
   expect advice.advise("job", input) succeeds
   expect advice.retry(ran_out(input, 1024)) succeeds
+}
+
+// Returns the estimate on which first advice is refused, and expects the same of a retry.
+fn Adviser.estimate_against(edit self, input_size: Amount) -> F64? {
+  first = estimate_in(() => @advise("job", input_size) catch NoRuns(_) { panic("a job has run") })
+  again = estimate_in(() => @retry(ran_out(input_size, 0)) catch Invalid(_) { panic("it ran out") })
+  expect first == again
+  first
+}
+
+fn estimate_in(ask: fn() -> Map<Text, Plan> fails NoSizeFits) -> F64? {
+  _ = ask() catch refusal {
+    :estimated(need) = refusal.reason else panic("no test here has three runaways")
+    return need
+  }
+
+  none
+}
+
+// At most two runs are above the largest size, so only an estimate can refuse.
+test "with one input, the estimate is the most frugal run that finished" (seed: u32) {
+  var rng = random.new(seed)
+  peaks =
+    List.filled_by(rng.between(1, 2), _ => Amount(largest + rng.between(-2, 2) * rng.below(3)))
+  var advice = after_finishing(peaks.map(peak => (Amount(50), peak)))
+  for _ in 0..rng.below(20) { advice.report(ran_out(50, rng.below(largest))) }
+
+  least = peaks.min() else panic("there is a peak")
+  expected = if least > largest { F64(least) } else { none }
+  expect advice.estimate_against(50) == expected and advice.estimate_against(5000) == expected
+}
+
+test "on an exact line, a job that fits is never refused, and one that's far too large is" (
+  seed: u32,
+) {
+  var rng = random.new(seed)
+  base = rng.below(2000)
+  rate = rng.between(20, 100)
+  count = rng.between(1, 40)
+  var advice = after_finishing(List.filled_by(count, i => {
+    input = Amount(100 * (i + 1) / count)
+    (input, Amount(base + rate * input))
+  }))
+
+  last_to_fit = (largest - base) / rate
+  for input in [0, 100, rng.below(last_to_fit), last_to_fit] {
+    expect advice.estimate_against(input) is none
+  }
+
+  // An estimate is the least that the job could need, and two runs don't fix a slope.
+  estimate = advice.estimate_against(2 * last_to_fit)
+  if estimate is some(need) { expect need <= F64(base + rate * 2 * last_to_fit) }
+  if count <= 2 { expect estimate is none }
+  if count >= 10 { expect estimate is not none }
+}
+
+// Need is 1000 + 10 * input, give or take a fifth, and the inputs are below 1000.
+fn after_noisy_runs(seed: Int, fewest: Size, most: Size) -> Adviser {
+  var rng = random.new(seed)
+  after_finishing(List.filled_by(rng.between(fewest, most), _ => {
+    input = Amount(rng.below(1000))
+    (input, Amount((1000 + 10 * input) * rng.between(80, 120) / 100))
+  }))
+}
+
+// A sample can look steeper than the truth by luck, so this counts the errors over many. With 20 to
+// 60 runs, seed 2 is such a sample: it passes for a square.
+test "among noisy runs, an estimate is seldom wrong" {
+  set_time_limit(120s)
+  (fewest, most, even_limit, hopeless_limit) = each((3, 9, 45, 24), (20, 60, 3, 12))
+
+  // Every job with input 1265 fits, half of those with input 1538 do, and none with input 5000.
+  var sure_refused = 0, even_refused = 0, hopeless_planned = 0
+  for seed in 0..300 {
+    var advice = after_noisy_runs(seed, fewest, most)
+    if advice.estimate_against(1265) is not none { sure_refused += 1 }
+    if advice.estimate_against(1538) is not none { even_refused += 1 }
+    if advice.estimate_against(5000) is none { hopeless_planned += 1 }
+  }
+
+  expect sure_refused <= 3 and even_refused <= even_limit
+  expect hopeless_planned <= hopeless_limit
 }

@@ -56,11 +56,15 @@ fn floors(tries: [Try], input: Amount) -> List<Try> {
   )
 }
 
-type Answer = plan(Plan) | seen | estimated
+type Answer = plan(Plan) | seen(Amount) | estimated(F64)
 
 fn answer_to(ask: fn() -> Map<Text, Plan> fails NoSizeFits) -> Answer {
   plans = ask() catch refusal {
-    return if refusal.reason is :seen_above(_) { :seen } else { :estimated }
+    expect refusal.resource == "memory" and refusal.largest == largest
+    return match refusal.reason {
+      :seen_above(amount) => :seen(amount)
+      :estimated(need) => :estimated(need)
+    }
   }
 
   :plan(plans["memory"])
@@ -70,8 +74,19 @@ fn answer_to(ask: fn() -> Map<Text, Plan> fails NoSizeFits) -> Answer {
 fn expect_right(answer: Answer, tries: [Try], input: Amount, own_need: Int) {
   standing = floors(tries, input)
   runaways = Set.of(standing.filter(run => run.least_need() > largest).map(run => run.job)).size
-  expect (answer is :seen) == (own_need > largest or runaways >= 3)
-  if answer is :estimated { expect tries.any(run => run.ending is :finished) }
+  expect (answer is :seen(_)) == (own_need > largest or runaways >= 3)
+  if answer is :seen(amount) {
+    others = if runaways >= 3 { standing.map(run => run.least_need()) } else { [] }
+    expect ([own_need] + others).max() == amount + 1
+  }
+
+  if answer is :estimated(need) {
+    finishes = tries.filter(run => run.ending is :finished)
+    expect need > F64(largest) and not finishes.is_empty()
+    expect finishes.all(run => run.input < input or run.amount > largest)
+    expect finishes.all(run => run.input != input or need <= F64(run.amount))
+  }
+
   if answer is :plan(plan) {
     expect plan.grant >= own_need
     expect plan.grant == largest or standing.all(run => plan.grant >= run.least_need())

@@ -27,6 +27,31 @@ fn Setup.expect_sound(self, plan: Plan) {
   expect 0.0 < plan.risk_of_no_fit <= plan.risk <= 1.0
 }
 
+// Returns the least that the run showed its job to need of a resource. It may not fit in an Int.
+fn Report.least_need(self, name: Str) -> i128 {
+  usage = @run().usage[name]
+  max(i128(usage.peak), if usage.ran_out { i128(usage.grant) + 1 } else { 0 })
+}
+
+// A refusal needs grounds in the reports, or for a retry in the job's `own` run.
+fn Setup.expect_grounds(self, refusal: NoSizeFits, reports: [Report], input: Amount, own: Report?) {
+  name = refusal.resource
+  largest = @sizes().max() else panic("there is a size")
+  expect refusal.largest == largest
+  match refusal.reason {
+    :seen_above(amount) => {
+      runaways = reports.count(run => run.input_size <= input and run.least_need(name) > largest)
+      expect amount >= largest
+      expect runaways >= 3 or (own is some(run) and run.least_need(name) > largest)
+    }
+    :estimated(need) => {
+      finishes = reports.filter(run => not run.memory.ran_out and not run.disk.ran_out)
+      expect need.is_finite() and need > F64(largest) and not finishes.is_empty()
+      expect finishes.all(run => run.input_size < input or run.least_need(name) > largest)
+    }
+  }
+}
+
 test "advice is a rising ladder of allowed sizes" (
   setup: Setup,
   first: Report,
@@ -34,7 +59,11 @@ test "advice is a rising ladder of allowed sizes" (
   input_size: Amount,
 ) {
   var advice = setup.after([first] + rest)
-  plans = advice.advise("job", input_size) catch NoSizeFits(_) { return }
+  plans = advice.advise("job", input_size) catch NoSizeFits(refusal) {
+    setup.expect_grounds(refusal, [first] + rest, input_size, none)
+    return
+  }
+
   expect plans.size == 2
   for _, plan in plans { setup.expect_sound(plan) }
 }
@@ -42,7 +71,11 @@ test "advice is a rising ladder of allowed sizes" (
 test "a retry is larger in what ran out" (setup: Setup, reports: List<Report>, last: Report) {
   var advice = setup.after(reports)
   failed = Report { ..last, memory: Usage { ..last.memory, ran_out: true } }
-  plans = advice.retry(failed.run()) catch NoSizeFits(_) { return }
+  plans = advice.retry(failed.run()) catch NoSizeFits(refusal) {
+    setup.expect_grounds(refusal, reports, failed.input_size, failed)
+    return
+  }
+
   expect plans["memory"].grant > failed.memory.grant
   for _, plan in plans { setup.expect_sound(plan) }
 }

@@ -19,6 +19,7 @@
 - `ran_out` alone says whether a run hit its limit. A run that finished needed its peak, even if that's at or above its grant.
 - When a run runs out of one resource, its peaks in the others count only as lower bounds.
 - A run's need is a floor for jobs with as large an input, until one of them finishes with less.
+- A plan's risks and waste take the job's floors as known, and so leave out the chance that it needs less.
 - A job that finished with a peak above the largest size is a runaway too.
 - With one or two runaways, a plan's risks take only the job's own run as known, and no other floor. The job can still be refused on an estimate.
 - With three runaways, the amount in a refusal is the most that any of them, or the job itself, was seen to exceed.

@@ -1,7 +1,7 @@
 # Notes
 
 ## Open questions
-- **How often may an estimate wrongly refuse a job?** Beyond the inputs that were seen, a noisy sample can look steeper than the truth, so rule 4 holds only most of the time. With a noise of a fifth, and an input half again as large as any seen, a job with an even chance of fitting is refused in about 12% of histories of 3 to 9 runs, and under 1% of those of 20 to 60. At a quarter larger, a job that was sure to fit was refused in 1 of those 600 histories. I left the fit as it is, since a more hopeful one would run more jobs that can't fit.
+- **How often may an estimate wrongly refuse a job?** Beyond the inputs that were seen, a noisy sample can look steeper than the truth, so rule 4 holds only most of the time. With a noise of a fifth, and an input half again as large as any seen, a job with an even chance of fitting is refused in about 12% of histories of 3 to 9 runs, and under 1% of those of 20 to 60. At a quarter larger, a job that was sure to fit was refused in 1 of those 600 histories. A rare large job among a kind's first three runs can do it too, which refused 3 of 40,000 jobs in simulated workloads. I left the fit as it is, since a more hopeful one would run more jobs that can't fit.
 - **Which job does a retry belong to?** Runs don't name their jobs, so I take a marked retry to repeat the latest stopped run with the same input. If jobs with the same input overlap, their runaways can be miscounted either way. For the same reason, `retry` takes only the run that it's given as the job's own.
 - **Should risks and estimates discount runaways when few runs have finished?** I left the fit as it is. If no run has finished, a runaway makes the risk 1. With a handful finished, runaways can tilt the fit, so the risk can be far too low, and a much larger input can be refused on an estimate.
 

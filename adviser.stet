@@ -149,6 +149,14 @@ pub fn Adviser.report(edit self, run: Run) fails Invalid {
     }
   }
 
+  // A run that isn't marked as a retry is a job of its own.
+  claim if succeeds and not run.is_retry {
+    every name, _ in run.usage {
+      @observations(run.kind, name).last() is some(added)
+        and every seen in (old self).observations(run.kind, name) { seen.job != added.job }
+    }
+  }
+
   claim every key: (Text, Text) {
     (key.0 == run.kind and run.usage.has(key.1))
       or identical(@histories.get(key), (old @histories).get(key))

@@ -25,6 +25,8 @@ pub type History {
 // commoner than they are.
 pub type Runs { pub readonly observations: List<Observation>, pub readonly jobs: List<Observation> }
   claim @jobs.size > 0
+  // The next position is never the number of a job that's already here.
+  claim every at, seen in @observations { seen.job <= at }
   // The fit sees only real runs, and loses no finished run and no limit.
   claim every job in @jobs { @observations.has(job) }
   claim every seen in @observations {
@@ -57,18 +59,21 @@ spec fn Study.is_of(self, observations: [Observation]) -> Bool {
 }
 
 pub fn History.new(first: Observation) -> History {
+  proved require first.job == 0
   claim identical(result.runs, Runs(first))
 
   History { runs: Runs(first), study: none }
 }
 
 pub fn Runs.new(first: Observation) -> Runs {
+  proved require first.job == 0
   claim result.observations == [first] and result.jobs == [first]
 
   Runs { observations: [first], jobs: [first] }
 }
 
 pub fn History.add(edit self, seen: Observation, is_retry: Bool) {
+  proved require seen.job <= @runs.observations.size
   claim @runs.observations == old @runs.observations + [seen]
   claim @runs.jobs == jobs_after(old @runs.jobs, seen, is_retry)
 
@@ -77,6 +82,8 @@ pub fn History.add(edit self, seen: Observation, is_retry: Bool) {
 }
 
 fn Runs.add(edit self, seen: Observation, is_retry: Bool) {
+  proved require seen.job <= @observations.size
+
   @observations.push(seen)
   if is_retry and @jobs.find_last_where(earlier => supersedes(seen, earlier)) is some(at) {
     @jobs[at] = seen

@@ -24,11 +24,14 @@ pub fn Run.ran_out(self) -> Bool { @usage.any((_, usage) => usage.ran_out) }
 // Runs don't name their jobs, so a retry is taken to repeat the latest stopped run with its input,
 // whatever that run used. Any other run starts a job.
 fn Run.job(self, earlier: [Observation]) -> Size {
-  claim if not @is_retry or not earlier.any(seen => @could_repeat(seen)) { result == earlier.size }
+  claim if not @is_retry or not any seen in earlier { was_stopped(seen, @input_size) } {
+    result == earlier.size
+  }
+
   claim every at, seen in earlier {
     if @is_retry
-        and @could_repeat(seen)
-        and not earlier[at + 1..].any(later => @could_repeat(later)) {
+        and was_stopped(seen, @input_size)
+        and not any later in earlier[at + 1..] { was_stopped(later, @input_size) } {
       result == seen.job
     }
   }
@@ -40,6 +43,10 @@ fn Run.job(self, earlier: [Observation]) -> Size {
   }
 }
 
+spec fn was_stopped(seen: Observation, input: Int) -> Bool {
+  seen.input == input and seen.need is not :exactly(_)
+}
+
 fn Run.could_repeat(self, seen: Observation) -> Bool {
   seen.input == @input_size and seen.need is :more_than(_)
 }
@@ -49,7 +56,10 @@ fn Run.could_repeat(self, seen: Observation) -> Bool {
 internal fn Run.observe(self, usage: Usage, earlier: [Observation]) -> Observation {
   claim result.input == @input_size and result.need.too_small() >= usage.peak - 1
   claim if usage.ran_out { result.need is :more_than(limit) and limit >= usage.grant }
-  claim (result.need is :exactly(_)) == not (usage.ran_out or @ran_out())
+  claim (result.need is :exactly(_))
+    == (not usage.ran_out and every _, each in @usage { not each.ran_out })
+  claim if result.need is :exactly(peak) { peak == usage.peak }
+  claim result.job == @job(earlier)
 
   Observation {
     input: @input_size,

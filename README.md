@@ -58,17 +58,22 @@ To lift that refusal, run a job anyway at the largest size, with an input at lea
 The first advice after a report fits that kind again, which takes about 10 ms for 10,000 runs and a quarter of a second for a million.
 
 ## What's proved
+These hold for every call that returns or fails. Only the ladder's search is proved to end.
 - Every grant and retry is one of the resource's sizes. A ladder strictly rises, and ends at the largest size.
 - A retry gets strictly more of whatever ran out. In every resource it covers the failed run's peak, and is no less than its grant, unless that was above the largest size. If no size can do that, there's no plan.
-- A run that ran out is recorded as needing more than its grant, and no less than its peak. `advise` and `retry` then offer at least that much, or else the largest size, to any job of the kind whose input is as large, until such a job has finished with less.
-- A job is refused as `seen_above` only if the run passed to `retry` needed more than the largest size, or three runaways still count against it. With three, it gets no plan. A marked retry is counted with the latest stopped run that had its input.
-- A report that's refused changes nothing, and one that's accepted leaves other kinds' records alone. Asking for advice changes no recorded run.
+- A run that ran out is recorded as needing more than its grant, and no less than its peak. `advise` and `retry` then offer at least that much, or else the largest size, to any job of the kind whose input is as large, until such a job has finished with less. The fit is given that limit too, or a retry that confirms it. What the fit makes of it is only tested.
+- A job is refused as `seen_above` only if the run passed to `retry` needed more than the largest size, or three runaways still count against it. With three, it gets no plan. An unmarked run is a job of its own, and a marked retry is counted with the latest stopped run that had its input.
+- A job is refused as `estimated` only if some run of its kind has finished, none with as large an input has finished within the largest size, and the fit's estimate is above that size. Then it gets no plan, and an `estimated` refusal quotes that estimate. Whether the estimate is right is only tested.
+- `Invalid` comes just on the mistakes that it lists, and `NoRuns` just for a kind with no runs. Which mistake `Invalid` names is only tested. Any other call of `advise` or `retry` gets a plan for each resource, or one of the two refusals above.
+- One kind never affects another's answers. Two advisers with the same resources, given the same reports of a kind, return the same plans, risks and refusals for it, whatever else either is told or asked (kinds.stet). So a kept fit is never stale.
+- A report that's refused changes nothing, and asking for advice changes no recorded run.
 - No index or sum can go out of range.
 
 ## What's only tested
-- That the chosen ladder wastes least. It's compared with every other ladder, on small generated cases.
+- That a plan wastes least. On generated histories of two resources, each plan from `advise` and `retry` is compared with every ladder that the floors allow, at its resource's `lost_percent` and `failure_penalty`. That test takes the forecast's risks as true.
 - The fit and the risks, which are estimates. On simulated workloads, after 60 jobs, the waste is within 1.2 to 1.4 times that of a planner who knows the true distribution, or 3 times if a tenth of the jobs are eight times the usual size.
-- That each unmarked run is counted as a separate job, and which amount a refusal quotes.
-- That jobs which can fit aren't refused, that jobs which clearly can't are refused before they run, and that a kept fit is never stale.
+- The same with two resources, or with jobs that never fit, against such a planner who also plans each resource alone. The waste is within 1.2 to 1.4 times, or twice if a tenth of the jobs need far more disk.
+- That an estimate seldom refuses a job that would fit, and usually refuses one that clearly can't before it runs. It's wrong most often when a kind has under ten runs and the input is well beyond theirs. NOTES.md has the rates.
+- Which amount a `seen_above` refusal quotes, and that a plan with one or two runaways doesn't take its job to be another.
 
 That amounts aren't negative is checked at run time. A negative one panics, or is refused if it's read from JSON.

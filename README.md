@@ -64,7 +64,7 @@ These hold for every call that returns or fails. Only the ladder's search is pro
 - A run that ran out is recorded as needing more than its grant, and no less than its peak. `advise` and `retry` then offer at least that much, or else the largest size, to any job of the kind whose input is as large, until such a job has finished with less. The fit is given that limit too, or a retry that confirms it. What the fit makes of it is only tested.
 - A job is refused as `seen_above` only if the run passed to `retry` needed more than the largest size, or three runaways still count against it. With three, it gets no plan. An unmarked run is a job of its own, and a marked retry is counted with the latest stopped run that had its input.
 - A job is refused as `estimated` only if some run of its kind has finished, none with as large an input has finished within the largest size, and the fit's estimate is above that size. Then it gets no plan, and an `estimated` refusal quotes that estimate. Whether the estimate is right is only tested.
-- `Invalid` comes just on the mistakes that it lists, and `NoRuns` just for a kind with no runs. Which mistake `Invalid` names is only tested. Any other call of `advise` or `retry` gets a plan for each resource, or one of the two refusals above.
+- `Invalid` comes just on the mistakes that it lists, and `NoRuns` just for a kind with no runs. Which mistake `Invalid` names is only tested. Any other call of `advise` or `retry` gets a plan for each resource that it covers, or one of the two refusals above.
 - One kind never affects another's answers. Two advisers with the same resources, given the same reports of a kind, return the same plans, risks and refusals for it, whatever else either is told or asked (kinds.stet). So a kept fit is never stale.
 - A report that's refused changes nothing, and asking for advice changes no recorded run.
 - No index or sum can go out of range.

@@ -253,3 +253,17 @@ test "a retry weighs only the jobs that are still waiting" {
   expect plan.grant == grant
   if grant == 100 { expect plan.risk.is_near(0.2, 1e-9) }
 }
+
+test "a size that's sure to fail isn't tried, even if failing costs nothing" {
+  memory = each(
+    Resource("memory", [0, 1000, 3000, 7000, 10_000]),
+    Resource("memory", List.filled_by(20, i => Amount(500 * (i + 1))), lost_percent: 0),
+  )
+
+  peaks: List<Amount> =
+    each([3352, 6820, 2568, 6170, 3705], [6909, 5937, 3187, 2346, 4097, 3850, 8994, 6285])
+  var advice = Adviser([memory])
+  for peak in peaks { advice.report(Run { ..run_of(peak), input_size: 100 }) }
+  plan = advice.advise("job", 99)["memory"]
+  expect plan.grant > 2000 and plan.risk < 1.0
+}

@@ -71,3 +71,19 @@ test "no other ladder wastes less" (seed: u32) {
     expect least <= world.waste(rungs, too_small) + 1e-9
   }
 }
+
+test "when failing is free, every rung but the last still serves some job" (seed: u32) {
+  var rng = random.new(seed)
+  world = World {
+    needs: List.filled_by(rng.between(1, 20), _ => rng.below(100)),
+    sizes: List.filled_by(30, i => Amount(3 * i)),
+    share: 0.0,
+  }
+
+  var too_small = rng.below(50) - 1
+  rungs = world.chosen(too_small)
+  for rung in rungs[..rungs.size - 1] {
+    expect world.needs.any(need => too_small < need <= rung)
+    too_small = rung
+  }
+}

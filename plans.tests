@@ -128,8 +128,16 @@ fn Ledger.expect_best(self, plan: Plan, job: Job) {
   expect plan.risk.is_near(job.risk(plan.grant), 1e-12)
   expect plan.risk_of_no_fit.is_near(job.risk(@largest()), 1e-12)
 
+  // Waste can't tell a free try from none, so each try before the last must also have a chance.
+  tries = [plan.grant] + plan.retries
+  var left = 1.0
+  for size in tries[..tries.size - 1] {
+    expect job.risk(size) < left
+    left = job.risk(size)
+  }
+
   needs = @needs(job)
-  least = needs.sum(((need, chance)) => chance * @waste([plan.grant] + plan.retries, need))
+  least = needs.sum(((need, chance)) => chance * @waste(tries, need))
   optional = @sizes.filter(size => job.least_grant <= size < @largest())
   for subset in 0..(1 << optional.size) {
     var rungs = List<Amount>()

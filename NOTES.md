@@ -28,7 +28,7 @@
 - Outside the inputs that finished runs cover, need is taken to be anywhere from level to proportional, and narrower as the runs pin the slope down. Two runs never do.
 - If no run of a kind has finished, nothing is refused on an estimate, and grants roughly double.
 - If several resources are too small, `advise` names the first that the adviser was given, and `retry` the first in the run.
-- Of two sizes with the same expected waste, the larger is chosen.
+- Of two sizes with the same expected waste, the larger is chosen. Only the largest size is ever tried with no chance of fitting, even if failing costs nothing.
 - Any allowed size of one resource can go with any of another. Each is planned alone, so the other resources that a failure wastes count only through `failure_penalty`.
 - All runs count as equally long, and old ones as much as new ones. If a job's program changes, report it as a new kind.
 - A run marked `is_retry` replaces, in the fit, the latest stopped run with the same input whose bound it confirms. If there's none, the fit counts it as a new job.

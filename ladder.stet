@@ -39,7 +39,12 @@ pub fn cheapest(candidates: [Candidate], waiting: F64) -> List<Int> {
     invariant every route in routes { position <= route.position <= last }
     invariant every i in 0..last { i < next[i] <= last }
 
+    // A size that fits no more jobs than the one below it is never worth trying. If failing is
+    // free, its cost ties with skipping it, and rounding mustn't decide that.
     candidate = candidates[position]
+    risk_below = if position == 0 { waiting } else { candidates[position - 1].risk }
+    if candidate.risk >= risk_below { continue }
+
     onward = best_route(edit routes, candidate.risk)
     next[position] = onward.position
     add_route(edit routes, route_from(candidate, position, onward.cost(candidate.risk)))

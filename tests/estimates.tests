@@ -113,3 +113,14 @@ test "among noisy runs, an estimate is seldom wrong" {
   expect sure_refused <= 3 and even_refused <= even_limit
   expect hopeless_planned <= hopeless_limit
 }
+
+// Need is 300 plus the input's square, give or take a fifth, so input 1000 needs about a million.
+test "a job that's far too large is refused, when need grows as a noisy square" {
+  var rng = random.new(1)
+  var advice = after_finishing(List.filled_by(200, _ => {
+    input = Amount(rng.between(1, 100))
+    (input, Amount((300 + input * input) * rng.between(80, 120) / 100))
+  }))
+
+  expect advice.estimate_against(each(300, 1000, 1_000_000)) is not none
+}

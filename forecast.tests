@@ -77,3 +77,15 @@ test "a risk is above 0, at most 1, and no higher for a larger size" (
   model = Model([first] + rest)
   expect 0.0 < model.risk(input, max(a, b)) <= model.risk(input, min(a, b)) <= 1.0
 }
+
+test "past the largest input, the least need never falls" (
+  first: Observation,
+  rest: List<Observation>,
+  a: u32,
+  b: u32,
+) {
+  runs = ([first] + rest).map(seen => Observation { ..seen, input: seen.input % 1000 })
+  model = Model(runs)
+  smaller = model.least_need(1000 + Int(min(a, b))) else return
+  expect model.least_need(1000 + Int(max(a, b))) is some(larger) and larger >= smaller
+}

@@ -124,3 +124,26 @@ test "a job that's far too large is refused, when need grows as a noisy square" 
 
   expect advice.estimate_against(each(300, 1000, 1_000_000)) is not none
 }
+
+// Need grows with the input, its square or its square root. Its noise may grow along with it.
+fn draw_runs(edit rng: random.Rng) -> List<(Amount, Amount)> {
+  power = [0.5, 1.0, 2.0][rng.below(3)]
+  (base, growth) = (F64(rng.below(3000)), F64(rng.below(10_000)))
+  (percent, noise) = (rng.below(40), rng.below(2) * rng.below(500))
+  List.filled_by(rng.between(3, 60), _ => {
+    input = Amount(rng.below(101))
+    usual = (base + growth * (F64(input) / 100.0).pow(power)).to_int_clamped(0, largest)
+    (input, Amount(usual * (100 - rng.below(percent + 1)) / 100 + rng.below(noise + 1)))
+  })
+}
+
+test "beyond the inputs seen, a larger job is refused if a smaller one is" (seed: u32) {
+  set_time_limit(120s)
+  var rng = random.new(seed)
+  var advice = after_finishing(draw_runs(edit rng)), smaller: F64? = none
+  for doublings in 0..20 {
+    estimate = advice.estimate_against(100 << doublings)
+    if smaller is some(need) { expect estimate is some(larger) and larger >= need }
+    smaller = estimate
+  }
+}

@@ -58,6 +58,8 @@ fn coverage_of(observations: [Observation], line: Trend) -> Coverage {
   Coverage { smallest, largest, rate_doubt: 2.0 * (line.rate_error(inputs) + luck) }
 }
 
+fn Model.slowest_rate(self) -> F64 { max(@trend.rate - @coverage.rate_doubt, 0.0) }
+
 // Returns the lowest and highest that the line could be at this input. They differ only outside
 // the inputs that were seen. There, need changes no faster than in proportion to the trend's shape,
 // unless the runs clearly show that it grows faster.
@@ -65,7 +67,7 @@ fn Model.line_range(self, input: Amount) -> (F64, F64) {
   edge = input.clamp(@coverage.smallest, @coverage.largest)
   at_edge = @trend.at(edge)
   proportional = max(at_edge, 0.0) / @trend.shape.growth(0, max(edge, 1))
-  slowest = max(@trend.rate - @coverage.rate_doubt, 0.0)
+  slowest = @slowest_rate()
   fastest = min(@trend.rate + @coverage.rate_doubt, proportional)
   growth = @trend.shape.growth(edge, input)
   if input >= edge {
@@ -105,5 +107,11 @@ pub fn Model.least_need(self, input: Amount) -> F64? {
   claim if @has_only_limits() { result is none }
 
   error = try @residuals.lowest()
-  (@line_range(input).0 + error * @trend.width(input)).round()
+  edge = min(input, @coverage.largest)
+  at_edge = @line_range(edge).0 + error * @trend.width(edge)
+
+  // Past the largest input, the run's error widens only as fast as the line grows, and can't make a
+  // larger job need less.
+  rate = max(@slowest_rate() + error * @trend.widening_rate, 0.0)
+  (at_edge + rate * @trend.shape.steady_growth(edge, input)).round()
 }

@@ -43,7 +43,7 @@ pub type Trend {
   origin: Amount,
   base: F64 = 0.0,
   pub readonly rate: F64 = 0.0,
-  widening_rate: F64,
+  pub readonly widening_rate: F64,
   scale: F64 = least_scale,
 }
 

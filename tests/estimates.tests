@@ -147,3 +147,16 @@ test "beyond the inputs seen, a larger job is refused if a smaller one is" (seed
     smaller = estimate
   }
 }
+
+test "one odd run at a new input doesn't get the jobs beyond it refused" {
+  odd: (Amount, Amount) = each((1001, 3300), (999, 50), (1010, 9000), (1010, 20_000))
+  var advice = after_finishing(List.filled(100, (Amount(1000), Amount(3000))) + [odd])
+  expect advice.estimate_against(each(1010, 1050, 1100)) is none
+}
+
+// Need is 1500 + 5 * input, so input 1000 needs 6500.
+test "two runaways after a handful of runs don't get a larger job refused" {
+  var advice = after_finishing(List.filled_by(5, i => (Amount(101 + i), Amount(2005 + 5 * i))))
+  for input in [106, 107] { advice.report(ran_out(input, largest)) }
+  expect advice.estimate_against(1000) is none
+}

@@ -160,3 +160,27 @@ test "two runaways after a handful of runs don't get a larger job refused" {
   for input in [106, 107] { advice.report(ran_out(input, largest)) }
   expect advice.estimate_against(1000) is none
 }
+
+// The usual runs lie on a line, and their inputs may be all alike, close together or far apart. The
+// odd ones have any input and need, and may have run out.
+test "a job that the usual runs show to fit isn't refused, whatever two others did" (seed: u32) {
+  set_time_limit(120s)
+  var rng = random.new(seed)
+  (base, rate, spread) = (rng.below(3000), rng.below(4), [1, 2, 20, 1000][rng.below(4)])
+  var advice = after_finishing(List.filled_by(rng.between(6, 60), _ => {
+    input = Amount(1000 + rng.below(spread))
+    (input, Amount(base + rate * input))
+  }))
+
+  for _ in 0..rng.between(1, 2) {
+    reach = [2, 20, 1000][rng.below(3)]
+    input = Amount(1000 + rng.between(-reach, spread + reach))
+    peak = Amount([rng.below(100), rng.below(largest), largest, 40_000][rng.below(4)])
+    advice.report(run_of(input, Usage { grant: peak, peak, ran_out: rng.chance(0.3) }))
+  }
+
+  last_to_fit = (largest - base) / max(rate, 1)
+  for input in [1000 + spread, 3000, rng.below(last_to_fit), last_to_fit] {
+    expect advice.estimate_against(input) is none
+  }
+}

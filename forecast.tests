@@ -20,7 +20,9 @@ test "a well-established line carries on past the largest input" {
 
 test "past the largest input, a square may or may not keep steepening" {
   model = Model(List.filled_by(100, i => finished(i + 1, (i + 1) * (i + 1))))
-  expect model.least_need(200) is some(need) and need.is_near(30_000.0, 100.0)
+
+  // Without the two largest runs, the hopeful line leaves the square at 98.
+  expect model.least_need(200) is some(need) and need.is_near(98.0 * 98.0 + 196.0 * 102.0, 100.0)
   expect model.risk(200, 39_000) > 0.3 and model.risk(200, 40_100) < 0.01
 }
 

@@ -16,7 +16,6 @@ pub type Residuals { steps: List<Step> } where steps.size > 0
 // since after n runs there's a chance of 1 in n + 1 that it sets a record.
 pub fn Residuals.new(residuals: [Residual]) -> Residuals {
   require residuals.size > 0
-  claim if residuals.all(each => not each.is_exact) { result.has_no_lowest() }
 
   var steps = List<Step>(), risk = 1.0
   for at, residual in residuals.sorted_by(each => (each.error, not each.is_exact)) {
@@ -27,14 +26,6 @@ pub fn Residuals.new(residuals: [Residual]) -> Residuals {
 
   Residuals { steps }
 }
-
-// The risk never falls, as when every run was cut short.
-pub spec fn Residuals.has_no_lowest(self) -> Bool {
-  every step in @steps { step.risk == 1.0 }
-}
-
-// Returns the lowest error of a run that finished, which is where the risk first falls.
-pub fn Residuals.lowest(self) -> F64? { @steps.first_where(step => step.risk < 1.0)?.error }
 
 pub fn Residuals.highest(self) -> F64 { @steps[@steps.size - 1].error }
 

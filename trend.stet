@@ -68,7 +68,7 @@ pub fn Trend.rate_error(self, inputs: [Amount]) -> F64 {
 }
 
 // A limit lies between the last amount that was too small and the first that might have done.
-fn height(seen: Observation) -> F64 {
+pub fn height(seen: Observation) -> F64 {
   match seen.need {
     :exactly(peak) => F64(peak)
     :more_than(limit) => F64(limit) + 0.5
@@ -80,10 +80,19 @@ pub fn fit(observations: [Observation]) -> Trend {
 
   if observations.size <= runs_to_compare_on { return best_trend(observations) }
 
+  best_trend(sample_of(observations)).refit(observations)
+}
+
+// Returns enough of the observations to compare fits on.
+pub fn sample_of(observations: [Observation]) -> List<Observation> {
   // The seed is fixed, so that the same runs always give the same advice.
   var rng = random.new(0)
-  form = best_trend(rng.sample(observations, runs_to_compare_on))
-  fit_line(observations, form.shape, form.origin, form.widening_rate)
+  rng.sample(observations, runs_to_compare_on)
+}
+
+// Fits a trend with the same shape and widening to these observations.
+pub fn Trend.refit(self, observations: [Observation]) -> Trend {
+  fit_line(observations, @shape, @origin, @widening_rate)
 }
 
 fn best_trend(observations: [Observation]) -> Trend {

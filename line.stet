@@ -1,0 +1,69 @@
+// A trend, and how far it can be trusted outside the inputs that it was fitted to.
+
+import ./amount { Amount }
+import ./evidence { Observation }
+import ./trend { Trend }
+
+must only panic explicitly
+
+// The trend is trusted from `smallest` to `largest`, and its rate could be off by `rate_doubt`.
+pub type Line { pub readonly trend: Trend, smallest: Amount, largest: Amount, rate_doubt: F64 }
+  where smallest <= largest
+
+pub fn Line.new(trend: Trend, finished: [Observation]) -> Line {
+  require finished.size > 0
+
+  inputs = finished.map(seen => seen.input)
+  smallest = inputs.min() else panic("there are observations")
+  largest = inputs.max() else panic("there are observations")
+
+  // Any two runs lie on a line, so they say nothing about how far it can be trusted.
+  if smallest == largest or inputs.size < 3 {
+    return Line { trend, smallest, largest, rate_doubt: F64.infinity() }
+  }
+
+  // A line through a few runs can still fit well by luck, so its standard error isn't enough. This
+  // adds a ninth of the typical need across the range for three runs, and a hundredth for ten.
+  typical = (trend.at(smallest) + trend.at(largest)).abs() / 2.0
+  luck = typical / F64(inputs.size).powi(2) / trend.shape.growth(smallest, largest)
+  Line { trend, smallest, largest, rate_doubt: 2.0 * (trend.rate_error(inputs) + luck) }
+}
+
+// Limits are whatever people chose to request, so the rate through them means little.
+pub fn Line.of_limits(trend: Trend, limits: [Observation]) -> Line {
+  require limits.size > 0
+
+  Line { ..Line(trend, limits), rate_doubt: F64.infinity() }
+}
+
+fn Line.slowest_rate(self) -> F64 { max(@trend.rate - @rate_doubt, 0.0) }
+
+// Returns the lowest and highest that the line could be at this input. They differ only outside
+// the inputs that were seen. There, need changes no faster than in proportion to the trend's shape,
+// unless the runs clearly show that it grows faster.
+pub fn Line.range(self, input: Amount) -> (F64, F64) {
+  edge = input.clamp(@smallest, @largest)
+  at_edge = @trend.at(edge)
+  proportional = max(at_edge, 0.0) / @trend.shape.growth(0, max(edge, 1))
+  slowest = @slowest_rate()
+  fastest = min(@trend.rate + @rate_doubt, proportional)
+  growth = @trend.shape.growth(edge, input)
+  if input >= edge {
+    // A curve that steepens may not go on doing so.
+    steady = @trend.shape.steady_growth(edge, input)
+    (at_edge + slowest * steady, at_edge + max(slowest, fastest) * growth)
+  } else {
+    (at_edge + fastest * growth, at_edge + min(slowest, fastest) * growth)
+  }
+}
+
+// Returns what a job with this error would need at this input, if the line is at its lowest.
+pub fn Line.hopeful_need(self, input: Amount, error: F64) -> F64 {
+  edge = min(input, @largest)
+  at_edge = @range(edge).0 + error * @trend.width(edge)
+
+  // Past the largest input, the error widens only as fast as the line grows, and can't make a
+  // larger job need less.
+  rate = max(@slowest_rate() + error * @trend.widening_rate, 0.0)
+  at_edge + rate * @trend.shape.steady_growth(edge, input)
+}

@@ -184,3 +184,9 @@ test "a job that the usual runs show to fit isn't refused, whatever two others d
     expect advice.estimate_against(input) is none
   }
 }
+
+test "a job whose need has levelled off isn't refused for a larger input" {
+  var advice =
+    after_finishing(List.filled_by(100, i => (Amount(i + 1), Amount(100 + 180 * min(i + 1, 80)))))
+  expect advice.estimate_against(each(120, 5000)) is none
+}

@@ -190,3 +190,15 @@ test "a job whose need has levelled off isn't refused for a larger input" {
     after_finishing(List.filled_by(100, i => (Amount(i + 1), Amount(100 + 180 * min(i + 1, 80)))))
   expect advice.estimate_against(each(120, 5000)) is none
 }
+
+test "however need grew at first, no job is refused once a dozen runs show it level" (seed: u32) {
+  set_time_limit(120s)
+  var rng = random.new(seed)
+  rising = draw_runs(edit rng)
+  cap = rising.map(run => run.1).max() else panic("there are runs")
+  step = rng.between(1, 10)
+  var runs = rising + List.filled_by(rng.between(12, 60), i => (Amount(101 + step * i), cap))
+  rng.shuffle(edit runs)
+  var advice = after_finishing(runs)
+  expect advice.estimate_against(each(1000, 1_000_000)) is none
+}

@@ -23,8 +23,8 @@
 - A job that finished with a peak above the largest size is a runaway too.
 - With one or two runaways, a plan's risks take only the job's own run as known, and no other floor. The job can still be refused on an estimate.
 - With three runaways, the amount in a refusal is the most that any of them, or the job itself, was seen to exceed.
-- An estimate alone refuses a job if even the most frugal finished run, scaled hopefully to this input, wouldn't fit. It never does once a job with as large an input has finished within the largest size. The same must hold on the finished runs alone, less the two that pull hardest on the slope, or as many as leave six. A job with any better chance gets a plan, whose `risk_of_no_fit` can still be close to 1.
-- The fit is a base amount plus a multiple of the input, its square or its square root, and never falls. A job that grows some other way is still served, but with more waste.
+- An estimate alone refuses a job if even the most frugal finished run, scaled hopefully to this input, wouldn't fit. It never does once a job with as large an input has finished within the largest size. The same must hold on the finished runs alone, less the two that pull hardest on the slope, or as many as leave six. It must also hold on the six or more runs with the largest inputs, if those clearly rise more slowly. A job with any better chance gets a plan, whose `risk_of_no_fit` can still be close to 1.
+- The fit is a base amount plus a multiple of the input, its square or its square root, and never falls. A job that grows some other way is served with more waste. If it levels off, a much larger input can be refused on an estimate until the runs clearly show that.
 - Outside the inputs that finished runs cover, need is taken to be anywhere from level to proportional, and narrower as the runs pin the slope down. Two runs never do.
 - If no run of a kind has finished, nothing is refused on an estimate, and grants roughly double.
 - If several resources are too small, `advise` names the first that the adviser was given, and `retry` the first in the run.

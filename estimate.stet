@@ -11,8 +11,11 @@ must only panic explicitly
 // As with runaways, one or two runs may just be odd.
 const odd_runs = 2
 
-// With fewer runs than this left, leaving out more would put any slope in doubt.
+// A reading of some of the runs keeps this many, since fewer would put any slope in doubt.
 const fewest_kept = 6
+
+// A few runs often look level by luck, so their rate must be lower by this many standard errors.
+const errors_to_be_slower = 6.0
 
 pub type Estimate { readings: List<Reading> } where readings.size > 0
 
@@ -30,10 +33,41 @@ fn Reading.new(trend: Trend, finished: [Observation]) -> Reading {
 pub fn Estimate.new(whole: Trend, finished: [Observation]) -> Estimate {
   require finished.size > 0
 
+  runs = trend.sample_of(finished)
+  Estimate {
+    readings: [Reading(whole, finished), usual_reading(whole, runs)] + slower_ends(whole, runs),
+  }
+}
+
+fn usual_reading(whole: Trend, runs: [Observation]) -> Reading {
+  require runs.size > 0
+
   // Odd runs can also make a straight line pass for a square, so that shape is chosen again.
-  usual = without_strongest(trend.sample_of(finished))
-  of_usual = if whole.shape is :square { trend.fit(usual) } else { whole.refit(usual) }
-  Estimate { readings: [Reading(whole, finished), Reading(of_usual, usual)] }
+  usual = without_strongest(runs)
+  Reading(if whole.shape is :square { trend.fit(usual) } else { whole.refit(usual) }, usual)
+}
+
+// Need may level off, as when a program fills a buffer and then streams. So this reads the half of
+// the runs with the largest inputs, then half of those, and so on, if they clearly rise more
+// slowly.
+fn slower_ends(whole: Trend, runs: [Observation]) -> List<Reading> {
+  by_input = runs.sorted_by(seen => seen.input)
+  var readings = List<Reading>(), count = runs.size / 2
+  while count >= fewest_kept {
+    decreases count
+
+    // The whole fit may have taken the bend for errors that widen, which would hide it here.
+    end = by_input.last_items(count)
+    of_end = whole.refit_evenly(end)
+    if of_end.rate + errors_to_be_slower * of_end.rate_error(end.map(seen => seen.input))
+        < whole.rate {
+      readings.push(Reading(of_end, end))
+    }
+
+    count /= 2
+  }
+
+  readings
 }
 
 // Leaves out the runs that pull hardest on the slope. A run whose input is apart from the rest has

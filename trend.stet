@@ -95,6 +95,11 @@ pub fn Trend.refit(self, observations: [Observation]) -> Trend {
   fit_line(observations, @shape, @origin, @widening_rate)
 }
 
+// The same, with errors that don't widen.
+pub fn Trend.refit_evenly(self, observations: [Observation]) -> Trend {
+  fit_line(observations, @shape, @origin, 0.0)
+}
+
 fn best_trend(observations: [Observation]) -> Trend {
   require observations.size > 0
 

@@ -202,3 +202,12 @@ test "however need grew at first, no job is refused once a dozen runs show it le
   var advice = after_finishing(runs)
   expect advice.estimate_against(each(1000, 1_000_000)) is none
 }
+
+// Every job needs from 2700 to 3300, whatever its input.
+test "noise among close inputs doesn't get a job of twice the size refused" {
+  var rng = random.new(each(0, 7))
+  var advice = after_finishing(
+    List.filled_by(30, _ => (Amount(1000 + rng.below(5)), Amount(rng.between(2700, 3300))))
+  )
+  expect advice.estimate_against(2000) is none
+}

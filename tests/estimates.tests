@@ -211,3 +211,20 @@ test "noise among close inputs doesn't get a job of twice the size refused" {
   )
   expect advice.estimate_against(2000) is none
 }
+
+// A square's hopeful line is its tangent, which rises twice as fast as in proportion.
+test "an estimate rises at most twice as fast as the input, from the largest that finished" (
+  seed: u32,
+) {
+  set_time_limit(120s)
+  var rng = random.new(seed)
+  offset = [1, 1000, 1_000_000][rng.below(3)]
+  runs = draw_runs(edit rng).map(((input, peak)) => (Amount(offset + input), peak))
+  (top, peak) = runs.max() else panic("there are runs")
+  var advice = after_finishing(runs)
+  for times in [1, 2, 5, 1000] {
+    if advice.estimate_against(times * top) is some(need) {
+      expect need <= F64((2 * times - 1) * peak)
+    }
+  }
+}

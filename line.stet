@@ -38,15 +38,19 @@ pub fn Line.of_limits(trend: Trend, limits: [Observation]) -> Line {
 
 fn Line.slowest_rate(self) -> F64 { max(@trend.rate - @rate_doubt, 0.0) }
 
+// Returns the rate of a line that starts from nothing, and has this need at this input.
+fn Line.proportional_rate(self, input: Amount, need: F64) -> F64 {
+  max(need, 0.0) / @trend.shape.growth(0, max(input, 1))
+}
+
 // Returns the lowest and highest that the line could be at this input. They differ only outside
 // the inputs that were seen. There, need changes no faster than in proportion to the trend's shape,
 // unless the runs clearly show that it grows faster.
 pub fn Line.range(self, input: Amount) -> (F64, F64) {
   edge = input.clamp(@smallest, @largest)
   at_edge = @trend.at(edge)
-  proportional = max(at_edge, 0.0) / @trend.shape.growth(0, max(edge, 1))
   slowest = @slowest_rate()
-  fastest = min(@trend.rate + @rate_doubt, proportional)
+  fastest = min(@trend.rate + @rate_doubt, @proportional_rate(edge, at_edge))
   growth = @trend.shape.growth(edge, input)
   if input >= edge {
     // A curve that steepens may not go on doing so.
@@ -62,8 +66,9 @@ pub fn Line.hopeful_need(self, input: Amount, error: F64) -> F64 {
   edge = min(input, @largest)
   at_edge = @range(edge).0 + error * @trend.width(edge)
 
-  // Past the largest input, the error widens only as fast as the line grows, and can't make a
-  // larger job need less.
-  rate = max(@slowest_rate() + error * @trend.widening_rate, 0.0)
+  // Past the largest input, the error widens only as fast as the line grows, and need is from level
+  // to proportional. Noise among close inputs can pass for any steeper rate.
+  slowest = @slowest_rate() + error * @trend.widening_rate
+  rate = slowest.clamp(0.0, @proportional_rate(edge, at_edge))
   at_edge + rate * @trend.shape.steady_growth(edge, input)
 }

@@ -151,7 +151,9 @@ test "with two resources, or jobs that never fit, the waste is still near the id
   set_time_limit(120s)
   workload = each(Workload.all)
   parts = Part.all[..workload.parts]
-  var waste = parts.map(_ => 0), ideal = parts.map(_ => 0), wrongly_refused = 0
+  var waste = parts.map(_ => 0), ideal = parts.map(_ => 0)
+
+  // With seed 13, the first three runs of rare_disk pass for a steep line.
   for seed in [0, 1, 2, 13] {
     var rng = random.new(seed), advice = Adviser(parts.map(part => part.resource()))
     for number in 0..200 {
@@ -159,12 +161,7 @@ test "with two resources, or jobs that never fit, the waste is still near the id
       job = Job { input, needs: parts.map(part => workload.needs(part, input)[rng.below(20)]) }
       ours = job.follow(last => advice.next_grants(parts.size, input, last))
       best = job.follow(last => workload.ideal_grants(input, last))
-      expect best.has_finished == job.fits()
-      if ours.has_finished != job.fits() {
-        expect number < 10
-        wrongly_refused += 1
-      }
-
+      expect best.has_finished == job.fits() and ours.has_finished == job.fits()
       if number < 60 { continue }
 
       // A job that has no chance isn't run at all.
@@ -177,7 +174,4 @@ test "with two resources, or jobs that never fit, the waste is still near the id
   }
 
   for at in 0..parts.size { expect F64(waste[at]) <= workload.allowance * F64(ideal[at]) }
-
-  // Of seeds 0 to 39, only 13 has any. Its first three runs of rare_disk pass for a steep line.
-  expect wrongly_refused <= if workload is :rare_disk { 3 } else { 0 }
 }

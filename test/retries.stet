@@ -1,25 +1,39 @@
-// Checks that a marked retry is about as quick to report as any other run, in a long history.
+// Checks that a marked retry is about as quick to report as any other run, in a long history,
+// wherever the run that it repeats is, and whether or not there is one.
 
 import adviser { Adviser, Amount, Resource, Run, Usage }
 
 const jobs = 400_000
+
+// When a retry is reported. `alone` means that the run before it never was.
+type Order = at_once | after_the_batch | alone
+
+// A retry that uses less disk than the stopped run did confirms no bound on it.
+data Batch { order: Order, inputs: Size, uses_less_disk: Bool }
 
 fn run_of(input_size: Amount, memory: Usage, disk_peak: Amount) -> Run {
   disk = Usage { grant: 1000, peak: disk_peak, ran_out: false }
   Run { kind: "job", input_size, usage: Map.of_pairs([("memory", memory), ("disk", disk)]) }
 }
 
-// One job in ten runs out, and is run again when the whole batch has ended.
-fn runs(is_marked: Bool) -> List<Run> {
+// One job in ten runs out, and is run again.
+fn Batch.runs(self, is_marked: Bool) -> List<Run> {
   var all = List<Run>(), later = List<Run>()
   for job in 0..jobs {
-    finish = run_of(job, Usage { grant: 4096, peak: 2000, ran_out: false }, 500)
-    if job % 10 == 0 {
-      all.push(run_of(job, Usage { grant: 1024, peak: 1024, ran_out: true }, 400))
-      later.push(Run { ..finish, is_retry: is_marked })
-    } else {
+    input_size = job % @inputs
+    finish = run_of(input_size, Usage { grant: 4096, peak: 2000, ran_out: false }, 500)
+    if job % 10 != 0 {
       all.push(finish)
+      continue
     }
+
+    killed = Usage { grant: 1024, peak: 1024, ran_out: true }
+    if @order is not :alone {
+      all.push(run_of(input_size, killed, if @uses_less_disk { 600 } else { 400 }))
+    }
+
+    retry = Run { ..finish, is_retry: is_marked }
+    if @order is :after_the_batch { later.push(retry) } else { all.push(retry) }
   }
 
   all + later
@@ -37,14 +51,25 @@ fn time_to_report(all: [Run], limit: Duration) -> Duration? {
   Clock.monotonic() - start
 }
 
+fn Batch.is_quick(self) -> Bool {
+  // The limit follows the machine's speed. A search of the history takes many times as long.
+  unmarked = time_to_report(@runs(false), 10m) else panic("plain runs are quick")
+  marked = time_to_report(@runs(true), unmarked * 20)
+  verdict = marked.map(time => "{time}") else "over 20 times that"
+  Console.print("{self}: unmarked runs took {unmarked}, and marked ones {verdict}")
+  marked is not none
+}
+
 fn main() -> u8 {
-  // The limit follows the machine's speed. A search of the history takes hundreds of times as long.
-  unmarked = time_to_report(runs(false), 10m) else panic("plain runs are quick")
-  marked = time_to_report(runs(true), unmarked * 20) else {
-    Console.print("unmarked runs took {unmarked}, and marked ones over 20 times that")
-    return 1
+  var are_quick = true
+  for order in Order.all {
+    // A retry has to pass each stopped run with its input whose bound it doesn't confirm, so such
+    // runs aren't all given one input.
+    for (inputs, uses_less_disk) in [(1, false), (jobs, false), (1001, true), (jobs, true)] {
+      batch = Batch { order, inputs, uses_less_disk }
+      if not batch.is_quick() { are_quick = false }
+    }
   }
 
-  Console.print("unmarked runs took {unmarked}, and marked ones {marked}")
-  0
+  if are_quick { 0 } else { 1 }
 }

@@ -94,7 +94,7 @@ spec fn Adviser.fresh_advice(self, kind: Text, name: Text, input_size: Amount) -
 // The same for a retry, which has only its own run to go by if the kind has no others.
 spec fn Adviser.fresh_retry(self, run: Run, name: Text) -> Answer? {
   usage = try run.usage.get(name)
-  seen = run.observe(usage, [])
+  seen = run.observe(usage, 0)
   runs = @runs(run.kind, name) else Runs(seen)
   runs.answer(try @resources.get(name), run.input_size, seen.need.too_small(), usage.grant)
 }
@@ -135,7 +135,7 @@ pub fn Adviser.report(edit self, run: Run) fails Invalid {
     every name, usage in run.usage {
       @observations(run.kind, name)
         == (old self).observations(run.kind, name)
-          + [run.observe(usage, (old self).observations(run.kind, name))]
+          + [run.observe(usage, run.job((old self).observations(run.kind, name)))]
     }
   }
 
@@ -143,7 +143,7 @@ pub fn Adviser.report(edit self, run: Run) fails Invalid {
     every name, usage in run.usage {
       @jobs(run.kind, name) == jobs_after(
         (old self).jobs(run.kind, name),
-        run.observe(usage, (old self).observations(run.kind, name)),
+        run.observe(usage, run.job((old self).observations(run.kind, name))),
         run.is_retry,
       )
     }
@@ -165,9 +165,9 @@ pub fn Adviser.report(edit self, run: Run) fails Invalid {
   @check(run)
   for name, usage in run.usage {
     if edit @histories.get((run.kind, name)) is some(history) {
-      history.add(run.observe(usage, history.runs.observations), run.is_retry)
+      history.add(run.observe(usage, history.job_of(run)), run.is_retry)
     } else {
-      @histories[(run.kind, name)] = History(run.observe(usage, []))
+      @histories[(run.kind, name)] = History(run.observe(usage, 0))
     }
   }
 }
@@ -337,11 +337,24 @@ pub fn Adviser.retry(edit self, run: Run) -> Map<Text, Plan> fails Invalid | NoS
         or (old self).fresh_retry(run, run.usage.key_at(at)) is some(:plan(_))
     }
 
+    invariant every key: (Text, Text) {
+      identical(@runs(key.0, key.1), (old self).runs(key.0, key.1))
+    }
+
+    invariant every done, _ in run.usage {
+      _rest.has(done)
+        or (not (old self).is_seen_too_large(run.kind, done, run.input_size)
+          and not (old self).is_hopeless(run.kind, done, run.input_size))
+    }
+
     resource = @resources.get(name) else panic("the run's resources were checked")
-    seen = run.observe(usage, [])
+    seen = run.observe(usage, 0)
     var this_run_alone = History(seen)
     edit history = @histories.get((run.kind, name)) else this_run_alone
+    prove if (old self).runs(run.kind, name) is some(runs) { identical(history.runs, runs) }
     plans[name] = history.plan(resource, run.input_size, seen.need.too_small(), usage.grant)
+    prove not (old self).is_seen_too_large(run.kind, name, run.input_size)
+    prove not (old self).is_hopeless(run.kind, name, run.input_size)
   }
 
   plans

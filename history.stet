@@ -4,6 +4,8 @@ import ./amount { Amount }
 import ./evidence { Observation, Shortfall, has_fitted, has_three_runaways, stands }
 import ./forecast { Model }
 import ./resource { NoSizeFits, Plan, Resource }
+import ./run { Run }
+import ./stopped { Stopped }
 
 must only panic explicitly
 
@@ -14,7 +16,10 @@ pub type History {
   pub readonly runs: Runs,
   // This is made when it's first needed, and dropped by the next report.
   study: Study?,
+  stopped_runs: Stopped,
+  stopped_jobs: Stopped,
 }
+  claim @stopped_runs.is_of(@runs.observations) and @stopped_jobs.is_of(@runs.jobs)
   claim if @study is some(study) { study.is_of(@runs.observations) }
   claim if @study is some(study) and not @runs.any_finished() { study.model.has_only_limits() }
   // A kept study is never stale.
@@ -62,7 +67,12 @@ pub fn History.new(first: Observation) -> History {
   proved require first.job == 0
   claim identical(result.runs, Runs(first))
 
-  History { runs: Runs(first), study: none }
+  History {
+    runs: Runs(first),
+    study: none,
+    stopped_runs: Stopped(first),
+    stopped_jobs: Stopped(first),
+  }
 }
 
 pub fn Runs.new(first: Observation) -> Runs {
@@ -72,24 +82,40 @@ pub fn Runs.new(first: Observation) -> Runs {
   Runs { observations: [first], jobs: [first] }
 }
 
+// Returns the number of the job that this run would belong to, if it were added.
+pub fn History.job_of(self, run: Run) -> Size {
+  claim result == run.job(@runs.observations) and result <= @runs.observations.size
+
+  if run.is_retry and @stopped_runs.with_input(run.input_size).last() is some(at) {
+    @runs.observations[at].job
+  } else {
+    @runs.observations.size
+  }
+}
+
 pub fn History.add(edit self, seen: Observation, is_retry: Bool) {
   proved require seen.job <= @runs.observations.size
   claim @runs.observations == old @runs.observations + [seen]
   claim @runs.jobs == jobs_after(old @runs.jobs, seen, is_retry)
 
   @study = none
-  @runs.add(seen, is_retry)
+  @stopped_runs.add(seen, @runs.observations.size)
+  alike = @stopped_jobs.with_input(seen.input)
+  if is_retry and alike.find_last_where(at => supersedes(seen, @runs.jobs[at])) is some(rank) {
+    @runs.add(seen, alike[rank])
+    if seen.need is :exactly(_) { @stopped_jobs.remove(seen.input, rank) }
+  } else {
+    @stopped_jobs.add(seen, @runs.jobs.size)
+    @runs.add(seen, none)
+  }
 }
 
-fn Runs.add(edit self, seen: Observation, is_retry: Bool) {
+fn Runs.add(edit self, seen: Observation, replaced: Size?) {
   proved require seen.job <= @observations.size
+  proved require if replaced is some(at) { at < @jobs.size and supersedes(seen, @jobs[at]) }
 
   @observations.push(seen)
-  if is_retry and @jobs.find_last_where(earlier => supersedes(seen, earlier)) is some(at) {
-    @jobs[at] = seen
-  } else {
-    @jobs.push(seen)
-  }
+  if replaced is some(at) { @jobs[at] = seen } else { @jobs.push(seen) }
 }
 
 // A retry replaces the latest stopped run with its input whose limit it confirms. Any other run is

@@ -4,6 +4,7 @@ import json { Json }
 
 import ./amount { Amount }
 import ./evidence { Observation }
+import ./stopped { was_stopped }
 
 must only panic explicitly
 
@@ -23,7 +24,7 @@ pub fn Run.ran_out(self) -> Bool { @usage.any((_, usage) => usage.ran_out) }
 
 // Runs don't name their jobs, so a retry is taken to repeat the latest stopped run with its input,
 // whatever that run used. Any other run starts a job.
-fn Run.job(self, earlier: [Observation]) -> Size {
+internal spec fn Run.job(self, earlier: [Observation]) -> Int {
   claim if not @is_retry or not any seen in earlier { was_stopped(seen, @input_size) } {
     result == earlier.size
   }
@@ -36,30 +37,22 @@ fn Run.job(self, earlier: [Observation]) -> Size {
     }
   }
 
-  if @is_retry and earlier.last_where(seen => @could_repeat(seen)) is some(repeated) {
+  if @is_retry and earlier.last_where(seen => was_stopped(seen, @input_size)) is some(repeated) {
     repeated.job
   } else {
     earlier.size
   }
 }
 
-spec fn was_stopped(seen: Observation, input: Int) -> Bool {
-  seen.input == input and seen.need is not :exactly(_)
-}
-
-fn Run.could_repeat(self, seen: Observation) -> Bool {
-  seen.input == @input_size and seen.need is :more_than(_)
-}
-
 // A run that's stopped for lack of one resource may not have reached its peak in the others, so
-// their peaks are only lower bounds too. `earlier` is what the kind's runs showed of this resource.
-internal fn Run.observe(self, usage: Usage, earlier: [Observation]) -> Observation {
+// their peaks are only lower bounds too.
+internal fn Run.observe(self, usage: Usage, job: Size) -> Observation {
   claim result.input == @input_size and result.need.too_small() >= usage.peak - 1
   claim if usage.ran_out { result.need is :more_than(limit) and limit >= usage.grant }
   claim (result.need is :exactly(_))
     == (not usage.ran_out and every _, each in @usage { not each.ran_out })
   claim if result.need is :exactly(peak) { peak == usage.peak }
-  claim result.job == @job(earlier)
+  claim result.job == job
 
   Observation {
     input: @input_size,
@@ -71,6 +64,6 @@ internal fn Run.observe(self, usage: Usage, earlier: [Observation]) -> Observati
     } else {
       :exactly(usage.peak)
     },
-    job: @job(earlier),
+    job,
   }
 }

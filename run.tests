@@ -1,13 +1,19 @@
+import ./history { History }
+
 // Returns the job number of each run, given its input, whether it ran out and whether it's a retry.
 fn jobs_of(runs: [(Amount, Bool, Bool)]) -> List<Size> {
-  var history = List<Observation>()
+  var history: History? = none
   for (input_size, ran_out, is_retry) in runs {
     usage = Usage { grant: 100, peak: 100, ran_out }
     run = Run { kind: "align", input_size, usage: Map.of_pairs([("memory", usage)]), is_retry }
-    history.push(run.observe(usage, history))
+    if edit history is some(so_far) {
+      so_far.add(run.observe(usage, so_far.job_of(run)), is_retry)
+    } else {
+      history = History(run.observe(usage, 0))
+    }
   }
 
-  history.map(seen => seen.job)
+  (history else panic("there are runs")).runs.observations.map(seen => seen.job)
 }
 
 test "a retry belongs to the job of the latest stopped run with its input" {

@@ -1,9 +1,14 @@
 # Notes
 
 ## Open questions
-- **How often may an estimate wrongly refuse a job?** Beyond the inputs that were seen, a noisy sample can look steeper than the truth, so rule 4 holds only most of the time. With a noise of a fifth, and an input half again as large as any seen, a job with an even chance of fitting is refused in about 12% of histories of 3 to 9 runs, and under 1% of those of 20 to 60. At a quarter larger, a job that was sure to fit was refused in 1 of those 600 histories. A rare large job among a kind's first three runs can do it too, which refused 3 of 40,000 jobs in simulated workloads. I left the fit as it is, since a more hopeful one would run more jobs that can't fit.
-- **Which job does a retry belong to?** Runs don't name their jobs, so I take a marked retry to repeat the latest stopped run with the same input. If jobs with the same input overlap, their runaways can be miscounted either way. For the same reason, `retry` takes only the run that it's given as the job's own.
-- **Should risks and estimates discount runaways when few runs have finished?** I left the fit as it is. If no run has finished, a runaway makes the risk 1. With a handful finished, runaways can tilt the fit, so the risk can be far too low, and a much larger input can be refused on an estimate.
+- **How often may an estimate wrongly refuse a job?** A refused job never runs, so a wrong refusal lasts. Beyond the inputs that were seen, rule 4 holds only most of the time, as below. The alternative is never to refuse on an estimate, and to let each hopeless job fail once at the largest size.
+  - With a noise of a fifth, and an input half again as large as any seen, a job with an even chance is refused in about 10% of histories of 3 to 9 runs, and under 1% of those of 20 to 60. At a quarter larger, a job that's sure to fit is refused in under 0.1%. A hopeless job still gets a plan in up to 7%.
+  - If need is level with a noise of a tenth, and the inputs are all within 0.5% of each other, an input 20 times as large is refused in up to 10% of histories.
+  - If need levels off, noise or too few runs can hide that. With 50 runs, a noise of a tenth and only the last seventh level, a far larger input is refused in 86%.
+  - With fewer than eight finished runs, one or two odd ones can still cause a refusal. If the only run finished above the largest size, every input as large is refused.
+- **Should a run name its job?** I take a marked retry to repeat the latest stopped run with the same input, and `retry` takes only the run that it's given as the job's own. If jobs with the same input overlap, their runaways can be miscounted either way, and one job's retry can replace another's in the fit. With 20 runaways among 100 such jobs, `risk_of_no_fit` is 0.21 if they run in turn, and 0.02 if they climb the ladder together. An optional job id in `Run` would settle it.
+- **Should risks discount odd runs, as estimates do?** Risks still follow the whole fit, which a run whose input is apart from the rest can tilt. After 100 runs with input 1000 needed 3000, one with input 1001 that needs 3300 gives input 1050 the largest size, with a `risk_of_no_fit` of 1. If that run was a runaway, the risk for input 1001 is below 0.001. If no run has finished, a runaway makes it 1.
+- **Should an old finish lift newer runaways?** It does, since old runs count as much as new ones. After one finish and then 100 runaways with the same input, the next job gets the largest size, with a `risk_of_no_fit` of 0.99, and no refusal. The alternative is that only a later finish lifts a floor.
 
 ## Rules that always hold
 1. I'm never told to request a size that I can't request.
@@ -18,14 +23,16 @@
 ## Other rules
 - `ran_out` alone says whether a run hit its limit. A run that finished needed its peak, even if that's at or above its grant.
 - When a run runs out of one resource, its peaks in the others count only as lower bounds.
-- A run's need is a floor for jobs with as large an input, until one of them finishes with less.
+- A run's need is a floor for jobs with as large an input, unless one of them has finished with less, before or since.
 - A plan's risks and waste take the job's floors as known, and so leave out the chance that it needs less.
 - A job that finished with a peak above the largest size is a runaway too.
 - With one or two runaways, a plan's risks take only the job's own run as known, and no other floor. The job can still be refused on an estimate.
 - With three runaways, the amount in a refusal is the most that any of them, or the job itself, was seen to exceed.
-- An estimate alone refuses a job if even the most frugal finished run, scaled hopefully to this input, wouldn't fit. It never does once a job with as large an input has finished within the largest size. The same must hold on the finished runs alone, less the two that pull hardest on the slope, or as many as leave six. It must also hold on the six or more runs with the largest inputs, if those clearly rise more slowly. A job with any better chance gets a plan, whose `risk_of_no_fit` can still be close to 1.
+- An estimate alone refuses a job if even the most frugal finished run, scaled hopefully to this input, wouldn't fit. It never does once a job with as large an input has finished within the largest size. A job with any better chance gets a plan, whose `risk_of_no_fit` can still be close to 1. So one run that exits early can stop all such refusals.
+- An estimate must also hold on the finished runs alone, less the two that pull hardest on the slope, or as many as leave six. And it must hold on the six or more runs with the largest inputs, if those clearly rise more slowly.
+- Beyond the inputs that finished runs cover, an estimate never falls as the input grows.
 - The fit is a base amount plus a multiple of the input, its square or its square root, and never falls. A job that grows some other way is served with more waste. If it levels off, a much larger input can be refused on an estimate until the runs clearly show that.
-- Outside the inputs that finished runs cover, need is taken to be anywhere from level to proportional, and narrower as the runs pin the slope down. Two runs never do.
+- Outside the inputs that finished runs cover, need is taken to be anywhere from level to proportional, and narrower as the runs pin the slope down. Two runs never do. A risk may follow a steeper fit, but an estimate doesn't.
 - If no run of a kind has finished, nothing is refused on an estimate, and grants roughly double.
 - If several resources are too small, `advise` names the first that the adviser was given, and `retry` the first in the run.
 - Of two sizes with the same expected waste, the larger is chosen. Only the largest size is ever tried with no chance of fitting, even if failing costs nothing.

@@ -44,24 +44,26 @@ A `Plan` has the `grant`, its `retries`, the `risk` that the grant is too small,
 The adviser saves nothing. A `Run` can be written as JSON, so keep your runs, and report them again when you restart.
 
 ## Runaway jobs
-A runaway is a job that needed more than the largest size, perhaps because it leaked. It gets no retry. What other jobs of its kind get depends on how many runaways had no larger an input than theirs, counting a job and its marked retries as one.
+A runaway is a job that needed more than the largest size, perhaps because it leaked. It gets no retry. What other jobs of its kind get depends on how many runaways had no larger an input than theirs, counting a job and its marked retries as one. A runaway doesn't count if a job with as large an input has finished with less, even earlier.
 - **One or two:** the plan for that resource is the largest size, with no retries, unless the job is refused on an estimate.
 - **Three or more:** `advise` and `retry` fail with `NoSizeFits`, whose reason is `seen_above`.
 
-To lift that refusal, run a job anyway at the largest size, with an input at least as large as the runaways', and report it. If it finishes within that size, they stop counting.
+To lift that refusal, run a job anyway at the largest size, with an input at least as large as the runaways', and report it. If it finishes within that size, they stop counting. A refusal on an estimate is lifted the same way, for inputs up to that job's.
 
 ## How it decides
 1. It fits use against input size, for each kind and resource. A run that ran out counts as a lower bound, and a few runaway jobs don't tilt the fit (trend.stet).
 2. It takes the leftover errors as they are, without assuming a bell curve, and allows for a new record (residuals.stet, forecast.stet).
 3. Of all the ladders of allowed sizes, it picks the one whose headroom and failures are expected to waste least (ladder.stet).
 
-The first advice after a report fits that kind again, which takes about 10 ms for 10,000 runs and a quarter of a second for a million.
+It refuses a job on an estimate only if the most hopeful of several readings of the runs says that it can't fit (estimate.stet).
+
+The first advice after a report fits that kind again, which takes about 10 ms for 10,000 runs and a quarter of a second for a million. A report takes about a microsecond. The exception is a retry that needed less than many stopped runs with its very input, since it looks at each: 100,000 of those take 40 s.
 
 ## What's proved
 These hold for every call that returns or fails. Only the ladder's search is proved to end.
 - Every grant and retry is one of the resource's sizes. A ladder strictly rises, and ends at the largest size.
 - A retry gets strictly more of whatever ran out. In every resource it covers the failed run's peak, and is no less than its grant, unless that was above the largest size. If no size can do that, there's no plan.
-- A run that ran out is recorded as needing more than its grant, and no less than its peak. `advise` and `retry` then offer at least that much, or else the largest size, to any job of the kind whose input is as large, until such a job has finished with less. The fit is given that limit too, or a retry that confirms it. What the fit makes of it is only tested.
+- A run that ran out is recorded as needing more than its grant, and no less than its peak. `advise` and `retry` then offer at least that much, or else the largest size, to any job of the kind whose input is as large, unless such a job has finished with less, before or since. The fit is given that limit too, or a retry that confirms it, though one retry may stand for several jobs with the same input. What the fit makes of it is only tested.
 - A job is refused as `seen_above` only if the run passed to `retry` needed more than the largest size, or three runaways still count against it. With three, it gets no plan. An unmarked run is a job of its own, and a marked retry is counted with the latest stopped run that had its input.
 - A job is refused as `estimated` only if some run of its kind has finished, none with as large an input has finished within the largest size, and the fit's estimate is above that size. Then it gets no plan, and an `estimated` refusal quotes that estimate. Whether the estimate is right is only tested.
 - `Invalid` comes just on the mistakes that it lists, and `NoRuns` just for a kind with no runs. Which mistake `Invalid` names is only tested. Any other call of `advise` or `retry` gets a plan for each resource that it covers, or one of the two refusals above.
@@ -70,10 +72,12 @@ These hold for every call that returns or fails. Only the ladder's search is pro
 - No index or sum can go out of range.
 
 ## What's only tested
-- That a plan wastes least. On generated histories of two resources, each plan from `advise` and `retry` is compared with every ladder that the floors allow, at its resource's `lost_percent` and `failure_penalty`. That test takes the forecast's risks as true.
+- That a plan wastes least. On generated histories of two resources, each plan from `advise` and `retry` is compared with every ladder that the floors allow, at its resource's `lost_percent` and `failure_penalty`. Each try before the last must have a chance of fitting. That test takes the forecast's risks as true.
 - The fit and the risks, which are estimates. On simulated workloads, after 60 jobs, the waste is within 1.2 to 1.4 times that of a planner who knows the true distribution, or 3 times if a tenth of the jobs are eight times the usual size.
 - The same with two resources, or with jobs that never fit, against such a planner who also plans each resource alone. The waste is within 1.2 to 1.4 times, or twice if a tenth of the jobs need far more disk.
 - That an estimate seldom refuses a job that would fit, and usually refuses one that clearly can't before it runs. It's wrong most often when a kind has under ten runs and the input is well beyond theirs. NOTES.md has the rates.
+- That an estimate doesn't follow one or two odd runs, given six others, or a slope that has since levelled off, given a dozen level runs. Those runs are tested without noise. Beyond the inputs seen, it never falls, and rises at most twice as fast as the input.
+- That marked retries don't slow reporting.
 - Which amount a `seen_above` refusal quotes, and that a plan with one or two runaways doesn't take its job to be another.
 
 That amounts aren't negative is checked at run time. A negative one panics, or is refused if it's read from JSON.

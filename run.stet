@@ -15,6 +15,8 @@ pub data Run is Json {
   usage: Map<Text, Usage>,
   // Whether this repeats a reported run that ran out. It keeps the job from being counted twice.
   is_retry: Bool = false,
+  // Tells apart jobs with the same input, so that a retry is counted with its own.
+  job_id: Text? = none,
 }
 
 pub data Usage is Json { grant: Amount, peak: Amount, ran_out: Bool }

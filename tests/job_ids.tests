@@ -1,0 +1,66 @@
+// Tests that ids keep apart the jobs of a sweep, which share an input and overlap.
+
+import json
+
+import adviser { Adviser, Amount, NoSizeFits, Plan, Resource, Run, Usage }
+
+const largest: Amount = 16_384
+
+fn first_try(job_id: Text?, grant: Amount, need: Amount) -> Run {
+  memory = Usage { grant, peak: min(need, grant), ran_out: need > grant }
+  Run { kind: "sweep", input_size: 100, usage: Map.of_pairs([("memory", memory)]), job_id }
+}
+
+fn retried(job_id: Text?, grant: Amount, need: Amount) -> Run {
+  Run { ..first_try(job_id, grant, need), is_retry: true }
+}
+
+fn plan_after(runs: [Run]) -> Plan {
+  var advice = Adviser([Resource("memory", [1024, 2048, 4096, 8192, largest])])
+  for run in runs { advice.report(run) }
+  advice.advise("sweep", 100)["memory"]
+}
+
+const too_much: Amount = 1_000_000
+
+test "twenty runaways in a hundred show in the risk, whether or not the jobs overlap" {
+  var in_turn = List<Run>()
+  for job in 1..=100 {
+    need: Amount = if job <= 80 { 6000 } else { too_much }
+    in_turn.push(first_try("{job}", 4096, need))
+    in_turn.push(retried("{job}", 8192, need))
+    if job > 80 { in_turn.push(retried("{job}", largest, need)) }
+  }
+
+  together = in_turn.sorted_by(run => run.usage["memory"].grant)
+  plan = plan_after(each(in_turn, together))
+  expect plan.grant == 8192 and plan.retries == [largest]
+  expect 0.20 <= plan.risk_of_no_fit <= 0.22
+}
+
+fn climb_together(ids: [Text?]) -> List<Run> {
+  ids.map(id => first_try(id, 8192, too_much)) + ids.map(id => retried(id, largest, too_much))
+}
+
+test "three runaways that climb together get the next job refused" {
+  ids: List<Text?> = each(["a", "b", "c"], ["a", "", none])
+  expect plan_after(climb_together(ids)) fails NoSizeFits { reason: :seen_above(16_384), .. }
+}
+
+test "two runaways don't, however often one is retried" {
+  again = List.filled(each(0, 1), retried("a", largest, too_much))
+  expect plan_after(climb_together(["a", "b"]) + again).grant == largest
+}
+
+test "an unmarked run starts a job, even if its id was used before" {
+  runs = List.filled(3, first_try("a", largest, too_much))
+  expect plan_after(runs) fails NoSizeFits { reason: :seen_above(16_384), .. }
+}
+
+test "an id is kept in JSON, and a run that was saved without one still reads" {
+  id: Text? = each("a", "", none)
+  expect json.decode<Run>(json.encode(retried(id, 512, 600))) == retried(id, 512, 600)
+
+  saved = `{"kind":"sweep","input_size":100,"usage":{"memory":{"grant":512,"peak":512,"ran_out":true}},"is_retry":true}`
+  expect json.decode<Run>(saved) == retried(none, 512, 600)
+}

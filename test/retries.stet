@@ -9,11 +9,11 @@ const jobs = 400_000
 type Order = at_once | after_the_batch | alone
 
 // A retry that uses less disk than the stopped run did confirms no bound on it.
-data Batch { order: Order, inputs: Size, uses_less_disk: Bool }
+data Batch { order: Order, inputs: Size, uses_less_disk: Bool, has_ids: Bool }
 
-fn run_of(input_size: Amount, memory: Usage, disk_peak: Amount) -> Run {
+fn run_of(job_id: Text?, input_size: Amount, memory: Usage, disk_peak: Amount) -> Run {
   disk = Usage { grant: 1000, peak: disk_peak, ran_out: false }
-  Run { kind: "job", input_size, usage: Map.of_pairs([("memory", memory), ("disk", disk)]) }
+  Run { kind: "job", input_size, usage: Map.of_pairs([("memory", memory), ("disk", disk)]), job_id }
 }
 
 // One job in ten runs out, and is run again.
@@ -21,7 +21,8 @@ fn Batch.runs(self, is_marked: Bool) -> List<Run> {
   var all = List<Run>(), later = List<Run>()
   for job in 0..jobs {
     input_size = job % @inputs
-    finish = run_of(input_size, Usage { grant: 4096, peak: 2000, ran_out: false }, 500)
+    job_id: Text? = if @has_ids { "job {job}" } else { none }
+    finish = run_of(job_id, input_size, Usage { grant: 4096, peak: 2000, ran_out: false }, 500)
     if job % 10 != 0 {
       all.push(finish)
       continue
@@ -29,7 +30,7 @@ fn Batch.runs(self, is_marked: Bool) -> List<Run> {
 
     killed = Usage { grant: 1024, peak: 1024, ran_out: true }
     if @order is not :alone {
-      all.push(run_of(input_size, killed, if @uses_less_disk { 600 } else { 400 }))
+      all.push(run_of(job_id, input_size, killed, if @uses_less_disk { 600 } else { 400 }))
     }
 
     retry = Run { ..finish, is_retry: is_marked }
@@ -63,11 +64,16 @@ fn Batch.is_quick(self) -> Bool {
 fn main() -> u8 {
   var are_quick = true
   for order in Order.all {
-    // A retry has to pass each stopped run with its input whose bound it doesn't confirm, so such
-    // runs aren't all given one input.
+    // A retry has to pass each stopped run with its input and id whose bound it doesn't confirm, so
+    // such runs aren't all given one input unless they have ids.
     for (inputs, uses_less_disk) in [(1, false), (jobs, false), (1001, true), (jobs, true)] {
-      batch = Batch { order, inputs, uses_less_disk }
+      batch = Batch { order, inputs, uses_less_disk, has_ids: false }
       if not batch.is_quick() { are_quick = false }
+    }
+
+    for uses_less_disk in [false, true] {
+      sweep = Batch { order, inputs: 1, uses_less_disk, has_ids: true }
+      if not sweep.is_quick() { are_quick = false }
     }
   }
 

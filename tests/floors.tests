@@ -10,24 +10,26 @@ const largest: Amount = 40
 // Many runs need more than the largest size, and by different amounts.
 const amounts: [Amount; 8] = [5, 10, 20, 39, 40, 41, 60, 90]
 const inputs = 4
+const ids: List<Text?> = [none, "", "a"]
 
 type Ending = finished | out_of_memory | out_of_disk
 
-data Try { job: Int, input: Amount, amount: Amount, ending: Ending, is_retry: Bool }
+data Try { job: Int, id: Text?, input: Amount, amount: Amount, ending: Ending, is_retry: Bool }
 
 fn Try.run(self) -> Run {
   memory = Usage { grant: @amount, peak: @amount, ran_out: @ending is :out_of_memory }
   disk = Usage { grant: 1, peak: 1, ran_out: @ending is :out_of_disk }
   usage: Map<Text, Usage> = Map.of_pairs([("memory", memory), ("disk", disk)])
-  Run { kind: "job", input_size: @input, usage, is_retry: @is_retry }
+  Run { kind: "job", input_size: @input, usage, is_retry: @is_retry, job_id: @id }
 }
 
 fn Try.least_need(self) -> Int {
   if @ending is :out_of_memory { @amount + 1 } else { @amount }
 }
 
-// Returns a new job's first run, or a retry of the latest job with its input, if that was stopped.
-fn next_try(tries: [Try], edit rng: random.Rng) -> Try {
+// Returns a new job's first run, or a retry of the latest job with its input and id, if that was
+// stopped.
+fn next_try(tries: [Try], id: Text?, edit rng: random.Rng) -> Try {
   input = rng.below(inputs)
   amount = amounts[rng.below(amounts.size)]
   ending: Ending = if rng.chance(0.15) {
@@ -38,13 +40,14 @@ fn next_try(tries: [Try], edit rng: random.Rng) -> Try {
     :out_of_memory
   }
 
-  if tries.last_where(each => each.input == input) is some(last)
-      and last.ending is not :finished
-      and rng.chance(0.6) {
-    return Try { job: last.job, input, amount, ending, is_retry: true }
+  alike = tries.filter(each => each.input == input and each.id == id)
+  if alike.last() is some(last) and last.ending is not :finished and rng.chance(0.6) {
+    return Try { job: last.job, id, input, amount, ending, is_retry: true }
   }
 
-  Try { job: tries.size, input, amount, ending, is_retry: false }
+  // A marked retry starts a job too, if there's no run that it could repeat.
+  is_retry = alike.all(each => each.ending is :finished) and rng.chance(0.3)
+  Try { job: tries.size, id, input, amount, ending, is_retry }
 }
 
 // Returns the runs with no larger an input whose floors no finished job has lifted.
@@ -99,8 +102,9 @@ test "floors are kept, and only a job's own run or three runaways show that it c
 ) {
   var rng = random.new(seed), tries = List<Try>()
   var advice = Adviser([Resource("memory", sizes), Resource("disk", [Int.max_value()])])
+  ids_in_use = rng.between(1, ids.size)
   for _ in 0..16 {
-    run = next_try(tries, edit rng)
+    run = next_try(tries, ids[rng.below(ids_in_use)], edit rng)
     tries.push(run)
     advice.report(run.run())
     for input in 0..inputs {

@@ -1,6 +1,7 @@
 // Tests that ids keep apart the jobs of a sweep, which share an input and overlap.
 
 import json
+import random
 
 import adviser { Adviser, Amount, NoSizeFits, Plan, Resource, Run, Usage }
 
@@ -55,6 +56,40 @@ test "two runaways don't, however often one is retried" {
 test "an unmarked run starts a job, even if its id was used before" {
   runs = List.filled(3, first_try("a", largest, too_much))
   expect plan_after(runs) fails NoSizeFits { reason: :seen_above(16_384), .. }
+}
+
+// Returns a job's runs, each with twice the grant of the last. It may be given up on at any time.
+fn draw_climb(id: Text?, need: Amount, edit rng: random.Rng) -> List<Run> {
+  var grant = Amount(1024 << rng.below(3))
+  var runs: List<Run> = [first_try(id, grant, need)]
+  while grant < min(need, largest) and rng.chance(0.9) {
+    grant *= 2
+    runs.push(retried(id, grant, need))
+  }
+
+  runs
+}
+
+// Returns none for a refusal.
+fn answer_after(runs: [Run]) -> Plan? {
+  plan_after(runs) catch NoSizeFits(_) { return none }
+}
+
+test "however jobs with different ids overlap, each counts as its last run alone" (seed: u32) {
+  var rng = random.new(seed)
+  ids: List<Text?> = [none, "", " ", "a", "A", "1", "01", "none"]
+  most = rng.between(4000, 60_000)
+  var waiting = ids.map(id => draw_climb(id, rng.between(most / 4, most), edit rng))
+  last_runs = waiting.map(runs => Run { ..runs[runs.size - 1], is_retry: false, job_id: none })
+
+  var overlapped = List<Run>()
+  for edit runs in waiting { overlapped.push(runs.remove(0)) }
+  while waiting.any(runs => not runs.is_empty()) {
+    edit runs = waiting[rng.below(waiting.size)]
+    if not runs.is_empty() { overlapped.push(runs.remove(0)) }
+  }
+
+  expect answer_after(overlapped) == answer_after(last_runs)
 }
 
 test "an id is kept in JSON, and a run that was saved without one still reads" {

@@ -6,9 +6,11 @@
   - If need is level with a noise of a tenth, and the inputs are all within 0.5% of each other, an input 20 times as large is refused in up to 10% of histories.
   - If need levels off, noise or too few runs can hide that. With 50 runs, a noise of a tenth and only the last seventh level, a far larger input is refused in 86%.
   - With fewer than eight finished runs, one or two odd ones can still cause a refusal. If the only run finished above the largest size, every input as large is refused.
-- **Should a run name its job?** I take a marked retry to repeat the latest stopped run with the same input, and `retry` takes only the run that it's given as the job's own. If jobs with the same input overlap, their runaways can be miscounted either way, and one job's retry can replace another's in the fit. With 20 runaways among 100 such jobs, `risk_of_no_fit` is 0.21 if they run in turn, and 0.02 if they climb the ladder together. An optional job id in `Run` would settle it.
 - **Should risks discount odd runs, as estimates do?** Risks still follow the whole fit, which a run whose input is apart from the rest can tilt. After 100 runs with input 1000 needed 3000, one with input 1001 that needs 3300 gives input 1050 the largest size, with a `risk_of_no_fit` of 1. If that run was a runaway, the risk for input 1001 is below 0.001. If no run has finished, a runaway makes it 1.
 - **Should an old finish lift newer runaways?** It does, since old runs count as much as new ones. After one finish and then 100 runaways with the same input, the next job gets the largest size, with a `risk_of_no_fit` of 0.99, and no refusal. The alternative is that only a later finish lifts a floor.
+
+## Settled by the owner
+- **Should a run name its job?** It may, by an optional `job_id` (rule 9).
 
 ## Rules that always hold
 1. I'm never told to request a size that I can't request.
@@ -19,6 +21,7 @@
 6. A report that's refused changes nothing, and one kind of job never affects another's advice.
 7. I'm never told that my job was seen to need too much on the word of only one or two other jobs.
 8. While a run that hit its limit stands as a floor, no job with as large an input is offered that limit or less, unless it's offered the largest size.
+9. Runs with different ids are never counted as one job, and neither takes the other's place in the fit.
 
 ## Other rules
 - `ran_out` alone says whether a run hit its limit. A run that finished needed its peak, even if that's at or above its grant.
@@ -38,4 +41,5 @@
 - Of two sizes with the same expected waste, the larger is chosen. Only the largest size is ever tried with no chance of fitting, even if failing costs nothing.
 - Any allowed size of one resource can go with any of another. Each is planned alone, so the other resources that a failure wastes count only through `failure_penalty`.
 - All runs count as equally long, and old ones as much as new ones. If a job's program changes, report it as a new kind.
-- A run marked `is_retry` replaces, in the fit, the latest stopped run with the same input whose bound it confirms. If there's none, the fit counts it as a new job.
+- A run marked `is_retry` replaces, in the fit, the latest stopped run with the same input and id whose bound it confirms. If there's none, the fit counts it as a new job.
+- `retry` takes only the run that it's given as the job's own, even if earlier runs have its id.

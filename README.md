@@ -43,6 +43,13 @@ A `Plan` has the `grant`, its `retries`, the `risk` that the grant is too small,
 
 The adviser saves nothing. A `Run` can be written as JSON, so keep your runs, and report them again when you restart.
 
+## Job ids
+Give each run a `job_id`, which is any text, if jobs of one kind can have the same input and overlap, as in a sweep. Without ids, their retries get mixed up, so runaways are miscounted and risks are wrong. You needn't give one if inputs differ, or if each job's runs are all reported before the next job's.
+
+- A run marked `is_retry` repeats the latest stopped run with the same kind, input and id. If there's none, it starts a job.
+- A run with no id matches only runs with no id. The empty text is an id like any other.
+- An unmarked run always starts a job, so you can use an id again once its job is over.
+
 ## Runaway jobs
 A runaway is a job that needed more than the largest size, perhaps because it leaked. It gets no retry. What other jobs of its kind get depends on how many runaways had no larger an input than theirs, counting a job and its marked retries as one. A runaway doesn't count if a job with as large an input has finished with less, even earlier.
 - **One or two:** the plan for that resource is the largest size, with no retries, unless the job is refused on an estimate.
@@ -57,14 +64,15 @@ To lift that refusal, run a job anyway at the largest size, with an input at lea
 
 It refuses a job on an estimate only if the most hopeful of several readings of the runs says that it can't fit (estimate.stet).
 
-The first advice after a report fits that kind again, which takes about 10 ms for 10,000 runs and a quarter of a second for a million. A report takes about a microsecond. The exception is a retry that needed less than many stopped runs with its very input, since it looks at each: 100,000 of those take 40 s.
+The first advice after a report fits that kind again, which takes about 10 ms for 10,000 runs and a quarter of a second for a million. A report takes about a microsecond. The exception is a retry that needed less than many stopped runs with its very input and id, since it looks at each: 100,000 of those take 40 s. Distinct ids avoid that.
 
 ## What's proved
 These hold for every call that returns or fails. Only the ladder's search is proved to end.
 - Every grant and retry is one of the resource's sizes. A ladder strictly rises, and ends at the largest size.
 - A retry gets strictly more of whatever ran out. In every resource it covers the failed run's peak, and is no less than its grant, unless that was above the largest size. If no size can do that, there's no plan.
-- A run that ran out is recorded as needing more than its grant, and no less than its peak. `advise` and `retry` then offer at least that much, or else the largest size, to any job of the kind whose input is as large, unless such a job has finished with less, before or since. The fit is given that limit too, or a retry that confirms it, though one retry may stand for several jobs with the same input. What the fit makes of it is only tested.
-- A job is refused as `seen_above` only if the run passed to `retry` needed more than the largest size, or three runaways still count against it. With three, it gets no plan. An unmarked run is a job of its own, and a marked retry is counted with the latest stopped run that had its input.
+- A run that ran out is recorded as needing more than its grant, and no less than its peak. `advise` and `retry` then offer at least that much, or else the largest size, to any job of the kind whose input is as large, unless such a job has finished with less, before or since. The fit is given that limit too, or a retry that confirms it, though one retry may stand for several jobs with the same input and id. What the fit makes of it is only tested.
+- A job is refused as `seen_above` only if the run passed to `retry` needed more than the largest size, or three runaways still count against it. With three, it gets no plan. An unmarked run is a job of its own, and a marked retry is counted with the latest stopped run that had its input and id.
+- Runs with different ids are never counted as one job, and neither takes the other's place in the fit.
 - A job is refused as `estimated` only if some run of its kind has finished, none with as large an input has finished within the largest size, and the fit's estimate is above that size. Then it gets no plan, and an `estimated` refusal quotes that estimate. Whether the estimate is right is only tested.
 - `Invalid` comes just on the mistakes that it lists, and `NoRuns` just for a kind with no runs. Which mistake `Invalid` names is only tested. Any other call of `advise` or `retry` gets a plan for each resource that it covers, or one of the two refusals above.
 - One kind never affects another's answers. Two advisers with the same resources, given the same reports of a kind, return the same plans, risks and refusals for it, whatever else either is told or asked (kinds.stet). So a kept fit is never stale.

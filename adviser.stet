@@ -82,8 +82,16 @@ spec fn Adviser.observations(self, kind: Text, name: Text) -> [Observation] {
   if @runs(kind, name) is some(runs) { runs.observations } else { [] }
 }
 
-spec fn Adviser.jobs(self, kind: Text, name: Text) -> [Observation] {
-  if @runs(kind, name) is some(runs) { runs.jobs } else { [] }
+// One resource's runs are those from before, with this one added.
+spec fn is_recorded(run: Run, usage: Usage, before: Runs?, after: Runs?) -> Bool {
+  opaque
+
+  now = after else return false
+  earlier = before else return identical(now, Runs(run.observe(usage, 0), run.job_id))
+  seen = run.observe(usage, run.job(earlier.observations, earlier.ids))
+  now.observations == earlier.observations + [seen]
+    and now.ids == earlier.ids + [run.job_id]
+    and now.jobs == jobs_after(earlier.jobs, earlier.ids, seen, run.job_id, run.is_retry)
 }
 
 // What a new fit of the kind's runs would advise for one resource.
@@ -95,7 +103,7 @@ spec fn Adviser.fresh_advice(self, kind: Text, name: Text, input_size: Amount) -
 spec fn Adviser.fresh_retry(self, run: Run, name: Text) -> Answer? {
   usage = try run.usage.get(name)
   seen = run.observe(usage, 0)
-  runs = @runs(run.kind, name) else Runs(seen)
+  runs = @runs(run.kind, name) else Runs(seen, run.job_id)
   runs.answer(try @resources.get(name), run.input_size, seen.need.too_small(), usage.grant)
 }
 
@@ -133,19 +141,7 @@ pub fn Adviser.report(edit self, run: Run) fails Invalid {
   claim identical(@resources, old @resources)
   claim if succeeds {
     every name, usage in run.usage {
-      @observations(run.kind, name)
-        == (old self).observations(run.kind, name)
-          + [run.observe(usage, run.job((old self).observations(run.kind, name)))]
-    }
-  }
-
-  claim if succeeds {
-    every name, usage in run.usage {
-      @jobs(run.kind, name) == jobs_after(
-        (old self).jobs(run.kind, name),
-        run.observe(usage, run.job((old self).observations(run.kind, name))),
-        run.is_retry,
-      )
+      is_recorded(run, usage, (old self).runs(run.kind, name), @runs(run.kind, name))
     }
   }
 
@@ -163,12 +159,20 @@ pub fn Adviser.report(edit self, run: Run) fails Invalid {
   }
 
   @check(run)
-  for name, usage in run.usage {
-    if edit @histories.get((run.kind, name)) is some(history) {
-      history.add(run.observe(usage, history.job_of(run)), run.is_retry)
-    } else {
-      @histories[(run.kind, name)] = History(run.observe(usage, 0))
-    }
+  for name, usage in run.usage { @record(run, name, usage) }
+}
+
+fn Adviser.record(edit self, run: Run, name: Text, usage: Usage) {
+  claim identical(@resources, old @resources)
+  claim is_recorded(run, usage, (old self).runs(run.kind, name), @runs(run.kind, name))
+  claim every key: (Text, Text) {
+    key == (run.kind, name) or identical(@histories.get(key), (old @histories).get(key))
+  }
+
+  if edit @histories.get((run.kind, name)) is some(history) {
+    history.add(run.observe(usage, history.job_of(run)), run.job_id, run.is_retry)
+  } else {
+    @histories[(run.kind, name)] = History(run.observe(usage, 0), run.job_id)
   }
 }
 
@@ -349,7 +353,7 @@ pub fn Adviser.retry(edit self, run: Run) -> Map<Text, Plan> fails Invalid | NoS
 
     resource = @resources.get(name) else panic("the run's resources were checked")
     seen = run.observe(usage, 0)
-    var this_run_alone = History(seen)
+    var this_run_alone = History(seen, run.job_id)
     edit history = @histories.get((run.kind, name)) else this_run_alone
     prove if (old self).runs(run.kind, name) is some(runs) { identical(history.runs, runs) }
     plans[name] = history.plan(resource, run.input_size, seen.need.too_small(), usage.grant)

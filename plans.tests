@@ -48,11 +48,17 @@ fn Ledger.shown_by(self, run: Run) -> Need {
   :exactly(usage.peak)
 }
 
+// Half of the jobs have no id, and the rest reuse two.
+fn id_of(job: Size) -> Text? {
+  if job % 2 == 0 { none } else { "{job % 4}" }
+}
+
 fn Ledger.record(edit self, run: Run, job: Size) {
   seen = Observation { input: run.input_size, need: @shown_by(run), job }
   @runs.push(seen)
   confirmed = @jobs.find_last_where(earlier => {
     earlier.input == seen.input
+      and id_of(earlier.job) == id_of(job)
       and earlier.need is :more_than(_)
       and least_of(earlier.need) <= least_of(seen.need)
   })
@@ -196,7 +202,7 @@ test "no ladder that the floors allow wastes less than the plan" (seed: u32) {
     for attempt in 0..3 {
       used = draw_usage(needs, edit rng)
       usage: Map<Text, Usage> = Map.of_pairs([("memory", used[0]), ("disk", used[1])])
-      run = Run { kind: "job", input_size: input, usage, is_retry: attempt > 0 }
+      run = Run { kind: "job", input_size: input, usage, is_retry: attempt > 0, job_id: id_of(job) }
       is_stopped = used.any(each => each.ran_out)
 
       // A caller may ask for the retry before it reports the run, or after.

@@ -4,7 +4,7 @@ import json { Json }
 
 import ./amount { Amount }
 import ./evidence { Observation }
-import ./stopped { was_stopped }
+import ./stopped { Label, was_stopped }
 
 must only panic explicitly
 
@@ -24,22 +24,26 @@ pub data Usage is Json { grant: Amount, peak: Amount, ran_out: Bool }
 // Returns whether the run was stopped for lack of any resource.
 pub fn Run.ran_out(self) -> Bool { @usage.any((_, usage) => usage.ran_out) }
 
-// Runs don't name their jobs, so a retry is taken to repeat the latest stopped run with its input,
-// whatever that run used. Any other run starts a job.
-internal spec fn Run.job(self, earlier: [Observation]) -> Int {
-  claim if not @is_retry or not any seen in earlier { was_stopped(seen, @input_size) } {
+internal fn Run.label(self) -> Label { Label { input: @input_size, job_id: @job_id } }
+
+// A retry is taken to repeat the latest stopped run with its input and id, whatever that run used.
+// Any other run starts a job.
+internal spec fn Run.job(self, earlier: [Observation], ids: [Text?]) -> Int {
+  opaque
+
+  claim if not @is_retry or not any seen in earlier { was_stopped(seen, @label(), ids) } {
     result == earlier.size
   }
 
   claim every at, seen in earlier {
     if @is_retry
-        and was_stopped(seen, @input_size)
-        and not any later in earlier[at + 1..] { was_stopped(later, @input_size) } {
+        and was_stopped(seen, @label(), ids)
+        and not any later in earlier[at + 1..] { was_stopped(later, @label(), ids) } {
       result == seen.job
     }
   }
 
-  if @is_retry and earlier.last_where(seen => was_stopped(seen, @input_size)) is some(repeated) {
+  if @is_retry and earlier.last_where(seen => was_stopped(seen, @label(), ids)) is some(repeated) {
     repeated.job
   } else {
     earlier.size

@@ -7,9 +7,9 @@ fn jobs_of(runs: [(Amount, Bool, Bool)]) -> List<Size> {
     usage = Usage { grant: 100, peak: 100, ran_out }
     run = Run { kind: "align", input_size, usage: Map.of_pairs([("memory", usage)]), is_retry }
     if edit history is some(so_far) {
-      so_far.add(run.observe(usage, so_far.job_of(run)), is_retry)
+      so_far.add(run.observe(usage, so_far.job_of(run)), run.job_id, is_retry)
     } else {
-      history = History(run.observe(usage, 0))
+      history = History(run.observe(usage, 0), run.job_id)
     }
   }
 

@@ -1,58 +1,72 @@
-// Looks up the runs that were cut short by their input, so that a retry needn't search the history.
+// Looks up the runs that were cut short by their input and id, so that a retry needn't search the
+// history.
 
 import ./amount { Amount }
 import ./evidence { Observation }
 
 must only panic explicitly
 
-pub spec fn was_stopped(seen: Observation, input: Int) -> Bool {
-  seen.input == input and seen.need is not :exactly(_)
+// A retry can only repeat a run with the same label.
+pub data Label { input: Amount, job_id: Text? }
+
+// `ids` has the id of each job, at the job's number.
+pub spec fn was_stopped(seen: Observation, label: Label, ids: [Text?]) -> Bool {
+  seen.input == label.input
+    and seen.job < ids.size
+    and ids[seen.job] == label.job_id
+    and seen.need is not :exactly(_)
 }
 
 // The positions of the stopped runs in a list of observations.
-pub type Stopped { by_input: Map<Amount, List<Size>> }
+pub type Stopped { by_label: Map<Label, List<Size>> }
 
-pub fn Stopped.new(first: Observation) -> Stopped {
-  claim result.is_of([first])
+pub fn Stopped.new(first: Observation, job_id: Text?) -> Stopped {
+  proved require first.job == 0
+  claim result.is_of([first], [job_id])
 
-  var stopped = Stopped { by_input: Map() }
-  stopped.add(first, 0)
+  var stopped = Stopped { by_label: Map() }
+  stopped.add(first, job_id, 0)
   stopped
 }
 
-pub fn Stopped.with_input(self, input: Amount) -> [Size] {
-  if @by_input.get(input) is some(positions) { positions } else { [] }
+pub fn Stopped.with_label(self, label: Label) -> [Size] {
+  if @by_label.get(label) is some(positions) { positions } else { [] }
 }
 
-// Each stopped run is listed under its input, in order, and nothing else is.
-pub spec fn Stopped.is_of(self, observations: [Observation]) -> Bool {
+// Each stopped run is listed under its label, in order, and nothing else is.
+pub spec fn Stopped.is_of(self, observations: [Observation], ids: [Text?]) -> Bool {
   opaque
 
-  (every input: Amount {
-    every at in @with_input(input) {
-      at < observations.size and was_stopped(observations[at], input)
+  (every label: Label {
+    every at in @with_label(label) {
+      at < observations.size and was_stopped(observations[at], label, ids)
     }
   })
-    and (every input: Amount {
-      every i in 0..@with_input(input).size {
-        every j in 0..i { @with_input(input)[j] < @with_input(input)[i] }
+    and (every label: Label {
+      every i in 0..@with_label(label).size {
+        every j in 0..i { @with_label(label)[j] < @with_label(label)[i] }
       }
     })
     and every at, seen in observations {
-      if seen.need is not :exactly(_) { @with_input(seen.input).has(at) }
+      seen.job < ids.size
+        and if seen.need is not :exactly(_) {
+          @with_label(Label { input: seen.input, job_id: ids[seen.job] }).has(at)
+        }
     }
 }
 
 // Takes note of a run that was put at the end of the list.
-pub fn Stopped.add(edit self, seen: Observation, at: Size) {
-  if seen.need is :more_than(_) { @by_input.get_or_insert(seen.input, []).push(at) }
+pub fn Stopped.add(edit self, seen: Observation, job_id: Text?, at: Size) {
+  if seen.need is :more_than(_) {
+    @by_label.get_or_insert(Label { input: seen.input, job_id }, []).push(at)
+  }
 }
 
-// Takes note that the stopped run at this rank, among those with its input, has given way to one
+// Takes note that the stopped run at this rank, among those with its label, has given way to one
 // that finished.
-pub fn Stopped.remove(edit self, input: Amount, rank: Size) {
-  proved require rank < @with_input(input).size
+pub fn Stopped.remove(edit self, label: Label, rank: Size) {
+  proved require rank < @with_label(label).size
 
-  edit positions = @by_input.get(input) else panic("a run with this input was stopped")
+  edit positions = @by_label.get(label) else panic("a run with this label was stopped")
   _ = positions.remove(rank)
 }

@@ -139,3 +139,21 @@ test "a refused retry doesn't quote a lone runaway's need" {
   advice.report(ran_out(101, 50_000))
   expect advice.retry(ran_out(102, largest)) fails NoSizeFits { reason: :seen_above(16_384), .. }
 }
+
+test "a runaway shows in the next job's risk, though the fit could pass through it" {
+  var advice = new_adviser()
+  for _ in 0..100 { advice.report(finished(1000, 4096, 3000)) }
+  advice.report(ran_out(1001, largest))
+  for plan in [advice.plan_for(1001), advice.retry(ran_out(1001, 2048))["memory"]] {
+    expect is_largest_alone(plan) and plan.risk >= plan.risk_of_no_fit >= 1.0 / 102.0
+  }
+}
+
+test "two runaways among three jobs make the risk at least a half" {
+  var advice = new_adviser()
+  advice.report(finished(1, 1024, 1005))
+  for input in [2, 3] { advice.report(ran_out(input, largest)) }
+  for plan in [advice.plan_for(4), advice.retry(ran_out(4, 512))["memory"]] {
+    expect is_largest_alone(plan) and plan.risk >= plan.risk_of_no_fit >= 0.5
+  }
+}

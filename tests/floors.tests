@@ -94,6 +94,9 @@ fn expect_right(answer: Answer, tries: [Try], input: Amount, own_need: Int) {
     expect plan.grant >= own_need
     expect plan.grant == largest or standing.all(run => plan.grant >= run.least_need())
     if runaways > 0 { expect plan.grant == largest and plan.retries.is_empty() }
+
+    jobs = Set.of(tries.map(run => run.job)).size
+    expect 1.0 >= plan.risk >= plan.risk_of_no_fit >= F64(runaways) / F64(jobs + 1)
   }
 }
 

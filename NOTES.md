@@ -6,7 +6,7 @@
   - If need is level with a noise of a tenth, and the inputs are all within 0.5% of each other, an input 20 times as large is refused in up to 10% of histories.
   - If need levels off, noise or too few runs can hide that. With 50 runs, a noise of a tenth and only the last seventh level, a far larger input is refused in 86%.
   - With fewer than eight finished runs, one or two odd ones can still cause a refusal. If the only run finished above the largest size, every input as large is refused.
-- **Should risks discount odd runs, as estimates do?** Risks still follow the whole fit, which a run whose input is apart from the rest can tilt. After 100 runs with input 1000 needed 3000, one with input 1001 that needs 3300 gives input 1050 the largest size, with a `risk_of_no_fit` of 1. If that run was a runaway, the risk for input 1001 is below 0.001. If no run has finished, a runaway makes it 1.
+- **Should risks discount odd runs, as estimates do?** Risks still follow the whole fit, which a run whose input is apart from the rest can tilt. After 100 runs with input 1000 needed 3000, one with input 1001 that needs 3300 gives input 1050 the largest size, with a `risk_of_no_fit` of 1.
 - **Should an old finish lift newer runaways?** It does, since old runs count as much as new ones. After one finish and then 100 runaways with the same input, the next job gets the largest size, with a `risk_of_no_fit` of 0.99, and no refusal. The alternative is that only a later finish lifts a floor.
 
 ## Settled by the owner
@@ -22,6 +22,7 @@
 7. I'm never told that my job was seen to need too much on the word of only one or two other jobs.
 8. While a run that hit its limit stands as a floor, no job with as large an input is offered that limit or less, unless it's offered the largest size.
 9. Runs with different ids are never counted as one job, and neither takes the other's place in the fit.
+10. A runaway that counts against my job always shows in its risk of no fit, and the grant's risk is never below that.
 
 ## Other rules
 - `ran_out` alone says whether a run hit its limit. A run that finished needed its peak, even if that's at or above its grant.

@@ -52,7 +52,7 @@ Give each run a `job_id`, which is any text, if jobs of one kind can have the sa
 
 ## Runaway jobs
 A runaway is a job that needed more than the largest size, perhaps because it leaked. It gets no retry. What other jobs of its kind get depends on how many runaways had no larger an input than theirs, counting a job and its marked retries as one. A runaway doesn't count if a job with as large an input has finished with less, even earlier.
-- **One or two:** the plan for that resource is the largest size, with no retries, unless the job is refused on an estimate.
+- **One or two:** the plan for that resource is the largest size, with no retries, unless the job is refused on an estimate. Its `risk` and `risk_of_no_fit` are at least the number of those runaways, divided by one more than the number of the kind's jobs that reported the resource. That goes for a retry too.
 - **Three or more:** `advise` and `retry` fail with `NoSizeFits`, whose reason is `seen_above`.
 
 To lift that refusal, run a job anyway at the largest size, with an input at least as large as the runaways', and report it. If it finishes within that size, they stop counting. A refusal on an estimate is lifted the same way, for inputs up to that job's.

@@ -131,6 +131,16 @@ pub spec fn has_three_runaways(input: Int, largest: Int, observations: [Observat
   }
 }
 
+// Returns how many jobs made these runs.
+pub fn count_jobs(observations: [Observation]) -> Size {
+  var count: Size = 0
+  for at, seen in observations {
+    if seen.job == at { count += 1 }
+  }
+
+  count
+}
+
 // Returns a run of each of the first `limit` runaways that have no larger an input.
 pub fn runaways(
   input: Amount,

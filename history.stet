@@ -57,13 +57,17 @@ pub type Runs {
     }
   }
 
-type Study { model: Model, standing: List<Observation> }
+type Study { model: Model, standing: List<Observation>, job_count: Size }
 
 fn Study.new(runs: Runs) -> Study {
   claim result.is_of(runs.observations)
   claim if not runs.any_finished() { result.model.has_only_limits() }
 
-  Study { model: Model(runs.jobs), standing: evidence.standing(runs.observations) }
+  Study {
+    model: Model(runs.jobs),
+    standing: evidence.standing(runs.observations),
+    job_count: evidence.count_jobs(runs.observations),
+  }
 }
 
 spec fn Study.is_of(self, observations: [Observation]) -> Bool {
@@ -228,7 +232,12 @@ fn Study.plan(
   fitted = evidence.any_fitted(input, largest, @standing)
   if floor >= largest and not @has_three_runaways(input, largest) {
     // The risks take no floor as known, since a runaway's earlier tries leave lower floors too.
-    return resource.plan(@model, input, too_small, largest, fitted)
+    plan = resource.plan(@model, input, too_small, largest, fitted)
+
+    // The fit can pass through a runaway, which then leaves no error to raise the risk.
+    runaways = evidence.runaways(input, largest, @standing, runaways_to_refuse).size
+    risk = max(plan.risk_of_no_fit, F64(runaways) / F64(@job_count + 1))
+    return Plan { ..plan, risk, risk_of_no_fit: risk }
   }
 
   resource.plan(@model, input, max(too_small, floor), at_least, fitted)

@@ -75,7 +75,14 @@ fn Ledger.floors(self, input: Amount) -> List<Observation> {
 }
 
 // What's known of one job, and so what it may be offered.
-data Job { model: Model, input: Amount, least_need: Int, least_grant: Int, is_refused: Bool }
+data Job {
+  model: Model,
+  input: Amount,
+  least_need: Int,
+  least_grant: Int,
+  least_risk: F64,
+  is_refused: Bool,
+}
 
 // `failed` is the job's own run, if this is a retry.
 fn Ledger.job(self, input: Amount, failed: Run?) -> Job {
@@ -98,6 +105,7 @@ fn Ledger.job(self, input: Amount, failed: Run?) -> Job {
     input,
     least_need,
     least_grant: if runaways > 0 { @largest() } else { max(least_need, own_grant) },
+    least_risk: F64(runaways) / F64(Set.of(@runs.map(run => run.job)).size + 1),
     is_refused: own_need > @largest() or runaways >= 3 or is_hopeless,
   }
 }
@@ -131,8 +139,8 @@ fn Ledger.needs(self, job: Job) -> List<(Int, F64)> {
 
 fn Ledger.expect_best(self, plan: Plan, job: Job) {
   expect plan.grant >= job.least_grant
-  expect plan.risk.is_near(job.risk(plan.grant), 1e-12)
-  expect plan.risk_of_no_fit.is_near(job.risk(@largest()), 1e-12)
+  expect plan.risk.is_near(max(job.risk(plan.grant), job.least_risk), 1e-12)
+  expect plan.risk_of_no_fit.is_near(max(job.risk(@largest()), job.least_risk), 1e-12)
 
   // Waste can't tell a free try from none, so each try before the last must also have a chance.
   tries = [plan.grant] + plan.retries

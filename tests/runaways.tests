@@ -157,3 +157,19 @@ test "two runaways among three jobs make the risk at least a half" {
     expect is_largest_alone(plan) and plan.risk >= plan.risk_of_no_fit >= 0.5
   }
 }
+
+test "the runaways' share is of the jobs that reported the resource, and not of their runs" {
+  var advice = Adviser([Resource("memory", sizes), Resource("disk", [10])])
+  disk_alone: Map<Text, Usage> =
+    Map.of_pairs([("disk", Usage { grant: 10, peak: 5, ran_out: false })])
+  advice.report(Run { kind: "nightly", input_size: 4, usage: disk_alone })
+  advice.report(Run { ..finished(1, 1024, 1005), kind: "weekly" })
+  advice.report(finished(1, 1024, 1005))
+  for input in [2, 3] {
+    // The retry doesn't confirm the first limit, so both runs stay in the fit.
+    advice.report(ran_out(input, 17_000))
+    advice.report(ran_out(input, largest, is_retry: true))
+  }
+
+  expect advice.plan_for(2).risk_of_no_fit == 0.25 and advice.plan_for(4).risk_of_no_fit == 0.5
+}

@@ -91,3 +91,48 @@ test "past the largest input, the least need never falls" (
   smaller = model.least_need(1000 + Int(min(a, b))) else return
   expect model.least_need(1000 + Int(max(a, b))) is some(larger) and larger >= smaller
 }
+
+// The usual runs lie on a line that's anywhere from level to proportional, and their inputs may be
+// all alike, close together or far apart.
+fn draw_usual(edit rng: random.Rng) -> List<(Amount, Amount)> {
+  (rate, spread) = (rng.below(4), [1, 2, 20, 1000][rng.below(4)])
+  List.filled_by([6, 7, 10, rng.between(6, 60)][rng.below(4)], _ => {
+    extra = rng.below(spread)
+    (Amount(1000 + extra), Amount(3000 + rate * extra))
+  })
+}
+
+test "two odd runs add only their own share to the risk of a change that's out of proportion" (
+  seed: u32,
+) {
+  set_time_limit(120s)
+  var rng = random.new(seed)
+  usual = draw_usual(edit rng)
+  (top, _) = usual.max() else panic("there are runs")
+  inputs = List.filled_by(8, _ => {
+    reach = [2, 20, 200, 900][rng.below(4)]
+    Amount(rng.between(1000 - reach, top + 2 * reach))
+  })
+
+  odd = inputs[..rng.between(1, 2)].map(input => {
+    need = [rng.below(100), rng.between(input, 5 * input), rng.below(40_000)][rng.below(3)]
+    if rng.chance(0.3) { ran_out(input, need) } else { finished(input, need) }
+  })
+
+  var runs = usual.map(((input, peak)) => finished(input, peak)) + odd
+  rng.shuffle(edit runs)
+  model = Model(runs)
+  one_run = 1.001 / F64(runs.size + 1)
+  for input in inputs + [20_000] {
+    // The next job may also set a record.
+    most = usual.map(((from, peak)) => peak * max(from, input) / from).max() else panic("one ran")
+    expect model.risk(input, most * 11 / 10) <= F64(odd.size + 1) * one_run
+
+    if input > top { continue }
+    least = usual.map(((from, peak)) => peak * min(from, input) / from).min() else panic("one ran")
+
+    // A tilt that's within proportion is allowed. If the usual runs are far apart, that gives them
+    // errors of their own, which spread the forecast.
+    if top < 1020 { expect model.risk(input, least * 9 / 10) >= 1.0 - F64(odd.size) * one_run }
+  }
+}

@@ -1,5 +1,7 @@
 // Tests that one or two odd runs don't spoil the plans around them.
 
+import random
+
 import adviser { Adviser, Amount, Plan, Resource, Run, Usage }
 
 const doublings: [Amount; 5] = [1024, 2048, 4096, 8192, 16_384]
@@ -43,4 +45,45 @@ test "one run can show that need rises in proportion" {
 test "a steep rise that many runs show is followed" {
   var advice = after(List.filled_by(each(8, 12, 30), i => run_of(1000 + i, 1000 + 100 * i)))
   expect advice.plan_for(1050).grant == 8192
+}
+
+fn draw_input(edit rng: random.Rng) -> Amount {
+  reach = [2, 20, 200, 900][rng.below(4)]
+  rng.between(1000 - reach, 1000 + 2 * reach)
+}
+
+// The usual runs have input 1000, and need from 2700 to 3300. The odd ones have any input and need,
+// and may have run out. forecast.tests has usual runs whose inputs differ.
+test "whatever two odd runs did, plans take need to be from level to proportional" (seed: u32) {
+  set_time_limit(120s)
+  var rng = random.new(seed)
+  noise = [0, 30, 300][rng.below(3)]
+  odd = List.filled_by(rng.between(1, 2), _ => {
+    peak = [rng.below(100), rng.between(2000, 6000), rng.below(40_000)][rng.below(3)]
+    run_of(draw_input(edit rng), peak, rng.chance(0.3))
+  })
+
+  count = [6, 7, rng.between(6, 60)][rng.below(3)]
+  var runs = odd + List.filled_by(count, _ => run_of(1000, 3000 + rng.between(-noise, noise)))
+  rng.shuffle(edit runs)
+  one_run = 1.001 / F64(runs.size + 1)
+
+  // The next size is so large that the first is granted if it has any chance.
+  smaller = 1000 - rng.below([10, 500][rng.below(2)])
+  too_little = 3 * smaller - 3 * noise - 10
+  var starved = after(runs, [too_little, 1 << 50])
+  low = starved.plan_for(smaller)
+  expect low.grant > too_little or low.risk >= 1.0 - F64(odd.size) * one_run
+
+  // An odd run's floor may stand, but need still can't rise steeply from there.
+  larger = 1000 + rng.below([10, 500, 20_000][rng.below(3)])
+  most = runs
+      .filter(run => run.input_size <= larger)
+      .map(run => run.usage["memory"].peak * larger / run.input_size)
+      .max()
+    else panic("the usual runs are no larger")
+  var ample = after(runs, [2 * most, 1 << 50])
+  high = ample.plan_for(larger)
+  expect high.grant == 2 * most
+  if noise == 0 { expect high.risk <= F64(odd.size + 1) * one_run }
 }

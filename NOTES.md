@@ -6,11 +6,12 @@
   - If need is level with a noise of a tenth, and the inputs are all within 0.5% of each other, an input 20 times as large is refused in up to 10% of histories.
   - If need levels off, noise or too few runs can hide that. With 50 runs, a noise of a tenth and only the last seventh level, a far larger input is refused in 86%.
   - With fewer than eight finished runs, one or two odd ones can still cause a refusal. If the only run finished above the largest size, every input as large is refused.
-- **Should risks discount odd runs, as estimates do?** Risks still follow the whole fit, which a run whose input is apart from the rest can tilt. After 100 runs with input 1000 needed 3000, one with input 1001 that needs 3300 gives input 1050 the largest size, with a `risk_of_no_fit` of 1.
+- **Should risks ever take one run's floor as known?** They don't if that run was set aside as odd, since the risk for input 1050 would then be 0.11 after odd runs of 3300 and 3600, where the owner asked for under 0.1. They do if the run didn't tilt the fit. So after 100 runs with inputs from 900 to 999 needed 3000, and one with input 1001 needed 16000, input 1050 has a `risk_of_no_fit` of about a third. If those 100 all had input 1000, it's under 0.01.
 - **Should an old finish lift newer runaways?** It does, since old runs count as much as new ones. After one finish and then 100 runaways with the same input, the next job gets the largest size, with a `risk_of_no_fit` of 0.99, and no refusal. The alternative is that only a later finish lifts a floor.
 
 ## Settled by the owner
 - **Should a run name its job?** It may, by an optional `job_id` (rule 9).
+- **Should risks discount odd runs, as estimates do?** Yes, as far as the slope goes (rules 10 and 11).
 
 ## Rules that always hold
 1. I'm never told to request a size that I can't request.
@@ -23,12 +24,15 @@
 8. While a run that hit its limit stands as a floor, no job with as large an input is offered that limit or less, unless it's offered the largest size.
 9. Runs with different ids are never counted as one job, and neither takes the other's place in the fit.
 10. A runaway that counts against my job always shows in its risk of no fit, and the grant's risk is never below that.
+11. Given six other finished runs, one or two odd ones never make my plan follow a slope steeper than proportional.
 
 ## Other rules
 - `ran_out` alone says whether a run hit its limit. A run that finished needed its peak, even if that's at or above its grant.
 - When a run runs out of one resource, its peaks in the others count only as lower bounds.
 - A run's need is a floor for jobs with as large an input, unless one of them has finished with less, before or since.
-- A plan's risks and waste take the job's floors as known, and so leave out the chance that it needs less.
+- A plan's risks and waste take the job's floors as known, and so leave out the chance that it needs less. An odd job's floors only bound the grant.
+- One or two runs, finished or stopped, are odd if they account for over a quarter of how much steeper than proportional the fit is, unless they lie within the noise of a rise that the others clearly show.
+- With odd runs, the line is held within what the others allow, which is from level to proportional unless those show a steep rise themselves. An odd run counts toward risks by its distance from that line.
 - A job that finished with a peak above the largest size is a runaway too.
 - With one or two runaways, a plan's risks take only the job's own run as known, and no other floor. The job can still be refused on an estimate.
 - With three runaways, the amount in a refusal is the most that any of them, or the job itself, was seen to exceed.
@@ -36,7 +40,7 @@
 - An estimate must also hold on the finished runs alone, less the two that pull hardest on the slope, or as many as leave six. And it must hold on the six or more runs with the largest inputs, if those clearly rise more slowly.
 - Beyond the inputs that finished runs cover, an estimate never falls as the input grows.
 - The fit is a base amount plus a multiple of the input, its square or its square root, and never falls. A job that grows some other way is served with more waste. If it levels off, a much larger input can be refused on an estimate until the runs clearly show that.
-- Outside the inputs that finished runs cover, need is taken to be anywhere from level to proportional, and narrower as the runs pin the slope down. Two runs never do. A risk may follow a steeper fit, but an estimate doesn't.
+- Outside the inputs that finished runs cover, need is taken to be anywhere from level to proportional, and narrower as the runs pin the slope down. Two runs never do. A risk may follow a steeper fit that isn't due to odd runs, but an estimate doesn't.
 - If no run of a kind has finished, nothing is refused on an estimate, and grants roughly double.
 - If several resources are too small, `advise` names the first that the adviser was given, and `retry` the first in the run.
 - Of two sizes with the same expected waste, the larger is chosen. Only the largest size is ever tried with no chance of fitting, even if failing costs nothing.

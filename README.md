@@ -59,12 +59,13 @@ To lift that refusal, run a job anyway at the largest size, with an input at lea
 
 ## How it decides
 1. It fits use against input size, for each kind and resource. A run that ran out counts as a lower bound, and a few runaway jobs don't tilt the fit (trend.stet).
-2. It takes the leftover errors as they are, without assuming a bell curve, and allows for a new record (residuals.stet, forecast.stet).
-3. Of all the ladders of allowed sizes, it picks the one whose headroom and failures are expected to waste least (ladder.stet).
+2. If one or two runs alone make that fit rise faster than in proportion to the input, and six others have finished, it holds the line to what the others allow (odd.stet). The odd runs still count toward risks, and a job with as large an input still gets what they needed, until one finishes with less.
+3. It takes the leftover errors as they are, without assuming a bell curve, and allows for a new record (residuals.stet, forecast.stet).
+4. Of all the ladders of allowed sizes, it picks the one whose headroom and failures are expected to waste least (ladder.stet).
 
 It refuses a job on an estimate only if the most hopeful of several readings of the runs says that it can't fit (estimate.stet).
 
-The first advice after a report fits that kind again, which takes about 10 ms for 10,000 runs and a quarter of a second for a million. A report takes about a microsecond. The exception is a retry that needed less than many stopped runs with its very input and id, since it looks at each: 100,000 of those take 40 s. Distinct ids avoid that.
+The first advice after a report fits that kind again, which takes about 10 ms for 10,000 runs and a quarter of a second for a million. That can double if the fit is steeper than proportional, and if odd runs make it so, a million take about 3 s. A report takes about a microsecond. The exception is a retry that needed less than many stopped runs with its very input and id, since it looks at each: 100,000 of those take 40 s. Distinct ids avoid that.
 
 ## What's proved
 These hold for every call that returns or fails. Only the ladder's search is proved to end.
@@ -85,7 +86,9 @@ These hold for every call that returns or fails. Only the ladder's search is pro
 - The same with two resources, or with jobs that never fit, against such a planner who also plans each resource alone. The waste is within 1.2 to 1.4 times, or twice if a tenth of the jobs need far more disk.
 - That an estimate seldom refuses a job that would fit, and usually refuses one that clearly can't before it runs. It's wrong most often when a kind has under ten runs and the input is well beyond theirs. NOTES.md has the rates.
 - That an estimate doesn't follow one or two odd runs, given six others, or a slope that has since levelled off, given a dozen level runs. Those runs are tested without noise. Beyond the inputs seen, it never falls, and rises at most twice as fast as the input.
-- That marked retries don't slow reporting.
+- That one or two odd runs don't make a plan or a risk steeper than proportional, given six others. Those are tested with noise only where they share an input. Noise among close inputs can pass for a steep rise by itself, and with under about 15 runs, two at the end of a real one can be taken for odd.
+- That one or two runaways always show in `risk_of_no_fit`, and that `risk` is never below it.
+- That marked retries don't slow reporting, even if they share an input, so long as their ids differ.
 - Which amount a `seen_above` refusal quotes, and that a plan with one or two runaways doesn't take its job to be another.
 
 That amounts aren't negative is checked at run time. A negative one panics, or is refused if it's read from JSON.

@@ -4,15 +4,10 @@
 import ./amount { Amount }
 import ./evidence { Observation }
 import ./line { Line }
+import ./odd { fewest_kept, median, odd_runs }
 import ./trend { Trend }
 
 must only panic explicitly
-
-// As with runaways, one or two runs may just be odd.
-const odd_runs = 2
-
-// A reading of some of the runs keeps this many, since fewer would put any slope in doubt.
-const fewest_kept = 6
 
 // A few runs often look level by luck, so their rate must be lower by this many standard errors.
 const errors_to_be_slower = 6.0
@@ -87,12 +82,6 @@ fn without_strongest(take runs: List<Observation>) -> List<Observation> {
   }
 
   runs
-}
-
-fn median(values: [F64]) -> F64 {
-  require values.size > 0
-
-  values.sorted_by(value => value)[values.size / 2]
 }
 
 // Returns what the most frugal run would have needed for this input, on the most hopeful reading.

@@ -4,6 +4,7 @@ import ./amount { Amount }
 import ./estimate { Estimate }
 import ./evidence { Observation }
 import ./line { Line }
+import ./odd { Split }
 import ./residuals { Residual, Residuals }
 import ./trend
 
@@ -12,7 +13,15 @@ must only panic explicitly
 // A job that beats the record tends to beat it by at least this share.
 const least_overshoot = 0.1
 
-pub type Model { line: Line, residuals: Residuals, finished_runs: Size, estimate: Estimate? }
+pub type Model {
+  line: Line,
+  // If one or two odd jobs alone make `line` steep, it's held within this line through the others.
+  usual: Line?,
+  pub readonly odd_jobs: List<Size>,
+  residuals: Residuals,
+  finished_runs: Size,
+  estimate: Estimate?,
+}
 
 pub fn Model.new(observations: [Observation]) -> Model {
   require observations.size > 0
@@ -20,19 +29,39 @@ pub fn Model.new(observations: [Observation]) -> Model {
 
   fitted = trend.fit(observations)
   finished = observations.filter(seen => seen.need is :exactly(_))
+  line = if finished.is_empty() {
+    Line.of_limits(fitted, observations)
+  } else {
+    Line(fitted, finished)
+  }
+
+  split = odd.split(line, observations, finished)
   Model {
-    line: if finished.is_empty() {
-      Line.of_limits(fitted, observations)
-    } else {
-      Line(fitted, finished)
-    },
-    residuals: Residuals(observations.map(seen => Residual {
-      error: fitted.error(seen),
-      is_exact: seen.need is :exactly(_),
-    })),
+    line,
+    usual: split?.line,
+    odd_jobs: if split is some(found) { found.odd.map(seen => seen.job) } else { [] },
+    residuals: Residuals(
+      if split is some(found) { held_errors(line, found) } else { errors(line, observations) }
+    ),
     finished_runs: finished.size,
     estimate: if finished.is_empty() { none } else { Estimate(fitted, finished) },
   }
+}
+
+fn errors(line: Line, observations: [Observation]) -> List<Residual> {
+  observations.map(seen => Residual {
+    error: line.trend.error(seen),
+    is_exact: seen.need is :exactly(_),
+  })
+}
+
+// An odd run counts toward risks by as much as the line is held back from it.
+fn held_errors(line: Line, split: Split) -> List<Residual> {
+  usual = split.line
+  errors(usual, split.usual) + split.odd.map(seen => Residual {
+    error: (trend.height(seen) - line.held_at(seen.input, usual)) / usual.trend.width(seen.input),
+    is_exact: seen.need is :exactly(_),
+  })
 }
 
 pub spec fn Model.has_only_limits(self) -> Bool { @estimate is none }
@@ -40,10 +69,14 @@ pub spec fn Model.has_only_limits(self) -> Bool { @estimate is none }
 // Returns the chance that a job with this input needs more than `size`. It's never 0, and it never
 // rises with the size.
 pub fn Model.risk(self, input: Amount, size: Int) -> F64 {
-  (low, high) = @line.range(input)
-  width = @line.trend.width(input)
+  (low, high) = @range(input)
+  width = (@usual else @line).trend.width(input)
   if low == high { return @risk_around(low, width, size) }
   [low, (low + high) / 2.0, high].sum(center => @risk_around(center, width, size)) / 3.0
+}
+
+fn Model.range(self, input: Amount) -> (F64, F64) {
+  if @usual is some(usual) { @line.held_range(input, usual) } else { @line.range(input) }
 }
 
 fn Model.risk_around(self, center: F64, width: F64, size: Int) -> F64 {

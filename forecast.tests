@@ -130,9 +130,12 @@ test "two odd runs add only their own share to the risk of a change that's out o
 
     if input > top { continue }
     least = usual.map(((from, peak)) => peak * min(from, input) / from).min() else panic("one ran")
+    expect model.range(input).0 >= F64(least * 9 / 10)
 
     // A tilt that's within proportion is allowed. If the usual runs are far apart, that gives them
     // errors of their own, which spread the forecast.
-    if top < 1020 { expect model.risk(input, least * 9 / 10) >= 1.0 - F64(odd.size) * one_run }
+    if top < 1020 {
+      expect model.risk(input, least * 9 / 10) >= 1.0 - F64(odd.size) * one_run
+    }
   }
 }

@@ -24,7 +24,7 @@ pub type History {
   claim if @study is some(study) { study.is_of(@runs.observations) }
   claim if @study is some(study) and not @runs.any_finished() { study.model.has_only_limits() }
   // A kept study is never stale.
-  claim if @study is some(study) { identical(study, Study(@runs)) }
+  claim if @study is not none { identical(@study, @runs.study()) }
 
 // There's an observation for every run, but the fit is of `jobs`, in which a retry takes the place
 // of the run before it. Otherwise a job would count once for each try, and large jobs would look
@@ -215,7 +215,7 @@ pub fn History.plan(
 
   claim if succeeds { not @runs.is_hopeless(input, resource.largest()) }
 
-  if @study is none { @study = Study(@runs) }
+  if @study is none { @study = @runs.study() }
   study = @study else panic("the study was just made")
   study.plan(resource, input, too_small, at_least)
 }
@@ -227,20 +227,53 @@ fn Study.plan(
   too_small: Shortfall,
   at_least: Amount,
 ) -> Plan fails NoSizeFits {
-  floor = evidence.too_small_for(input, @standing)
   largest = resource.largest()
   fitted = evidence.any_fitted(input, largest, @standing)
-  if floor >= largest and not @has_three_runaways(input, largest) {
-    // The risks take no floor as known, since a runaway's earlier tries leave lower floors too.
-    plan = resource.plan(@model, input, too_small, largest, fitted)
+  bounds = @bounds(input, largest)
+  known = max(too_small, bounds.too_small)
+  plan = resource.plan(@model, input, known, max(at_least, bounds.least_grant), fitted)
+  Plan {
+    ..plan,
+    risk: max(plan.risk, bounds.least_risk),
+    risk_of_no_fit: max(plan.risk_of_no_fit, bounds.least_risk),
+  }
+}
 
-    // The fit can pass through a runaway, which then leaves no error to raise the risk.
-    runaways = evidence.runaways(input, largest, @standing, runaways_to_refuse).size
-    risk = max(plan.risk_of_no_fit, F64(runaways) / F64(@job_count + 1))
-    return Plan { ..plan, risk, risk_of_no_fit: risk }
+// What the floors mean for a job. Its risks take only `too_small` as known.
+data Bounds { too_small: Shortfall, least_grant: Amount, least_risk: F64 = 0.0 }
+
+fn Study.bounds(self, input: Amount, largest: Amount) -> Bounds {
+  claim every observations: List<Observation> {
+    if @is_of(observations) {
+      (result.too_small >= largest) == has_three_runaways(input, largest, observations)
+    }
   }
 
-  resource.plan(@model, input, max(too_small, floor), at_least, fitted)
+  claim result.least_grant <= largest
+  claim result.least_grant == largest or every seen in @standing {
+    if seen.input <= input { result.least_grant > seen.need.too_small() }
+  }
+
+  floor = evidence.too_small_for(input, @standing)
+  if floor < largest {
+    // If the risks took an odd job's floor as known, they'd follow its rise.
+    too_small = if @model.odd_jobs.is_empty() {
+      floor
+    } else {
+      evidence.too_small_for(input, @standing.filter(seen => not @model.odd_jobs.has(seen.job)))
+    }
+
+    return Bounds { too_small, least_grant: floor + 1 }
+  }
+
+  if @has_three_runaways(input, largest) {
+    return Bounds { too_small: floor, least_grant: largest }
+  }
+
+  // The risks take no floor as known, since a runaway's earlier tries leave lower floors too. And
+  // the fit can pass through a runaway, which then leaves no error to raise them.
+  runaways = evidence.runaways(input, largest, @standing, runaways_to_refuse).size
+  Bounds { too_small: -1, least_grant: largest, least_risk: F64(runaways) / F64(@job_count + 1) }
 }
 
 fn Study.has_three_runaways(self, input: Amount, largest: Amount) -> Bool {
@@ -285,7 +318,9 @@ pub spec fn Runs.answer(
   @work_out(resource, input, too_small, at_least)
 }
 
-// It's optional only because a proof takes a call that doesn't return as none.
+// This and the next are optional only because a proof takes a call that doesn't return as none.
+fn Runs.study(self) -> Study? { Study(self) }
+
 fn Runs.work_out(
   self,
   resource: Resource,
@@ -293,9 +328,8 @@ fn Runs.work_out(
   too_small: Shortfall,
   at_least: Amount,
 ) -> Answer? {
-  plan = Study(self).plan(resource, input, too_small, at_least) catch refusal {
-    return :refusal(refusal)
-  }
+  study = try @study()
+  plan = study.plan(resource, input, too_small, at_least) catch refusal { return :refusal(refusal) }
 
   :plan(plan)
 }
@@ -311,7 +345,7 @@ pub spec fn Runs.estimate(self, input: Amount) -> F64? {
   @least_need(input)
 }
 
-fn Runs.least_need(self, input: Amount) -> F64? { Study(self).model.least_need(input) }
+fn Runs.least_need(self, input: Amount) -> F64? { (try @study()).model.least_need(input) }
 
 // The estimate is above the largest size, and no job with as large an input has fitted in that.
 pub spec fn Runs.is_hopeless(self, input: Amount, largest: Amount) -> Bool {

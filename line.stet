@@ -6,6 +6,12 @@ import ./trend { Trend }
 
 must only panic explicitly
 
+// A run that's within this many times the usual error of a line is on it.
+const errors_to_be_off = 6.0
+
+// A rise is clear if it's surely at least this share of a proportional one.
+const clear_rise = 0.5
+
 // The trend is trusted from `smallest` to `largest`, and its rate could be off by `rate_doubt`.
 pub type Line { pub readonly trend: Trend, smallest: Amount, largest: Amount, rate_doubt: F64 }
   where smallest <= largest
@@ -59,6 +65,29 @@ pub fn Line.range(self, input: Amount) -> (F64, F64) {
   } else {
     (at_edge + fastest * growth, at_edge + min(slowest, fastest) * growth)
   }
+}
+
+// Returns whether this line's own runs clearly show it to rise, and another run lies on it.
+pub fn Line.bears_out(self, seen: Observation) -> Bool {
+  rises = @slowest_rate() > clear_rise * @proportional_rate(@largest, @trend.at(@largest))
+  error = @trend.error(seen)
+  distance = if seen.need is :exactly(_) { error.abs() } else { error }
+  rises and distance <= errors_to_be_off * @trend.scale
+}
+
+// Returns the trend's height at this input, or as near to it as another line's range allows.
+pub fn Line.held_at(self, input: Amount, bounds: Line) -> F64 {
+  (low, high) = bounds.range(input)
+  min(max(@trend.at(input), low), high)
+}
+
+// Returns the range of this line, if it's held within another's. Outside the inputs that this one
+// covers, it changes as the other does.
+pub fn Line.held_range(self, input: Amount, bounds: Line) -> (F64, F64) {
+  edge = input.clamp(@smallest, @largest)
+  at_edge = @held_at(edge, bounds)
+  (from, to) = (bounds.range(edge), bounds.range(input))
+  (at_edge + (to.0 - from.0), at_edge + (to.1 - from.1))
 }
 
 // Returns what a job with this error would need at this input, if the line is at its lowest.

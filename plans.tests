@@ -90,13 +90,10 @@ fn Ledger.job(self, input: Amount, failed: Run?) -> Job {
   own_grant = if failed is some(run) { min(run.usage[@name].grant, @largest()) } else { 0 }
   floors = @floors(input)
   runaways = Set.of(floors.filter(run => least_of(run.need) > @largest()).map(run => run.job)).size
-  least_need = if runaways > 0 {
-    own_need
-  } else {
-    max(floors.map(run => least_of(run.need)).max() else 0, own_need)
-  }
-
+  floor = floors.map(run => least_of(run.need)).max() else 0
   model = Model(@jobs)
+  known = floors.filter(run => runaways == 0 and not model.odd_jobs.has(run.job))
+  least_need = max(known.map(run => least_of(run.need)).max() else 0, own_need)
   has_fitted =
     @runs.any(run => run.input >= input and run.need is :exactly(peak) and peak <= @largest())
   is_hopeless = not has_fitted and model.least_need(input) is some(need) and need > F64(@largest())
@@ -104,7 +101,7 @@ fn Ledger.job(self, input: Amount, failed: Run?) -> Job {
     model,
     input,
     least_need,
-    least_grant: if runaways > 0 { @largest() } else { max(least_need, own_grant) },
+    least_grant: if runaways > 0 { @largest() } else { max(floor, max(own_need, own_grant)) },
     least_risk: F64(runaways) / F64(Set.of(@runs.map(run => run.job)).size + 1),
     is_refused: own_need > @largest() or runaways >= 3 or is_hopeless,
   }

@@ -44,7 +44,7 @@ pub type Trend {
   base: F64 = 0.0,
   pub readonly rate: F64 = 0.0,
   pub readonly widening_rate: F64,
-  scale: F64 = least_scale,
+  pub readonly scale: F64 = least_scale,
 }
 
 pub fn Trend.at(self, input: Amount) -> F64 { @base + @rate * @x(input) }
@@ -75,12 +75,13 @@ pub fn height(seen: Observation) -> F64 {
   }
 }
 
-pub fn fit(observations: [Observation]) -> Trend {
+// Finished runs that were `left_out` still count toward the number that a curve needs.
+pub fn fit(observations: [Observation], left_out: Size = 0) -> Trend {
   require observations.size > 0
 
-  if observations.size <= runs_to_compare_on { return best_trend(observations) }
+  if observations.size <= runs_to_compare_on { return best_trend(observations, left_out) }
 
-  best_trend(sample_of(observations)).refit(observations)
+  best_trend(sample_of(observations), left_out).refit(observations)
 }
 
 // Returns enough of the observations to compare fits on.
@@ -100,7 +101,7 @@ pub fn Trend.refit_evenly(self, observations: [Observation]) -> Trend {
   fit_line(observations, @shape, @origin, 0.0)
 }
 
-fn best_trend(observations: [Observation]) -> Trend {
+fn best_trend(observations: [Observation], left_out: Size) -> Trend {
   require observations.size > 0
 
   inputs = observations.map(seen => seen.input)
@@ -112,7 +113,7 @@ fn best_trend(observations: [Observation]) -> Trend {
   }
 
   var best = fit_shape(observations, :straight, origin, largest)
-  if finished_runs < least_runs_for_curve { return best.trend }
+  if finished_runs + left_out < least_runs_for_curve { return best.trend }
 
   best.score += evidence_for_curve
   for shape in [Shape.square, Shape.square_root] {

@@ -228,3 +228,16 @@ test "an estimate rises at most twice as fast as the input, from the largest tha
     }
   }
 }
+
+// README.md shows this.
+test "a caller overrules an estimate by running the job at the largest size" {
+  var advice = after_finishing(List.filled_by(100, i => (Amount(i + 1), Amount(400 + 30 * i))))
+  expect advice.estimate_against(1000) is not none
+  grant = advice.advise("job", 1000)["memory"].grant catch NoSizeFits(refusal) {
+    if refusal.reason is not :estimated(_) { fail refusal }
+    refusal.largest
+  }
+
+  advice.report(run_of(1000, Usage { grant, peak: 9000, ran_out: false }))
+  expect advice.advise("job", 1000)["memory"].grant == largest
+}

@@ -47,6 +47,57 @@ test "a steep rise that many runs show is followed" {
   expect advice.plan_for(1050).grant == 8192
 }
 
+test "one run can't make a steep rise steeper, or carry it down to smaller inputs" {
+  steep = List.filled_by(30, i => run_of(1000 + i, 3000 + 10 * i))
+  var higher = after(steep + [run_of(1500, 16_000)]), lower = after(steep + [run_of(100, 50)])
+  expect higher.plan_for(1400).grant == 8192 and lower.plan_for(800).grant == 4096
+}
+
+// Among close inputs, a run can bend the fit without being out of proportion itself.
+test "two runs can't make need pass for a square" {
+  odd = each(
+    [run_of(2000, 7500), run_of(3000, 15_000)],
+    [run_of(2000, 6000), run_of(2500, 8250)],
+    [run_of(242, 2016, ran_out: true), run_of(1643, 4408, ran_out: true)],
+    [run_of(102, 2160), run_of(1227, 4194, ran_out: true)],
+    [run_of(139, 1891), run_of(1917, 7317, ran_out: true)],
+  )
+
+  usual = List.filled_by(20, i => run_of(1000 + i, 3000 + 2 * i))
+  var advice = after(usual + odd, [70_000, 1_000_000])
+  plan = advice.plan_for(20_000)
+  expect plan.grant == 70_000 and plan.risk < 0.15
+}
+
+test "ten runs show a square, even if another is odd" {
+  square = List.filled_by(10, i => run_of(10 * (i + 1), 50 * (i + 1) * (i + 1)))
+  var advice = after(square + List.filled(each(0, 1), run_of(400, 1_000_000)))
+  expect advice.plan_for(150).grant == 16_384 and advice.plan_for(60).grant == 2048
+}
+
+test "a stopped run beside an odd one doesn't hide it" {
+  var harmless = after(usual_runs() + [run_of(1001, 3033), run_of(1001, 11, ran_out: true)])
+  expect harmless.plan_for(1209).grant == 4096
+
+  var both = after(usual_runs(7) + [run_of(1058, 28_583), run_of(1001, 6559, ran_out: true)])
+  expect both.plan_for(1009).risk_of_no_fit.is_near(0.3, 1e-9)
+}
+
+test "an odd run still counts toward risks, and its floor still stands" {
+  var advice = after(usual_runs() + [run_of(1001, 9000, ran_out: each(false, true))])
+
+  // That's the one run in 101, and the chance of a new record.
+  expect advice.plan_for(1000).grant == 4096
+  expect advice.plan_for(1000).risk.is_near(2.0 / 102.0, 1e-9)
+  expect advice.plan_for(1001).grant == 16_384
+  expect advice.retry(run_of(1001, 2048, ran_out: true))["memory"].grant == 16_384
+}
+
+test "six other runs are enough, and so are more than a fit samples" {
+  var advice = after(usual_runs(each(6, 5000)) + [run_of(999, 50), run_of(1001, 3300)])
+  expect advice.plan_for(990).grant == 4096 and advice.plan_for(1050).grant == 4096
+}
+
 fn draw_input(edit rng: random.Rng) -> Amount {
   reach = [2, 20, 200, 900][rng.below(4)]
   rng.between(1000 - reach, 1000 + 2 * reach)

@@ -1,17 +1,13 @@
 # Notes
 
 ## Open questions
-- **How often may an estimate wrongly refuse a job?** A refused job never runs, so a wrong refusal lasts. Beyond the inputs that were seen, rule 4 holds only most of the time, as below. The alternative is never to refuse on an estimate, and to let each hopeless job fail once at the largest size.
-  - With a noise of a fifth, and an input half again as large as any seen, a job with an even chance is refused in about 10% of histories of 3 to 9 runs, and under 1% of those of 20 to 60. At a quarter larger, a job that's sure to fit is refused in under 0.1%. A hopeless job still gets a plan in up to 7%.
-  - If need is level with a noise of a tenth, and the inputs are all within 0.5% of each other, an input 20 times as large is refused in up to 10% of histories.
-  - If need levels off, noise or too few runs can hide that. With 50 runs, a noise of a tenth and only the last seventh level, a far larger input is refused in 86%.
-  - With fewer than eight finished runs, one or two odd ones can still cause a refusal. If the only run finished above the largest size, every input as large is refused.
 - **Should risks ever take one run's floor as known?** They don't if that run was set aside as odd, since the risk for input 1050 would then be 0.11 after odd runs of 3300 and 3600, where the owner asked for under 0.1. They do if the run didn't tilt the fit. So after 100 runs with inputs from 900 to 999 needed 3000, and one with input 1001 needed 16000, input 1050 has a `risk_of_no_fit` of about a third. If those 100 all had input 1000, it's under 0.01.
-- **Should an old finish lift newer runaways?** It does, since old runs count as much as new ones. After one finish and then 100 runaways with the same input, the next job gets the largest size, with a `risk_of_no_fit` of 0.99, and no refusal. The alternative is that only a later finish lifts a floor.
 
 ## Settled by the owner
 - **Should a run name its job?** It may, by an optional `job_id` (rule 9).
 - **Should risks discount odd runs, as estimates do?** Yes, as far as the slope goes (rules 10 and 11).
+- **May an estimate refuse a job?** Yes, and it needn't get any sharper. So beyond the inputs that were seen, rule 4 holds only most of the time. README.md gives the limits, and how to overrule it.
+- **Should an old finish lift newer runaways?** Yes, however many there are.
 
 ## Rules that always hold
 1. I'm never told to request a size that I can't request.

@@ -55,7 +55,28 @@ A runaway is a job that needed more than the largest size, perhaps because it le
 - **One or two:** the plan for that resource is the largest size, with no retries, unless the job is refused on an estimate. Its `risk` and `risk_of_no_fit` are at least the number of those runaways, divided by one more than the number of the kind's jobs that reported the resource. That goes for a retry too.
 - **Three or more:** `advise` and `retry` fail with `NoSizeFits`, whose reason is `seen_above`.
 
-To lift that refusal, run a job anyway at the largest size, with an input at least as large as the runaways', and report it. If it finishes within that size, they stop counting. A refusal on an estimate is lifted the same way, for inputs up to that job's.
+To lift that refusal, run a job anyway at the largest size, with an input at least as large as the runaways', and report it. If it finishes within that size, they stop counting.
+
+## Refusals on an estimate
+A refusal whose reason is `estimated` can be wrong, mostly for an input well beyond those that have run. These rates are from simulated histories.
+- With a noise of a fifth, and an input half again as large as any seen, a job with an even chance is refused in about 10% of histories of 3 to 9 runs, and under 1% of those of 20 to 60. At a quarter larger, a job that's sure to fit is refused in under 0.1%. A hopeless job still gets a plan in up to 7%.
+- If need is level with a noise of a tenth, and the inputs are all within 0.5% of each other, an input 20 times as large is refused in up to 10% of histories.
+- If need levels off, noise or too few runs can hide that. With 50 runs, a noise of a tenth and only the last seventh level, a far larger input is refused in 86%.
+- With fewer than eight finished runs, one or two odd ones can still cause a refusal. If the only run finished above the largest size, every input as large is refused.
+
+A refused job never runs, so a wrong refusal lasts. To overrule one, run the job at the largest size, which the refusal gives. With `NoSizeFits` imported:
+
+```stet
+grant = sizer.advise("align", 1000)["memory"].grant catch NoSizeFits(refusal) {
+  if refusal.reason is not :estimated(_) { fail refusal }
+  refusal.largest
+}
+
+// Run the job with that grant, and report it as usual.
+sizer.report(run_of(1000, Usage { grant, peak: 9000, ran_out: false }))
+```
+
+If it finishes within that size, no input up to that job's is refused on an estimate again. With several resources, `refusal.resource` says which one `largest` is for.
 
 ## How it decides
 1. It fits use against input size, for each kind and resource. A run that ran out counts as a lower bound, and a few runaway jobs don't tilt the fit (trend.stet).
@@ -84,7 +105,7 @@ These hold for every call that returns or fails. Only the ladder's search is pro
 - That a plan wastes least. On generated histories of two resources, each plan from `advise` and `retry` is compared with every ladder that the floors allow, at its resource's `lost_percent` and `failure_penalty`. Each try before the last must have a chance of fitting. That test takes the forecast's risks as true.
 - The fit and the risks, which are estimates. On simulated workloads, after 60 jobs, the waste is within 1.2 to 1.4 times that of a planner who knows the true distribution, or 3 times if a tenth of the jobs are eight times the usual size.
 - The same with two resources, or with jobs that never fit, against such a planner who also plans each resource alone. The waste is within 1.2 to 1.4 times, or twice if a tenth of the jobs need far more disk.
-- That an estimate seldom refuses a job that would fit, and usually refuses one that clearly can't before it runs. It's wrong most often when a kind has under ten runs and the input is well beyond theirs. NOTES.md has the rates.
+- That an estimate seldom refuses a job that would fit, and usually refuses one that clearly can't before it runs. It's wrong most often when a kind has under ten runs and the input is well beyond theirs. The rates are above.
 - That an estimate doesn't follow one or two odd runs, given six others, or a slope that has since levelled off, given a dozen level runs. Those runs are tested without noise. Beyond the inputs seen, it never falls, and rises at most twice as fast as the input.
 - That one or two odd runs don't make a plan or a risk steeper than proportional, given six others. Those are tested with noise only where they share an input. Noise among close inputs can pass for a steep rise by itself, and with under about 15 runs, two at the end of a real one can be taken for odd.
 - That one or two runaways always show in `risk_of_no_fit`, and that `risk` is never below it.

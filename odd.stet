@@ -3,8 +3,6 @@
 // A run whose input is apart from the rest has the slope to itself, and leaves no error to show it.
 // So this fits the line again without each likely pair, and sees how much steepness is lost.
 
-import arrays
-
 import ./amount { Amount }
 import ./evidence { Observation }
 import ./line { Line }
@@ -166,15 +164,15 @@ fn Gauge.steepness(self, line: Line, runs: [Observation]) -> Steepness {
     top = max(top, @scaled_back(reached, seen.input))
   }
 
-  excesses = [
-    need * @times_middle(@smallest) - line.range(@smallest).0,
-    top - need,
-    @scaled_back(line.range(far).1, far) - need,
+  [
+    excess(need * @times_middle(@smallest), line.range(@smallest).0),
+    excess(top, need),
+    excess(@scaled_back(line.range(far).1, far), need),
   ]
-
-  // Needs are whole numbers, so less than a half is only rounding.
-  arrays.map(excesses, excess => max(excess.round(), 0.0))
 }
+
+// Needs are whole numbers, so less than a half is only rounding.
+fn excess(need: F64, other: F64) -> F64 { max((need - other).round(), 0.0) }
 
 // Returns what a need at a larger input would be in proportion at the middle one.
 fn Gauge.scaled_back(self, need: F64, input: Amount) -> F64 {

@@ -1,15 +1,18 @@
 # Notes
 
 ## Open questions
-- **Should risks ever take one run's floor as known?** They don't if that run was set aside as odd, since the risk for input 1050 would then be 0.11 after odd runs of 3300 and 3600, where the owner asked for under 0.1. They do if the run didn't tilt the fit. So after 100 runs with inputs from 900 to 999 needed 3000, and one with input 1001 needed 16000, input 1050 has a `risk_of_no_fit` of about a third. If those 100 all had input 1000, it's under 0.01.
+- **Should a limit below 1 fail with `Invalid`?** It has a failure of its own, `InvalidLimit`, and an adviser with a limit is made by `Adviser.with_limit`. A new case of `Invalid`, or a new failure of `Adviser.new`, would stop a program that matches on them all from building.
 
 ## Settled by the owner
 - **Should a run name its job?** It may, by an optional `job_id` (rule 9).
 - **Should risks discount odd runs, as estimates do?** Yes, as far as the slope goes (rules 10 and 11).
 - **May an estimate refuse a job?** Yes, and it needn't get any sharper. So beyond the inputs that were seen, rule 4 holds only most of the time. README.md gives the limits, and how to overrule it.
-- **Should an old finish lift newer runaways?** Yes, however many there are.
+- **Should an old finish lift newer runaways?** Yes, however many there are, for as long as it's remembered.
+- **Should risks ever take one run's floor as known?** Yes, unless that run was odd.
 
 ## Rules that always hold
+These, and the other rules below, speak of remembered runs alone.
+
 1. I'm never told to request a size that I can't request.
 2. A retry always gets more of the resource that ran out, and the ladder only goes up, to the largest size.
 3. A run that hit its limit counts as needing more than that limit, and never as having fitted in it.
@@ -21,6 +24,11 @@
 9. Runs with different ids are never counted as one job, and neither takes the other's place in the fit.
 10. A runaway that counts against my job always shows in its risk of no fit, and the grant's risk is never below that.
 11. Given six other finished runs, one or two odd ones never make my plan follow a slope steeper than proportional.
+12. Every plan, risk and refusal is exactly what a new adviser would give if it were told only the remembered runs, in their order.
+13. A kind never remembers more jobs than its limit, and a job is remembered whole or not at all.
+14. A job is forgotten only for its own kind's limit or at my request, and never before one whose latest run is older.
+15. Reporting a kind's remembered runs to a new adviser with the same resources and limits restores it, so that both go on to answer and forget alike.
+16. Under a limit, memory doesn't grow with the number of jobs that have passed.
 
 ## Other rules
 - `ran_out` alone says whether a run hit its limit. A run that finished needed its peak, even if that's at or above its grant.
@@ -41,6 +49,10 @@
 - If several resources are too small, `advise` names the first that the adviser was given, and `retry` the first in the run.
 - Of two sizes with the same expected waste, the larger is chosen. Only the largest size is ever tried with no chance of fitting, even if failing costs nothing.
 - Any allowed size of one resource can go with any of another. Each is planned alone, so the other resources that a failure wastes count only through `failure_penalty`.
-- All runs count as equally long, and old ones as much as new ones. If a job's program changes, report it as a new kind.
+- All runs count as equally long, and old ones as much as new ones until they're forgotten.
 - A run marked `is_retry` replaces, in the fit, the latest stopped run with the same input and id whose bound it confirms. If there's none, the fit counts it as a new job.
 - `retry` takes only the run that it's given as the job's own, even if earlier runs have its id.
+- For limits and forgetting, a marked retry joins the job of the latest stopped run with its input and id, whichever resources they reported. Runaways, risks and the fit still match it among the runs that reported their resource.
+- A retry joins its job before the limit is applied, so it never makes a kind forget. If its job has already gone, it starts one.
+- Kinds are sorted by the bytes of their names, so "Z" comes before "a".
+- The number of jobs to keep is an amount, so a negative one panics.

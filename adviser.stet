@@ -5,7 +5,7 @@
 
 pub module
 
-part kinds
+part kinds, recall
 
 import ./amount
 import ./evidence { Observation, has_fitted, has_three_runaways }
@@ -45,8 +45,7 @@ Invalid is Shown {
   }
 }
 
-// A history's key is the kind of job and the resource's name.
-pub type Adviser { resources: Map<Text, Resource>, histories: Map<(Text, Text), History> }
+pub type Adviser { resources: Map<Text, Resource>, by_kind: Map<Text, Recall> }
   claim every name, resource in @resources { resource.name == name }
 
 pub fn Adviser.new(offered: [Resource]) -> Adviser fails Invalid {
@@ -59,7 +58,7 @@ pub fn Adviser.new(offered: [Resource]) -> Adviser fails Invalid {
   }
 
   claim if succeeds {
-    result.histories.is_empty()
+    result.by_kind.is_empty()
       and every resource in offered { result.resources.get(resource.name) == resource }
   }
 
@@ -73,10 +72,10 @@ pub fn Adviser.new(offered: [Resource]) -> Adviser fails Invalid {
     by_name[resource.name] = resource
   }
 
-  Adviser { resources: by_name, histories: Map() }
+  Adviser { resources: by_name, by_kind: Map() }
 }
 
-spec fn Adviser.runs(self, kind: Text, name: Text) -> Runs? { @histories.get((kind, name))?.runs }
+spec fn Adviser.runs(self, kind: Text, name: Text) -> Runs? { (try @by_kind.get(kind)).runs(name) }
 
 spec fn Adviser.observations(self, kind: Text, name: Text) -> [Observation] {
   if @runs(kind, name) is some(runs) { runs.observations } else { [] }
@@ -155,25 +154,15 @@ pub fn Adviser.report(edit self, run: Run) fails Invalid {
 
   claim every key: (Text, Text) {
     (key.0 == run.kind and run.usage.has(key.1))
-      or identical(@histories.get(key), (old @histories).get(key))
+      or identical(@runs(key.0, key.1), (old self).runs(key.0, key.1))
+  }
+
+  claim every kind: Text {
+    kind == run.kind or identical(@by_kind.get(kind), (old @by_kind).get(kind))
   }
 
   @check(run)
-  for name, usage in run.usage { @record(run, name, usage) }
-}
-
-fn Adviser.record(edit self, run: Run, name: Text, usage: Usage) {
-  claim identical(@resources, old @resources)
-  claim is_recorded(run, usage, (old self).runs(run.kind, name), @runs(run.kind, name))
-  claim every key: (Text, Text) {
-    key == (run.kind, name) or identical(@histories.get(key), (old @histories).get(key))
-  }
-
-  if edit @histories.get((run.kind, name)) is some(history) {
-    history.add(run.observe(usage, history.job_of(run)), run.job_id, run.is_retry)
-  } else {
-    @histories[(run.kind, name)] = History(run.observe(usage, 0), run.job_id)
-  }
+  @by_kind.get_or_insert_by(run.kind, () => Recall {}).add(run)
 }
 
 fn Adviser.check(self, run: Run) fails Invalid {
@@ -219,7 +208,9 @@ pub fn Adviser.advise(edit self, kind: Str, input_size: Amount) -> Map<Text, Pla
   }
 
   claim if succeeds {
-    every name, _ in @resources { result.has(name) == (old @histories).has((kind, name)) }
+    every name, _ in @resources {
+      result.has(name) == ((old self).runs(kind, name) is not none)
+    }
   }
 
   claim (fails NoRuns) == every name, _ in @resources { (old self).runs(kind, name) is none }
@@ -244,11 +235,12 @@ pub fn Adviser.advise(edit self, kind: Str, input_size: Amount) -> Map<Text, Pla
     }
   }
 
+  edit recall = @by_kind.get(kind) else fail NoRuns { kind }
   var plans = Map<Text, Plan>()
   for name, resource in @resources {
-    invariant every planned, _ in plans { (old @histories).has((kind, planned)) }
+    invariant every planned, _ in plans { (old self).runs(kind, planned) is not none }
 
-    edit history = @histories.get((kind, name)) else continue
+    edit history = recall.histories.get(name) else continue
     plans[name] = history.plan(resource, input_size)
   }
 
@@ -333,6 +325,8 @@ pub fn Adviser.retry(edit self, run: Run) -> Map<Text, Plan> fails Invalid | NoS
 
   @check(run)
   if not run.ran_out() { fail Invalid.nothing_ran_out }
+  var new_kind = Recall {}
+  edit recall = @by_kind.get(run.kind) else new_kind
   var plans = Map<Text, Plan>()
   for name, usage in run.usage {
     // This makes the proof of which resource is named much quicker.
@@ -354,7 +348,7 @@ pub fn Adviser.retry(edit self, run: Run) -> Map<Text, Plan> fails Invalid | NoS
     resource = @resources.get(name) else panic("the run's resources were checked")
     seen = run.observe(usage, 0)
     var this_run_alone = History(seen, run.job_id)
-    edit history = @histories.get((run.kind, name)) else this_run_alone
+    edit history = recall.histories.get(name) else this_run_alone
     prove if (old self).runs(run.kind, name) is some(runs) { identical(history.runs, runs) }
     plans[name] = history.plan(resource, run.input_size, seen.need.too_small(), usage.grant)
     prove not (old self).is_seen_too_large(run.kind, name, run.input_size)
@@ -362,4 +356,13 @@ pub fn Adviser.retry(edit self, run: Run) -> Map<Text, Plan> fails Invalid | NoS
   }
 
   plans
+}
+
+// Returns the kinds that have remembered runs, sorted by name.
+pub fn Adviser.kinds(self) -> List<Text> { @by_kind.keys().sorted() }
+
+// Returns a kind's remembered runs, as they were reported and in that order. Reporting them to a
+// new adviser restores the kind.
+pub fn Adviser.runs_of(self, kind: Str) -> List<Run> {
+  if @by_kind.get(kind) is some(recall) { recall.reported } else { [] }
 }

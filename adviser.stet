@@ -10,6 +10,7 @@ part kinds, recall
 import ./amount
 import ./evidence { Observation, has_fitted, has_three_runaways }
 import ./history { Answer, History, Runs, clears, jobs_after }
+import ./journal { Journal }
 import ./resource as resources
 import ./run as runs
 
@@ -24,7 +25,7 @@ pub type Shortage = resources.Shortage
 pub type Run = runs.Run
 pub type Usage = runs.Usage
 
-// No run of this kind has been reported, so there's nothing to base advice on.
+// No run of this kind is remembered, so there's nothing to base advice on.
 pub data NoRuns { kind: Text }
 
 NoRuns is Shown {
@@ -172,7 +173,7 @@ fn Adviser.check(self, run: Run) fails Invalid {
   }
 }
 
-// Returns a plan for each resource that runs of this kind have reported, by the resource's name.
+// Returns a plan for each resource that the kind's remembered runs report, by the resource's name.
 //
 // It takes `edit self` only to keep the fit until the next report.
 pub fn Adviser.advise(edit self, kind: Str, input_size: Amount) -> Map<Text, Plan>
@@ -236,6 +237,7 @@ pub fn Adviser.advise(edit self, kind: Str, input_size: Amount) -> Map<Text, Pla
   }
 
   edit recall = @by_kind.get(kind) else fail NoRuns { kind }
+  recall.refresh()
   var plans = Map<Text, Plan>()
   for name, resource in @resources {
     invariant every planned, _ in plans { (old self).runs(kind, planned) is not none }
@@ -327,6 +329,7 @@ pub fn Adviser.retry(edit self, run: Run) -> Map<Text, Plan> fails Invalid | NoS
   if not run.ran_out() { fail Invalid.nothing_ran_out }
   var new_kind = Recall {}
   edit recall = @by_kind.get(run.kind) else new_kind
+  recall.refresh()
   var plans = Map<Text, Plan>()
   for name, usage in run.usage {
     // This makes the proof of which resource is named much quicker.
@@ -358,11 +361,20 @@ pub fn Adviser.retry(edit self, run: Run) -> Map<Text, Plan> fails Invalid | NoS
   plans
 }
 
+// Forgets all but the `keep` jobs of a kind whose latest runs were reported last, and returns how
+// many went.
+pub fn Adviser.forget(edit self, kind: Str, keep: Amount = 0) -> ignorable Size {
+  edit recall = @by_kind.get(kind) else return 0
+  gone = recall.forget(keep)
+  if recall.journal.is_empty() { @by_kind.swap_remove(kind) }
+  gone
+}
+
 // Returns the kinds that have remembered runs, sorted by name.
 pub fn Adviser.kinds(self) -> List<Text> { @by_kind.keys().sorted() }
 
 // Returns a kind's remembered runs, as they were reported and in that order. Reporting them to a
 // new adviser restores the kind.
 pub fn Adviser.runs_of(self, kind: Str) -> List<Run> {
-  if @by_kind.get(kind) is some(recall) { recall.reported } else { [] }
+  if @by_kind.get(kind) is some(recall) { recall.journal.in_order() } else { [] }
 }

@@ -2,14 +2,36 @@
 
 part of adviser
 
-// A history's key is the resource's name.
-type Recall { reported: List<Run> = [], histories: Map<Text, History> = Map() }
+type Recall {
+  journal: Journal = Journal(),
+  // A history's key is the resource's name. A retry can take the place of another job's run in the
+  // fit, so a job can't be taken back out of one. Forgetting drops them all, and they're stale
+  // until the next advice makes them again.
+  histories: Map<Text, History> = Map(),
+  is_stale: Bool = false,
+}
 
 spec fn Recall.runs(self, name: Text) -> Runs? { @histories.get(name)?.runs }
 
 fn Recall.add(edit self, run: Run) {
-  @reported.push(run)
-  record(edit @histories, run)
+  @journal.add(run)
+  if not @is_stale { record(edit @histories, run) }
+}
+
+fn Recall.forget(edit self, keep: Amount) -> Size {
+  gone = @journal.forget(keep)
+  if gone > 0 {
+    @histories.clear()
+    @is_stale = true
+  }
+
+  gone
+}
+
+fn Recall.refresh(edit self) {
+  if not @is_stale { return }
+  for run in @journal.in_order() { record(edit @histories, run) }
+  @is_stale = false
 }
 
 fn record(edit histories: Map<Text, History>, run: Run) {

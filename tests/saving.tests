@@ -2,22 +2,15 @@
 
 import json
 
-import adviser { Adviser, Amount, Resource, Run, Usage }
+import adviser { Adviser, Amount, Run, Usage }
 
-fn new_adviser() -> Adviser {
-  Adviser(["memory", "disk"].map(name => Resource(name, [1024, 2048, 4096, 8192, 16_384])))
-}
-
-fn finish(kind: Text, peak: Amount) -> Run {
-  memory = Usage { grant: 16_384, peak, ran_out: false }
-  Run { kind, input_size: 1000, usage: Map.of_pairs([("memory", memory)]) }
-}
+import ./sweeps { finish, resources }
 
 test "the kinds that have runs are listed by name" {
-  var sizer = new_adviser()
+  var sizer = Adviser(resources())
   expect sizer.kinds().is_empty() and sizer.runs_of("sweep").is_empty()
-  for kind in ["sweep", "nightly", "Zip", "sweep", ""] { sizer.report(finish(kind, 900)) }
-  expect sizer.report(Run { ..finish("refused", 900), usage: Map() }) fails :no_usage
+  for kind in ["sweep", "nightly", "Zip", "sweep", ""] { sizer.report(Run { ..finish(900), kind }) }
+  expect sizer.report(Run { ..finish(900), kind: "refused", usage: Map() }) fails :no_usage
   expect sizer.kinds() == ["", "Zip", "nightly", "sweep"]
   expect sizer.runs_of("sweep").size == 2 and sizer.runs_of("refused").is_empty()
 }
@@ -32,7 +25,7 @@ fn Report.run(self) -> Run {
 }
 
 test "runs come back exactly as they were reported, and in that order" (reports: List<Report>) {
-  var sizer = new_adviser()
+  var sizer = Adviser(resources())
   runs = reports.map(report => report.run())
   for run in runs { sizer.report(run) }
 

@@ -46,9 +46,28 @@ Invalid is Shown {
   }
 }
 
-pub type Adviser { resources: Map<Text, Resource>, by_kind: Map<Text, Recall> }
+// The caller asked to remember fewer than one job. The call changed nothing. This isn't a case of
+// `Invalid`, so that a match on those needn't change.
+pub data InvalidLimit { limit: Int }
+
+InvalidLimit is Shown {
+  fn text(self) -> Text { "a limit must be at least 1 job, and not {@limit}" }
+}
+
+fn checked_limit(limit: Int?) -> Limit? fails InvalidLimit {
+  jobs = try limit
+  Limit.of(jobs) else fail InvalidLimit { limit: jobs }
+}
+
+pub type Adviser {
+  resources: Map<Text, Resource>,
+  // This is the limit of any kind that hasn't been given its own.
+  usual_limit: Limit? = none,
+  by_kind: Map<Text, Recall>,
+}
   claim every name, resource in @resources { resource.name == name }
 
+// Makes an adviser that remembers every job.
 pub fn Adviser.new(offered: [Resource]) -> Adviser fails Invalid {
   claim fails == any i in 0..offered.size {
     any j in 0..i { offered[i].name == offered[j].name }
@@ -74,6 +93,12 @@ pub fn Adviser.new(offered: [Resource]) -> Adviser fails Invalid {
   }
 
   Adviser { resources: by_name, by_kind: Map() }
+}
+
+// Makes an adviser that remembers at most `limit` jobs of each kind, or all of them if it's none.
+pub fn Adviser.with_limit(offered: [Resource], limit: Int?) -> Adviser
+    fails Invalid | InvalidLimit {
+  Adviser { ..Adviser(offered), usual_limit: checked_limit(limit) }
 }
 
 spec fn Adviser.runs(self, kind: Text, name: Text) -> Runs? { (try @by_kind.get(kind)).runs(name) }
@@ -134,6 +159,7 @@ spec fn Adviser.may_estimate(self, kind: Text, name: Text, input_size: Int) -> B
 }
 
 // Records a run, whether it finished or ran out. It may leave out resources that weren't measured.
+// If it takes the kind over its limit, the job whose latest run is oldest is forgotten.
 pub fn Adviser.report(edit self, run: Run) fails Invalid {
   claim fails
     == (run.usage.is_empty() or any name, _ in run.usage { not (old @resources).has(name) })
@@ -163,7 +189,7 @@ pub fn Adviser.report(edit self, run: Run) fails Invalid {
   }
 
   @check(run)
-  @by_kind.get_or_insert_by(run.kind, () => Recall {}).add(run)
+  @by_kind.get_or_insert_by(run.kind, () => Recall { limit: @usual_limit }).add(run)
 }
 
 fn Adviser.check(self, run: Run) fails Invalid {
@@ -361,20 +387,38 @@ pub fn Adviser.retry(edit self, run: Run) -> Map<Text, Plan> fails Invalid | NoS
   plans
 }
 
+// Gives one kind its own limit, or none. Any jobs over it are forgotten at once.
+pub fn Adviser.set_limit(edit self, kind: Str, limit: Int?) fails InvalidLimit {
+  checked = checked_limit(limit)
+  @by_kind.get_or_insert_by(kind, () => Recall {}).set_limit(checked)
+  @drop_if_like_new(kind)
+}
+
 // Forgets all but the `keep` jobs of a kind whose latest runs were reported last, and returns how
-// many went.
+// many went. The kind keeps its limit.
 pub fn Adviser.forget(edit self, kind: Str, keep: Amount = 0) -> ignorable Size {
   edit recall = @by_kind.get(kind) else return 0
   gone = recall.forget(keep)
-  if recall.journal.is_empty() { @by_kind.swap_remove(kind) }
+  @drop_if_like_new(kind)
   gone
 }
 
+// A kind with no runs takes memory only if it has a limit of its own.
+fn Adviser.drop_if_like_new(edit self, kind: Str) {
+  if @by_kind.get(kind) is some(recall)
+      and recall.journal.is_empty()
+      and recall.limit == @usual_limit {
+    @by_kind.swap_remove(kind)
+  }
+}
+
 // Returns the kinds that have remembered runs, sorted by name.
-pub fn Adviser.kinds(self) -> List<Text> { @by_kind.keys().sorted() }
+pub fn Adviser.kinds(self) -> List<Text> {
+  @by_kind.keys().filter(kind => not @by_kind[kind].journal.is_empty()).sorted()
+}
 
 // Returns a kind's remembered runs, as they were reported and in that order. Reporting them to a
-// new adviser restores the kind.
+// new adviser with the same resources and limits restores the kind.
 pub fn Adviser.runs_of(self, kind: Str) -> List<Run> {
   if @by_kind.get(kind) is some(recall) { recall.journal.in_order() } else { [] }
 }

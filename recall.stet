@@ -2,7 +2,10 @@
 
 part of adviser
 
+type Limit = Int where it >= 1
+
 type Recall {
+  limit: Limit? = none,
   journal: Journal = Journal(),
   // A history's key is the resource's name. A retry can take the place of another job's run in the
   // fit, so a job can't be taken back out of one. Forgetting drops them all, and they're stale
@@ -15,7 +18,13 @@ spec fn Recall.runs(self, name: Text) -> Runs? { @histories.get(name)?.runs }
 
 fn Recall.add(edit self, run: Run) {
   @journal.add(run)
+  if @limit is some(most) { _ = @forget(most) }
   if not @is_stale { record(edit @histories, run) }
+}
+
+fn Recall.set_limit(edit self, limit: Limit?) {
+  @limit = limit
+  if limit is some(most) { _ = @forget(most) }
 }
 
 fn Recall.forget(edit self, keep: Amount) -> Size {

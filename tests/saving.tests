@@ -4,7 +4,7 @@ import json
 
 import adviser { Adviser, Amount, Run, Usage }
 
-import ./sweeps { finish, resources }
+import ./sweeps { finish, marked, report_all, resources, stop }
 
 test "the kinds that have runs are listed by name" {
   var sizer = Adviser(resources())
@@ -31,4 +31,19 @@ test "runs come back exactly as they were reported, and in that order" (reports:
 
   // Unlike `==`, the text shows the order of a run's resources.
   expect json.encode(sizer.runs_of("job")) == json.encode(runs)
+}
+
+test "a restored adviser goes on to answer and forget as the first does" {
+  var first = Adviser.with_limit(resources(), 2), restored = Adviser.with_limit(resources(), 2)
+  report_all(edit first, [stop(2048, "a"), finish(900, "b"), marked(stop(4096, "a"))])
+  saved = json.decode<List<Run>>(json.encode(first.runs_of("sweep")))
+  expect saved.size == 3
+  report_all(edit restored, saved)
+
+  later = [finish(900, "c"), marked(finish(6000, "a"))]
+  report_all(edit first, later)
+  report_all(edit restored, later)
+  expect first.runs_of("sweep") == [stop(2048, "a"), marked(stop(4096, "a")), later[0], later[1]]
+  expect restored.runs_of("sweep") == first.runs_of("sweep")
+  expect restored.advise("sweep", 1000) == first.advise("sweep", 1000)
 }

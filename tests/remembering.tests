@@ -1,0 +1,131 @@
+// Compares the adviser with a slow model of what it should remember, which follows the words of
+// the ticket. Its answers are compared with those of a new adviser that's told only those runs.
+
+import json
+import random
+
+import adviser { Adviser, Amount, Invalid, InvalidLimit, NoRuns, NoSizeFits, Plan, Run, Usage }
+
+import ./sweeps { report_all, resources }
+
+const kinds: List<Text> = ["nightly", "sweep"]
+
+data Entry { run: Run, job: Int }
+
+// One kind's limit and remembered runs.
+data Model { limit: Int?, entries: List<Entry> = [], jobs_started: Int = 0 }
+
+fn Model.runs(self) -> List<Run> { @entries.map(entry => entry.run) }
+
+fn Model.report(edit self, run: Run) {
+  repeated = @entries.last_where(entry => {
+    entry.run.usage.any((_, usage) => usage.ran_out)
+      and entry.run.input_size == run.input_size
+      and entry.run.job_id == run.job_id
+  })?.job
+
+  if run.is_retry and repeated is some(job) {
+    @entries.push(Entry { run, job })
+  } else {
+    @jobs_started += 1
+    @entries.push(Entry { run, job: @jobs_started })
+  }
+
+  @set_limit(@limit)
+}
+
+fn Model.set_limit(edit self, limit: Int?) {
+  @limit = limit
+  if limit is some(most) { _ = @forget(most) }
+}
+
+fn Model.forget(edit self, keep: Int) -> Int {
+  var latest_first = List<Int>()
+  for entry in @entries.reversed() { latest_first.push_unique(entry.job) }
+  kept = latest_first.first_items(keep)
+  @entries.retain(entry => kept.has(entry.job))
+  latest_first.size - kept.size
+}
+
+// Inputs and ids are few, so that jobs often share both.
+fn draw_run(kind: Text, edit rng: random.Rng) -> Run {
+  var usage = Map<Text, Usage>()
+  names: List<List<Text>> = [["memory"], ["disk"], ["memory", "disk"], ["disk", "memory"]]
+  for name in names[rng.below(4)] {
+    grant = Amount(1024 << rng.below(5))
+    ran_out = rng.chance(0.4)
+    usage[name] = Usage { grant, peak: if ran_out { grant } else { rng.below(grant) }, ran_out }
+  }
+
+  ids: List<Text?> = [none, "", "a"]
+  input_size = 1000 * rng.between(1, 2)
+  Run { kind, input_size, usage, is_retry: rng.chance(0.5), job_id: ids[rng.below(3)] }
+}
+
+fn draw_limit(edit rng: random.Rng) -> Int? {
+  if rng.chance(0.2) { none } else { rng.between(1, 12) }
+}
+
+type Outcome = plans(List<(Text, Plan)>) | refusal(NoSizeFits) | no_runs
+
+fn answer(edit sizer: Adviser, run: Run) -> Outcome {
+  plans = {
+    if run.ran_out() { sizer.retry(run) } else { sizer.advise(run.kind, run.input_size) }
+  } catch problem {
+    return match problem {
+      NoSizeFits(refusal) => :refusal(refusal)
+      NoRuns(_) => :no_runs
+      Invalid(mistake) => fail mistake
+    }
+  }
+
+  :plans(plans.into_list())
+}
+
+// Makes an adviser from what the first would save.
+fn restart(first: Adviser, usual_limit: Int?, models: Map<Text, Model>) -> Adviser {
+  var restored = Adviser.with_limit(resources(), usual_limit)
+  for kind, model in models { restored.set_limit(kind, model.limit) }
+  for kind in first.kinds() {
+    report_all(edit restored, json.decode<List<Run>>(json.encode(first.runs_of(kind))))
+  }
+
+  restored
+}
+
+test "the adviser remembers what the model does, and answers from that alone" (seed: u32) {
+  var rng = random.new(seed)
+  usual_limit = draw_limit(edit rng)
+  var sizer = Adviser.with_limit(resources(), usual_limit)
+  var models = Map.of(kinds, kind => (kind, Model { limit: usual_limit }))
+  for _ in 0..120 {
+    kind = kinds[rng.below(kinds.size)]
+    run = draw_run(kind, edit rng)
+    match rng.below(40) {
+      0 | 1 => {
+        keep = rng.below(6)
+        expect sizer.forget(kind, keep) == models[kind].forget(keep)
+      }
+      2 | 3 => {
+        limit = draw_limit(edit rng)
+        sizer.set_limit(kind, limit)
+        models[kind].set_limit(limit)
+      }
+      4 => expect sizer.set_limit(kind, -rng.below(2)) fails InvalidLimit { .. }
+      5 => expect sizer.report(Run { ..run, usage: Map() }) fails :no_usage
+      6 => sizer = restart(sizer, usual_limit, models)
+      7..=14 => {
+        var fresh = Adviser(resources())
+        report_all(edit fresh, models[kind].runs())
+        expect answer(edit sizer, run) == answer(edit fresh, run)
+      }
+      else => {
+        sizer.report(run)
+        models[kind].report(run)
+      }
+    }
+
+    for name, model in models { expect sizer.runs_of(name) == model.runs() }
+    expect sizer.kinds() == kinds.filter(name => not models[name].entries.is_empty())
+  }
+}

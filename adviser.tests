@@ -196,3 +196,11 @@ test "a retry that needed less, or had another input, doesn't erase a limit" {
   unmarked.report(later)
   expect marked.advise("align", 5) == unmarked.advise("align", 5)
 }
+
+test "a kind with no runs and no limit of its own takes no memory" {
+  var adviser = trained()
+  adviser.set_limit("sort", 5)
+  adviser.set_limit("sort", none)
+  adviser.forget("align")
+  expect adviser.by_kind.is_empty()
+}

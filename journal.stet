@@ -18,15 +18,88 @@ pub type Journal {
   oldest: Size = 0,
   next: Size = 0,
 }
+  claim every job, numbers in @jobs {
+    job >= @oldest
+      and numbers.has(job)
+      and every number in numbers { number <= job and @runs.has(number) }
+  }
+  // Each run belongs to just one job.
+  claim every number, _ in @runs {
+    number < @next and any _, numbers in @jobs { numbers.has(number) }
+  }
+  claim every job, numbers in @jobs {
+    every other, others in @jobs {
+      job == other or every number in numbers { not others.has(number) }
+    }
+  }
+  claim every label, job in @stopped_jobs { @jobs.has(job) and @runs.get(job)?.label() == label }
+  claim @oldest <= @next
 
-pub fn Journal.new() -> Journal { Journal {} }
+pub fn Journal.new() -> Journal {
+  claim result.reported().is_empty() and result.job_count() == 0
 
-pub fn Journal.is_empty(self) -> Bool { @runs.is_empty() }
+  Journal {}
+}
+
+pub spec fn Journal.reported(self) -> [Run] { by_number(@runs) }
+
+spec fn by_number(runs: Map<Size, Run>) -> [Run] {
+  opaque
+
+  runs.keys().sorted().map(number => runs[number])
+}
+
+proof fn comes_last(before: Map<Size, Run>, after: Map<Size, Run>, last: Size, run: Run) {
+  require after.keys() == before.keys() + [last] and identical(after.get(last), run)
+  require every number, each in before { number < last and identical(after.get(number), each) }
+  claim identical(by_number(after), by_number(before) + [run])
+
+  prove after.keys().sorted() == before.keys().sorted() + [last]
+}
+
+pub spec fn Journal.job_count(self) -> Int { @jobs.size }
+
+// The run is the latest job, or has made its job the latest. Every other job is as it was.
+pub spec fn Journal.has_one_more_run_than(self, before: Journal, run: Run) -> Bool {
+  latest = before.next
+  numbers = @jobs.get(latest) else return false
+  (every job, others in before.jobs {
+    @jobs.get(job) == others or (run.is_retry and numbers == others + [latest])
+  })
+    and before.job_count() <= @job_count() <= before.job_count() + 1
+    and (run.is_retry or @job_count() > before.job_count())
+}
+
+// Each job here was in `before`, with just the same runs, and is more recent than any that's gone.
+pub spec fn Journal.has_latest_of(self, before: Journal) -> Bool {
+  opaque
+
+  (every job, numbers in @jobs {
+    before.jobs.get(job) == numbers
+      and every number in numbers { identical(@runs.get(number), before.runs.get(number)) }
+  })
+    and every gone, _ in before.jobs {
+      @jobs.has(gone) or every job, _ in @jobs { job > gone }
+    }
+}
+
+pub fn Journal.is_empty(self) -> Bool {
+  claim result == @reported().is_empty() and result == (@job_count() == 0)
+
+  @runs.is_empty()
+}
 
 // Returns the runs in the order that they were reported.
-pub fn Journal.in_order(self) -> List<Run> { @runs.keys().sorted().map(number => @runs[number]) }
+pub fn Journal.in_order(self) -> List<Run> {
+  claim identical(result, @reported())
+
+  @runs.keys().sorted().map(number => @runs[number])
+}
 
 pub fn Journal.add(edit self, run: Run) {
+  claim identical(@reported(), (old self).reported() + [run])
+  claim @has_one_more_run_than(old self, run)
+
   var numbers = List<Size>()
   if run.is_retry and @stopped_jobs.get(run.label()) is some(job) {
     numbers = @jobs.swap_remove(job) else panic("a label is forgotten with its job")
@@ -35,16 +108,31 @@ pub fn Journal.add(edit self, run: Run) {
   if run.ran_out() or not numbers.is_empty() { @stopped_jobs[run.label()] = @next }
   numbers.push(@next)
   @jobs[@next] = numbers
+  spec before = @runs
   @runs[@next] = run
+  proof comes_last(before, @runs, @next, run)
   @next += 1
 }
 
 // Forgets all but the latest `keep` jobs, and returns how many went.
 pub fn Journal.forget(edit self, keep: Int) -> Size {
   require keep >= 0
+  claim result == max((old self).job_count() - keep, 0)
+    and @job_count() == (old self).job_count() - result
+  claim @has_latest_of(old self)
+  claim if result == 0 { identical(self, old self) }
 
   gone = max(@jobs.size - keep, 0)
-  while @jobs.size > keep { @pass_oldest() }
+  while @jobs.size > keep {
+    invariant @jobs.size >= min((old self).job_count(), keep)
+      and @jobs.size <= (old self).job_count()
+    invariant every job, numbers in @jobs { (old @jobs).get(job) == numbers }
+    invariant every number, run in @runs { identical((old @runs).get(number), run) }
+    invariant every job, _ in old @jobs { @jobs.has(job) or job < @oldest }
+    invariant if gone == 0 { identical(self, old self) }
+
+    @pass_oldest()
+  }
 
   // A map would otherwise hold on to the room that it once needed.
   if gone > keep {
@@ -58,6 +146,11 @@ pub fn Journal.forget(edit self, keep: Int) -> Size {
 
 // Forgets the job numbered `oldest`, unless a retry has since given it a later number.
 fn Journal.pass_oldest(edit self) {
+  proved require @jobs.size > 0
+  claim @oldest == old @oldest + 1 and old @jobs.size - 1 <= @jobs.size <= old @jobs.size
+  claim every job: Size { job == old @oldest or @jobs.get(job) == (old @jobs).get(job) }
+  claim every number, run in @runs { identical((old @runs).get(number), run) }
+
   job = @oldest
   @oldest += 1
   numbers = @jobs.swap_remove(job) else return

@@ -8,7 +8,7 @@ pub module
 part kinds, recall
 
 import ./amount
-import ./evidence { Observation, has_fitted, has_three_runaways }
+import ./evidence { Observation, Shortfall, has_fitted, has_three_runaways }
 import ./history { Answer, History, Runs, clears, jobs_after }
 import ./journal { Journal }
 import ./resource as resources
@@ -67,18 +67,22 @@ pub type Adviser {
 }
   claim every name, resource in @resources { resource.name == name }
 
-// Makes an adviser that remembers every job.
-pub fn Adviser.new(offered: [Resource]) -> Adviser fails Invalid {
-  claim fails == any i in 0..offered.size {
+spec fn has_duplicates(offered: [Resource]) -> Bool {
+  any i in 0..offered.size {
     any j in 0..i { offered[i].name == offered[j].name }
   }
+}
 
+// Makes an adviser that remembers every job.
+pub fn Adviser.new(offered: [Resource]) -> Adviser fails Invalid {
+  claim fails == has_duplicates(offered)
   claim if succeeds {
     every name, resource in result.resources { resource.name == name and offered.has(resource) }
   }
 
   claim if succeeds {
     result.by_kind.is_empty()
+      and result.usual_limit is none
       and every resource in offered { result.resources.get(resource.name) == resource }
   }
 
@@ -98,25 +102,56 @@ pub fn Adviser.new(offered: [Resource]) -> Adviser fails Invalid {
 // Makes an adviser that remembers at most `limit` jobs of each kind, or all of them if it's none.
 pub fn Adviser.with_limit(offered: [Resource], limit: Int?) -> Adviser
     fails Invalid | InvalidLimit {
-  Adviser { ..Adviser(offered), usual_limit: checked_limit(limit) }
+  claim (fails InvalidLimit) == (limit is some(jobs) and jobs < 1)
+  claim (fails Invalid) == ((limit else 1) >= 1 and has_duplicates(offered))
+  claim if succeeds { result.by_kind.is_empty() and result.usual_limit == limit }
+  claim if succeeds {
+    Adviser(offered) returns plain and identical(result.resources, plain.resources)
+  }
+
+  usual_limit = checked_limit(limit)
+  Adviser { ..Adviser(offered), usual_limit }
+}
+
+spec fn Adviser.limit(self, kind: Text) -> Limit? {
+  if @by_kind.get(kind) is some(recall) { recall.limit } else { @usual_limit }
+}
+
+spec fn Adviser.journal(self, kind: Text) -> Journal {
+  if @by_kind.get(kind) is some(recall) { recall.journal } else { Journal() }
+}
+
+// Nothing but this kind has changed.
+spec fn Adviser.differs_only_in(self, kind: Text, before: Adviser) -> Bool {
+  identical(@resources, before.resources)
+    and @usual_limit == before.usual_limit
+    and every other: Text {
+      other == kind or identical(@by_kind.get(other), before.by_kind.get(other))
+    }
+}
+
+// No run and no limit has changed, though a kind's histories may have been made again.
+spec fn Adviser.only_studied(self, kind: Text, before: Adviser) -> Bool {
+  @differs_only_in(kind, before)
+    and @limit(kind) == before.limit(kind)
+    and identical(@journal(kind), before.journal(kind))
+}
+
+// The kind's histories hold just what its remembered runs show. The spec functions below read those
+// histories, so claims use them only together with this.
+spec fn Adviser.is_up_to_date(self, kind: Text) -> Bool { @by_kind.get(kind)?.is_stale != true }
+
+// Only the fits that are kept for this kind may differ.
+spec fn Adviser.has_runs_of(self, kind: Text, before: Adviser) -> Bool {
+  @only_studied(kind, before)
+    and @is_up_to_date(kind) == before.is_up_to_date(kind)
+    and every name: Text { identical(@runs(kind, name), before.runs(kind, name)) }
 }
 
 spec fn Adviser.runs(self, kind: Text, name: Text) -> Runs? { (try @by_kind.get(kind)).runs(name) }
 
 spec fn Adviser.observations(self, kind: Text, name: Text) -> [Observation] {
   if @runs(kind, name) is some(runs) { runs.observations } else { [] }
-}
-
-// One resource's runs are those from before, with this one added.
-spec fn is_recorded(run: Run, usage: Usage, before: Runs?, after: Runs?) -> Bool {
-  opaque
-
-  now = after else return false
-  earlier = before else return identical(now, Runs(run.observe(usage, 0), run.job_id))
-  seen = run.observe(usage, run.job(earlier.observations, earlier.ids))
-  now.observations == earlier.observations + [seen]
-    and now.ids == earlier.ids + [run.job_id]
-    and now.jobs == jobs_after(earlier.jobs, earlier.ids, seen, run.job_id, run.is_retry)
 }
 
 // What a new fit of the kind's runs would advise for one resource.
@@ -130,6 +165,36 @@ spec fn Adviser.fresh_retry(self, run: Run, name: Text) -> Answer? {
   seen = run.observe(usage, 0)
   runs = @runs(run.kind, name) else Runs(seen, run.job_id)
   runs.answer(try @resources.get(name), run.input_size, seen.need.too_small(), usage.grant)
+}
+
+// The plan is what a new fit would give. It's of allowed sizes, clears both this run and the
+// floors, and isn't for a job that should have been refused.
+spec fn Adviser.is_right_retry(self, run: Run, name: Text, usage: Usage, plan: Plan) -> Bool {
+  @fresh_retry(run, name) is some(:plan(fresh))
+    and identical(fresh, plan)
+    and @resources.get(name) is some(resource)
+    and resource.allows(plan)
+    and (if usage.ran_out { plan.grant > usage.grant })
+    and plan.grant >= max(usage.peak, min(usage.grant, resource.largest()))
+    and clears(plan.grant, run.input_size, resource.largest(), @observations(run.kind, name))
+    and not @is_seen_too_large(run.kind, name, run.input_size)
+    and not @is_hopeless(run.kind, name, run.input_size)
+}
+
+// The refusal is what a new fit would give, and has the grounds that its reason states.
+spec fn Adviser.is_right_refusal(self, run: Run, usage: Usage, refusal: NoSizeFits) -> Bool {
+  name = refusal.resource
+  @fresh_retry(run, name) is some(:refusal(fresh))
+    and identical(fresh, refusal)
+    and @resources.get(name) is some(resource)
+    and match refusal.reason {
+      :seen_above(_) => @is_seen_too_large(run.kind, name, run.input_size)
+        or usage.peak > resource.largest()
+        or (usage.ran_out and usage.grant >= resource.largest())
+      :estimated(need) => @is_hopeless(run.kind, name, run.input_size)
+        and @estimate(run.kind, name, run.input_size) == need
+        and @may_estimate(run.kind, name, run.input_size)
+    }
 }
 
 // Three jobs of the kind, with no larger an input, still stand as needing more than any size.
@@ -164,28 +229,13 @@ pub fn Adviser.report(edit self, run: Run) fails Invalid {
   claim fails
     == (run.usage.is_empty() or any name, _ in run.usage { not (old @resources).has(name) })
   claim if fails { identical(self, old self) }
-  claim identical(@resources, old @resources)
+  claim @differs_only_in(run.kind, old self) and @limit(run.kind) == (old self).limit(run.kind)
   claim if succeeds {
-    every name, usage in run.usage {
-      is_recorded(run, usage, (old self).runs(run.kind, name), @runs(run.kind, name))
-    }
-  }
-
-  // A run that isn't marked as a retry is a job of its own.
-  claim if succeeds and not run.is_retry {
-    every name, _ in run.usage {
-      @observations(run.kind, name).last() is some(added)
-        and every seen in (old self).observations(run.kind, name) { seen.job != added.job }
-    }
-  }
-
-  claim every key: (Text, Text) {
-    (key.0 == run.kind and run.usage.has(key.1))
-      or identical(@runs(key.0, key.1), (old self).runs(key.0, key.1))
-  }
-
-  claim every kind: Text {
-    kind == run.kind or identical(@by_kind.get(kind), (old @by_kind).get(kind))
+    @journal(run.kind).is_after((old self).journal(run.kind), run, @limit(run.kind))
+      and identical(
+        journal_after((old self).journal(run.kind), run, @limit(run.kind)),
+        @journal(run.kind),
+      )
   }
 
   @check(run)
@@ -199,80 +249,100 @@ fn Adviser.check(self, run: Run) fails Invalid {
   }
 }
 
+fn Adviser.refresh(edit self, kind: Str) {
+  claim @only_studied(kind, old self) and @is_up_to_date(kind)
+
+  if edit @by_kind.get(kind) is some(recall) { recall.refresh() }
+}
+
 // Returns a plan for each resource that the kind's remembered runs report, by the resource's name.
 //
 // It takes `edit self` only to keep the fit until the next report.
 pub fn Adviser.advise(edit self, kind: Str, input_size: Amount) -> Map<Text, Plan>
     fails NoRuns | NoSizeFits {
-  claim identical(@resources, old @resources)
-  claim every key: (Text, Text) {
-    identical(@runs(key.0, key.1), (old self).runs(key.0, key.1))
-  }
+  claim @only_studied(kind, old self) and @is_up_to_date(kind)
 
   claim if succeeds {
     every name, plan in result {
       @resources.get(name) is some(resource)
         and resource.allows(plan)
-        and clears(plan.grant, input_size, resource.largest(), (old self).observations(kind, name))
+        and clears(plan.grant, input_size, resource.largest(), @observations(kind, name))
     }
   }
 
   claim if fails NoSizeFits { resource: name, reason: :seen_above(_), .. } {
-    (old self).is_seen_too_large(kind, name, input_size)
+    @is_seen_too_large(kind, name, input_size)
   }
 
   claim if fails NoSizeFits { resource: name, reason: :estimated(need), .. } {
-    (old self).is_hopeless(kind, name, input_size)
-      and (old self).estimate(kind, name, input_size) == need
-      and (old self).may_estimate(kind, name, input_size)
+    @is_hopeless(kind, name, input_size)
+      and @estimate(kind, name, input_size) == need
+      and @may_estimate(kind, name, input_size)
   }
 
   claim if succeeds {
     every name, _ in result {
-      not (old self).is_seen_too_large(kind, name, input_size)
-        and not (old self).is_hopeless(kind, name, input_size)
+      not @is_seen_too_large(kind, name, input_size) and not @is_hopeless(kind, name, input_size)
     }
   }
 
   claim if succeeds {
-    every name, _ in @resources {
-      result.has(name) == ((old self).runs(kind, name) is not none)
-    }
+    every name, _ in @resources { result.has(name) == (@runs(kind, name) is not none) }
   }
 
-  claim (fails NoRuns) == every name, _ in @resources { (old self).runs(kind, name) is none }
+  claim (fails NoRuns) == every name, _ in @resources { @runs(kind, name) is none }
 
   // Each plan or refusal is the one that a new fit of this kind's runs would give.
   claim if succeeds {
     every name, plan in result {
-      (old self).fresh_advice(kind, name, input_size) is some(:plan(fresh))
-        and identical(fresh, plan)
+      @fresh_advice(kind, name, input_size) is some(:plan(fresh)) and identical(fresh, plan)
     }
   }
 
   claim if fails NoSizeFits(refusal) {
-    (old self).fresh_advice(kind, refusal.resource, input_size) is some(:refusal(fresh))
+    @fresh_advice(kind, refusal.resource, input_size) is some(:refusal(fresh))
       and identical(fresh, refusal)
   }
 
   // If several resources are too small, the first is named.
   claim if fails NoSizeFits(refusal) {
     @resources.position(refusal.resource) is some(at) and every earlier in 0..at {
-      (old self).fresh_advice(kind, @resources.key_at(earlier), input_size) is not some(:refusal(_))
+      @fresh_advice(kind, @resources.key_at(earlier), input_size) is not some(:refusal(_))
     }
   }
 
+  @refresh(kind)
+  spec refreshed = self
   edit recall = @by_kind.get(kind) else fail NoRuns { kind }
-  recall.refresh()
+  spec studied = recall
   var plans = Map<Text, Plan>()
   for name, resource in @resources {
-    invariant every planned, _ in plans { (old self).runs(kind, planned) is not none }
+    invariant recall.has_runs_of(studied)
 
-    edit history = recall.histories.get(name) else continue
-    plans[name] = history.plan(resource, input_size)
+    invariant every planned, plan in plans {
+      @resources.get(planned) is some(offered)
+        and offered.allows(plan)
+        and clears(plan.grant, input_size, offered.largest(), refreshed.observations(kind, planned))
+        and not refreshed.is_seen_too_large(kind, planned, input_size)
+        and not refreshed.is_hopeless(kind, planned, input_size)
+    }
+
+    invariant every planned, plan in plans {
+      refreshed.fresh_advice(kind, planned, input_size) is some(:plan(fresh))
+        and identical(fresh, plan)
+    }
+
+    invariant every done, _ in @resources {
+      _rest.has(done) or plans.has(done) or refreshed.runs(kind, done) is none
+    }
+
+    prove resource.name == name and identical(recall.runs(name), refreshed.runs(kind, name))
+    plans[name] = recall.plan(resource, input_size) else continue
   }
 
+  prove every name: Text { identical(@runs(kind, name), refreshed.runs(kind, name)) }
   if plans.is_empty() { fail NoRuns { kind } }
+  prove @resources.has(plans.key_at(0)) and @runs(kind, plans.key_at(0)) is not none
   plans
 }
 
@@ -282,45 +352,12 @@ pub fn Adviser.advise(edit self, kind: Str, input_size: Amount) -> Map<Text, Pla
 //
 // This doesn't record the run, so `report` it too.
 pub fn Adviser.retry(edit self, run: Run) -> Map<Text, Plan> fails Invalid | NoSizeFits {
-  claim identical(@resources, old @resources)
-  claim every key: (Text, Text) {
-    identical(@runs(key.0, key.1), (old self).runs(key.0, key.1))
-  }
+  claim @only_studied(run.kind, old self)
+  claim (fails Invalid) or @is_up_to_date(run.kind)
 
   claim if succeeds {
     every name, usage in run.usage {
-      result.get(name) is some(plan)
-        and @resources.get(name) is some(resource)
-        and resource.allows(plan)
-        and (if usage.ran_out { plan.grant > usage.grant })
-        and plan.grant >= max(usage.peak, min(usage.grant, resource.largest()))
-        and clears(
-          plan.grant,
-          run.input_size,
-          resource.largest(),
-          (old self).observations(run.kind, name),
-        )
-    }
-  }
-
-  claim if fails NoSizeFits { resource: name, reason: :seen_above(_), .. } {
-    (old self).is_seen_too_large(run.kind, name, run.input_size)
-      or (run.usage.get(name) is some(usage)
-        and @resources.get(name) is some(resource)
-        and (usage.peak > resource.largest()
-          or (usage.ran_out and usage.grant >= resource.largest())))
-  }
-
-  claim if fails NoSizeFits { resource: name, reason: :estimated(need), .. } {
-    (old self).is_hopeless(run.kind, name, run.input_size)
-      and (old self).estimate(run.kind, name, run.input_size) == need
-      and (old self).may_estimate(run.kind, name, run.input_size)
-  }
-
-  claim if succeeds {
-    every name, _ in run.usage {
-      not (old self).is_seen_too_large(run.kind, name, run.input_size)
-        and not (old self).is_hopeless(run.kind, name, run.input_size)
+      result.get(name) is some(plan) and @is_right_retry(run, name, usage, plan)
     }
   }
 
@@ -328,67 +365,73 @@ pub fn Adviser.retry(edit self, run: Run) -> Map<Text, Plan> fails Invalid | NoS
     every name, _ in result { run.usage.has(name) }
   }
 
+  claim if fails NoSizeFits(refusal) {
+    run.usage.get(refusal.resource) is some(usage) and @is_right_refusal(run, usage, refusal)
+  }
+
   claim (fails Invalid)
     == ((every _, usage in run.usage { not usage.ran_out })
       or any name, _ in run.usage { not @resources.has(name) })
 
-  // Each plan or refusal is the one that a new fit of this kind's runs would give.
-  claim if succeeds {
-    every name, plan in result {
-      (old self).fresh_retry(run, name) is some(:plan(fresh)) and identical(fresh, plan)
-    }
-  }
-
-  claim if fails NoSizeFits(refusal) {
-    (old self).fresh_retry(run, refusal.resource) is some(:refusal(fresh))
-      and identical(fresh, refusal)
-  }
-
   // If several resources are too small, the run's first is named.
   claim if fails NoSizeFits(refusal) {
     run.usage.position(refusal.resource) is some(at) and every earlier in 0..at {
-      (old self).fresh_retry(run, run.usage.key_at(earlier)) is not some(:refusal(_))
+      @fresh_retry(run, run.usage.key_at(earlier)) is not some(:refusal(_))
     }
   }
 
   @check(run)
   if not run.ran_out() { fail Invalid.nothing_ran_out }
-  var new_kind = Recall {}
-  edit recall = @by_kind.get(run.kind) else new_kind
-  recall.refresh()
+  @refresh(run.kind)
+  spec refreshed = self
   var plans = Map<Text, Plan>()
   for name, usage in run.usage {
-    // This makes the proof of which resource is named much quicker.
-    invariant every at in 0..run.usage.size {
-      _rest.has(run.usage.key_at(at))
-        or (old self).fresh_retry(run, run.usage.key_at(at)) is some(:plan(_))
-    }
-
-    invariant every key: (Text, Text) {
-      identical(@runs(key.0, key.1), (old self).runs(key.0, key.1))
-    }
-
-    invariant every done, _ in run.usage {
+    invariant @has_runs_of(run.kind, refreshed)
+    invariant every planned, _ in plans { run.usage.has(planned) }
+    invariant every done, used in run.usage {
       _rest.has(done)
-        or (not (old self).is_seen_too_large(run.kind, done, run.input_size)
-          and not (old self).is_hopeless(run.kind, done, run.input_size))
+        or (plans.get(done) is some(plan) and refreshed.is_right_retry(run, done, used, plan))
     }
 
-    resource = @resources.get(name) else panic("the run's resources were checked")
-    seen = run.observe(usage, 0)
-    var this_run_alone = History(seen, run.job_id)
-    edit history = recall.histories.get(name) else this_run_alone
-    prove if (old self).runs(run.kind, name) is some(runs) { identical(history.runs, runs) }
-    plans[name] = history.plan(resource, run.input_size, seen.need.too_small(), usage.grant)
-    prove not (old self).is_seen_too_large(run.kind, name, run.input_size)
-    prove not (old self).is_hopeless(run.kind, name, run.input_size)
+    prove run.usage.position(name) is some(at) and every earlier in 0..at {
+      refreshed.fresh_retry(run, run.usage.key_at(earlier)) is some(:plan(_))
+    }
+
+    plans[name] = @plan_retry(run, name, usage)
   }
 
   plans
 }
 
+fn Adviser.plan_retry(edit self, run: Run, name: Text, usage: Usage) -> Plan fails NoSizeFits {
+  proved require run.usage.get(name) == usage
+  claim @has_runs_of(run.kind, old self)
+  claim if succeeds { (old self).is_right_retry(run, name, usage, result) }
+  claim if fails NoSizeFits(refusal) {
+    refusal.resource == name and (old self).is_right_refusal(run, usage, refusal)
+  }
+
+  resource = @resources.get(name) else panic("the run's resources were checked")
+  seen = run.observe(usage, 0)
+  too_small = seen.need.too_small()
+  if edit @by_kind.get(run.kind) is some(recall)
+      and recall.plan(resource, run.input_size, too_small, usage.grant) is some(plan) {
+    return plan
+  }
+
+  var this_run_alone = History(seen, run.job_id)
+  this_run_alone.plan(resource, run.input_size, too_small, usage.grant)
+}
+
 // Gives one kind its own limit, or none. Any jobs over it are forgotten at once.
 pub fn Adviser.set_limit(edit self, kind: Str, limit: Int?) fails InvalidLimit {
+  claim fails == (limit is some(jobs) and jobs < 1)
+  claim if fails { identical(self, old self) }
+  claim @differs_only_in(kind, old self)
+  claim if succeeds {
+    @limit(kind) == limit and @journal(kind).is_cut_from((old self).journal(kind), limit)
+  }
+
   checked = checked_limit(limit)
   @by_kind.get_or_insert_by(kind, () => Recall {}).set_limit(checked)
   @drop_if_like_new(kind)
@@ -397,6 +440,10 @@ pub fn Adviser.set_limit(edit self, kind: Str, limit: Int?) fails InvalidLimit {
 // Forgets all but the `keep` jobs of a kind whose latest runs were reported last, and returns how
 // many went. The kind keeps its limit.
 pub fn Adviser.forget(edit self, kind: Str, keep: Amount = 0) -> ignorable Size {
+  claim @differs_only_in(kind, old self) and @limit(kind) == (old self).limit(kind)
+  claim @journal(kind).is_cut_from((old self).journal(kind), keep)
+  claim result == (old self).journal(kind).job_count() - @journal(kind).job_count()
+
   edit recall = @by_kind.get(kind) else return 0
   gone = recall.forget(keep)
   @drop_if_like_new(kind)
@@ -414,11 +461,16 @@ fn Adviser.drop_if_like_new(edit self, kind: Str) {
 
 // Returns the kinds that have remembered runs, sorted by name.
 pub fn Adviser.kinds(self) -> List<Text> {
+  claim result.is_sorted()
+  claim every kind: Text { result.has(kind) == not @journal(kind).reported().is_empty() }
+
   @by_kind.keys().filter(kind => not @by_kind[kind].journal.is_empty()).sorted()
 }
 
 // Returns a kind's remembered runs, as they were reported and in that order. Reporting them to a
 // new adviser with the same resources and limits restores the kind.
 pub fn Adviser.runs_of(self, kind: Str) -> List<Run> {
+  claim identical(result, @journal(kind).reported())
+
   if @by_kind.get(kind) is some(recall) { recall.journal.in_order() } else { [] }
 }

@@ -83,6 +83,26 @@ pub spec fn Journal.has_latest_of(self, before: Journal) -> Bool {
     }
 }
 
+// These are the latest jobs of `before`, and as many of them as `keep` allows.
+pub spec fn Journal.is_cut_from(self, before: Journal, keep: Int?) -> Bool {
+  if keep is some(most) and before.job_count() > most {
+    @job_count() == most and @has_latest_of(before)
+  } else {
+    @job_count() == before.job_count()
+      and identical(@reported(), before.reported())
+      and @has_latest_of(before)
+  }
+}
+
+// The run was added to `before`, and then only the jobs over the limit were forgotten.
+pub spec fn Journal.is_after(self, before: Journal, run: Run, limit: Int?) -> Bool {
+  any grown: Journal {
+    identical(grown.reported(), before.reported() + [run])
+      and grown.has_one_more_run_than(before, run)
+      and @is_cut_from(grown, limit)
+  }
+}
+
 pub fn Journal.is_empty(self) -> Bool {
   claim result == @reported().is_empty() and result == (@job_count() == 0)
 
@@ -124,12 +144,9 @@ pub fn Journal.forget(edit self, keep: Int) -> Size {
 
   gone = max(@jobs.size - keep, 0)
   while @jobs.size > keep {
-    invariant @jobs.size >= min((old self).job_count(), keep)
-      and @jobs.size <= (old self).job_count()
     invariant every job, numbers in @jobs { (old @jobs).get(job) == numbers }
     invariant every number, run in @runs { identical((old @runs).get(number), run) }
     invariant every job, _ in old @jobs { @jobs.has(job) or job < @oldest }
-    invariant if gone == 0 { identical(self, old self) }
 
     @pass_oldest()
   }

@@ -1,24 +1,41 @@
-// Proves that one kind of job never affects another's answers. Nothing calls these functions, which
-// are here to make claims about several real calls.
+// Proves that a kind's answers depend on its remembered runs alone. Nothing calls these functions,
+// which are here to make claims about several real calls.
 //
-// Take two advisers with the same resources, and give both the same reports of one kind. Whatever
-// else either is told or asked, they still agree on that kind, and so give the same answers for it.
+// Take two advisers with the same resources and the same limit for one kind, and give both the same
+// reports of it. Whatever else either is asked, or told about other kinds, they still agree on that
+// kind. And any two that remember the same runs give the same answers, even if one is new and the
+// other has forgotten many more.
 
 part of adviser
 
-// The advisers have the same resources and the same runs of this kind. They may differ in other
-// kinds, and in the fits that they've kept.
+// The advisers have the same resources, and the same limit and jobs of this kind. They may differ
+// in other kinds, and in the fits that they've kept.
 spec fn agree_on(kind: Text, a: Adviser, b: Adviser) -> Bool {
   identical(a.resources, b.resources)
-    and every name: Text { identical(a.runs(kind, name), b.runs(kind, name)) }
+    and a.limit(kind) == b.limit(kind)
+    and identical(a.journal(kind), b.journal(kind))
 }
 
-fn new_advisers_agree(offered: [Resource], kind: Text) -> ProofOnly<Bool> fails Invalid {
+// This asks less, since they may also have different limits, and have forgotten different jobs.
+spec fn remember_alike(kind: Text, a: Adviser, b: Adviser) -> Bool {
+  identical(a.resources, b.resources)
+    and identical(a.journal(kind).reported(), b.journal(kind).reported())
+}
+
+proof fn same_runs_make_same_histories(kind: Text, a: Adviser, b: Adviser) {
+  claim if remember_alike(kind, a, b) and a.is_up_to_date(kind) and b.is_up_to_date(kind) {
+    every name: Text { identical(a.runs(kind, name), b.runs(kind, name)) }
+  }
+}
+
+fn new_advisers_agree(offered: [Resource], limit: Int?, kind: Text) -> ProofOnly<Bool>
+    fails Invalid | InvalidLimit {
   claim if succeeds { result }
 
-  a = Adviser(offered)
-  b = Adviser(offered)
-  proof_only(agree_on(kind, a, b))
+  plain = Adviser(offered)
+  a = Adviser.with_limit(offered, limit)
+  b = Adviser.with_limit(offered, limit)
+  proof_only(agree_on(kind, a, b) and (limit is not none or agree_on(kind, a, plain)))
 }
 
 fn report_to_both(edit a: Adviser, edit b: Adviser, run: Run) {
@@ -32,6 +49,31 @@ fn report_another_kind(edit a: Adviser, run: Run) {
   claim every kind: Text { kind == run.kind or agree_on(kind, a, old a) }
 
   a.report(run) catch _ {}
+}
+
+fn trim_another_kind(edit a: Adviser, other: Text, limit: Int?, keep: Amount) {
+  claim every kind: Text { kind == other or agree_on(kind, a, old a) }
+
+  a.set_limit(other, limit) catch _ {}
+  a.forget(other, keep)
+}
+
+// Tells a new adviser only the runs of one kind.
+fn new_adviser_told(offered: [Resource], kind: Text, runs: [Run]) -> Adviser fails Invalid {
+  require every run in runs { run.kind == kind }
+  claim if succeeds { identical(result.journal(kind).reported(), runs) }
+  claim if succeeds {
+    Adviser(offered) returns plain and identical(result.resources, plain.resources)
+  }
+
+  var told = Adviser(offered)
+  for at, run in runs {
+    invariant told.limit(kind) is none and identical(told.journal(kind).reported(), runs[..at])
+
+    told.report(run)
+  }
+
+  told
 }
 
 fn ask_anything(edit a: Adviser, kind: Text, input_size: Amount, run: Run) {
@@ -53,9 +95,11 @@ spec fn is_same(a: Outcome, b: Outcome) -> Bool {
 }
 
 fn advise_both(edit a: Adviser, edit b: Adviser, kind: Text, input: Amount) -> (Outcome, Outcome) {
-  claim if agree_on(kind, old a, old b) { is_same(result.0, result.1) }
+  claim if remember_alike(kind, old a, old b) { is_same(result.0, result.1) }
 
-  (advice_of(edit a, kind, input), advice_of(edit b, kind, input))
+  outcomes = (advice_of(edit a, kind, input), advice_of(edit b, kind, input))
+  proof same_runs_make_same_histories(kind, a, b)
+  outcomes
 }
 
 inline fn advice_of(edit adviser: Adviser, kind: Text, input_size: Amount) -> Outcome {
@@ -70,9 +114,11 @@ inline fn advice_of(edit adviser: Adviser, kind: Text, input_size: Amount) -> Ou
 }
 
 fn retry_both(edit a: Adviser, edit b: Adviser, run: Run) -> (Outcome, Outcome) {
-  claim if agree_on(run.kind, old a, old b) { is_same(result.0, result.1) }
+  claim if remember_alike(run.kind, old a, old b) { is_same(result.0, result.1) }
 
-  (retry_of(edit a, run), retry_of(edit b, run))
+  outcomes = (retry_of(edit a, run), retry_of(edit b, run))
+  proof same_runs_make_same_histories(run.kind, a, b)
+  outcomes
 }
 
 inline fn retry_of(edit adviser: Adviser, run: Run) -> Outcome {

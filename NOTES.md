@@ -53,6 +53,6 @@ These, and the other rules below, speak of remembered runs alone.
 - A run marked `is_retry` replaces, in the fit, the latest stopped run with the same input and id whose bound it confirms. If there's none, the fit counts it as a new job.
 - `retry` takes only the run that it's given as the job's own, even if earlier runs have its id.
 - For limits and forgetting, a marked retry joins the job of the latest stopped run with its input and id, whichever resources they reported. Runaways, risks and the fit still match it among the runs that reported their resource.
-- A retry joins its job before the limit is applied, so it never makes a kind forget. If its job has already gone, it starts one.
+- A retry that joins a job never makes its kind forget. One whose job has already gone starts a job, and so can.
 - Kinds are sorted by the bytes of their names, so "Z" comes before "a".
 - The number of jobs to keep is an amount, so a negative one panics.

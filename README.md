@@ -32,16 +32,67 @@ demo/main.stet is a whole scheduler loop, which also handles a kind's first job 
 | Call | What it does |
 |-|-|
 | `Resource(name, sizes, lost_percent: 100, failure_penalty: 0)` | Describes a resource. A failed run is taken to waste `lost_percent` of its grant, plus `failure_penalty`, in the resource's unit. Raise the penalty if lost hours hurt more than idle capacity. |
-| `Adviser(resources)` | Makes an adviser with no runs. |
+| `Adviser(resources)` | Makes an adviser with no runs, which remembers every job. |
+| `Adviser.with_limit(resources, limit)` | Makes one that remembers at most `limit` jobs of each kind. |
 | `report(run)` | Records a run. Set `is_retry: true` on one that repeats a failed run, so that the job isn't counted twice. |
-| `advise(kind, input_size)` | Returns a `Plan` for each resource that the kind's runs have reported. |
+| `advise(kind, input_size)` | Returns a `Plan` for each resource that the kind's remembered runs report. |
 | `retry(run)` | Returns a `Plan` for each resource of a run that ran out. It doesn't record the run. |
+| `set_limit(kind, limit)` | Gives a kind its own limit, or `none`, even before its first run. Lowering it forgets at once, and raising it brings nothing back. |
+| `forget(kind, keep: 0)` | Forgets all but the kind's latest `keep` jobs, and returns how many went. The kind keeps its limit. |
+| `kinds()` | Returns the kinds that have remembered runs, sorted by name. |
+| `runs_of(kind)` | Returns a kind's remembered runs, as they were reported and in that order. |
 
 A `Plan` has the `grant`, its `retries`, the `risk` that the grant is too small, and the `risk_of_no_fit` in even the largest size. Amounts are whole numbers from 0 up, in any unit.
 
-`advise` and `retry` fail with `NoSizeFits` when no size is large enough, and its `reason` says whether that was seen or estimated. `advise` fails with `NoRuns` for a new kind, so make your own guess for its first job. `Invalid` and `NoSizes` are mistakes in what you passed.
+`advise` and `retry` fail with `NoSizeFits` when no size is large enough, and its `reason` says whether that was seen or estimated. `advise` fails with `NoRuns` for a kind with no remembered runs, so make your own guess for its first job. `Invalid`, `NoSizes` and `InvalidLimit`, for a limit below 1, are mistakes in what you passed.
 
-The adviser saves nothing. A `Run` can be written as JSON, so keep your runs, and report them again when you restart.
+## Forgetting
+Programs change, and the adviser trusts every run that it remembers equally. So call `forget` when you know of a change, and set a limit for those that you don't. The job whose latest run was reported longest ago goes first, with all of its runs. A marked retry belongs to the job of the latest remembered stopped run with its kind, input and id, whichever resources they reported.
+
+Everything on this page speaks of remembered runs alone. A forgotten run is no floor and no runaway, and lifts nothing, so forgetting can end a refusal or bring one back. `retry` still goes by the run that it's given.
+
+### Choosing a limit
+Start with 100 to 200, and go higher if large jobs are rare or many jobs run at once. These figures are from bench/limits.stet, which follows the advice through ten simulated histories for each. Need varies by a tenth around a line, and sizes are 6% apart. Waste is what was granted beyond need, failed runs included, as a share of need. The two changes come after 300 jobs, and are measured over the next 150.
+
+| Limit | No change: waste, and first tries that fail | Need doubles: first tries that fail | Need falls to 0.4: waste | One job in 50 needs 8 times as much: waste | 100 jobs in flight: risk quoted, when 20% fail |
+|-:|-:|-:|-:|-:|-:|
+| 10 | 19%, 5% | 7% | 25% | 80% | 31% |
+| 20 | 17%, 3% | 8% | 31% | 63% | 34% |
+| 50 | 15%, 2% | 15% | 47% | 45% | 37% |
+| 100 | 14%, 1% | 29% | 75% | 27% | 38% |
+| 200 | 14%, 1% | 58% | 129% | 18% | 32% |
+| 500 | 14%, 1% | 100% | 182% | 17% | 26% |
+| none | 14%, 1% | 100% | 182% | 17% | 21% |
+
+- **A small limit follows a change sooner.** Above, advice caught up with a rise after about half as many jobs as the limit.
+- **It also forgets rare large jobs,** so the next one climbs through many retries. If one job in N is large, choose about four times N.
+- **A limit below the number of jobs in flight overstates risks.** A failed job is forgotten before its retry is reported, and then counts again. A limit somewhat above that number does too, since each retry keeps its job remembered for longer than one that finished at once. Choose at least five times that number.
+
+A limit counts jobs, and not runs, so a job that's retried for good keeps all of its runs.
+
+## Restarting
+The adviser writes no files. Save the remembered runs, which can be written as JSON, and report them to a new adviser with the same resources and limits. It then answers and forgets as the first would have. Limits aren't in the runs, so set them before you report.
+
+```stet
+import io
+import json
+
+fn new_adviser() -> Adviser {
+  var sizer = Adviser.with_limit([Resource("memory", [1024, 2048, 4096, 8192, 16_384])], 200)
+  sizer.set_limit("nightly", none)
+  sizer
+}
+
+fn save(sizer: Adviser) {
+  io.save("runs.json", json.encode(sizer.kinds().flat_map(kind => sizer.runs_of(kind))))
+}
+
+fn restore() -> Adviser {
+  var sizer = new_adviser()
+  for run in json.decode<List<Run>>(io.read("runs.json")) { sizer.report(run) }
+  sizer
+}
+```
 
 ## Job ids
 Give each run a `job_id`, which is any text, if jobs of one kind can have the same input and overlap, as in a sweep. Without ids, their retries get mixed up, so runaways are miscounted and risks are wrong. You needn't give one if inputs differ, or if each job's runs are all reported before the next job's.
@@ -55,7 +106,7 @@ A runaway is a job that needed more than the largest size, perhaps because it le
 - **One or two:** the plan for that resource is the largest size, with no retries, unless the job is refused on an estimate. Its `risk` and `risk_of_no_fit` are at least the number of those runaways, divided by one more than the number of the kind's jobs that reported the resource. That goes for a retry too.
 - **Three or more:** `advise` and `retry` fail with `NoSizeFits`, whose reason is `seen_above`.
 
-To lift that refusal, run a job anyway at the largest size, with an input at least as large as the runaways', and report it. If it finishes within that size, they stop counting.
+To lift that refusal, run a job anyway at the largest size, with an input at least as large as the runaways', and report it. If it finishes within that size, they stop counting for as long as it's remembered.
 
 ## Refusals on an estimate
 A refusal whose reason is `estimated` can be wrong, mostly for an input well beyond those that have run. These rates are from simulated histories.
@@ -76,7 +127,7 @@ grant = sizer.advise("align", 1000)["memory"].grant catch NoSizeFits(refusal) {
 sizer.report(run_of(1000, Usage { grant, peak: 9000, ran_out: false }))
 ```
 
-If it finishes within that size, no input up to that job's is refused on an estimate again. With several resources, `refusal.resource` says which one `largest` is for.
+If it finishes within that size, no input up to that job's is refused on an estimate while that job is remembered. With several resources, `refusal.resource` says which one `largest` is for.
 
 ## How it decides
 1. It fits use against input size, for each kind and resource. A run that ran out counts as a lower bound, and a few runaway jobs don't tilt the fit (trend.stet).
@@ -86,10 +137,15 @@ If it finishes within that size, no input up to that job's is refused on an esti
 
 It refuses a job on an estimate only if the most hopeful of several readings of the runs says that it can't fit (estimate.stet).
 
+## Time and memory
 The first advice after a report fits that kind again, which takes about 10 ms for 10,000 runs and a quarter of a second for a million. That can double if the fit is steeper than proportional, and if odd runs make it so, a million take about 3 s. A report takes about a microsecond. The exception is a retry that needed less than many stopped runs with its very input and id, since it looks at each: 100,000 of those take 40 s. Distinct ids avoid that.
 
+The first advice after a job is forgotten also goes through the kind's remembered runs again. With two resources, it takes about 1 ms in all at a limit of 100, 30 ms at 10,000 and 130 ms at 100,000. It repeats those slow retries too, so if every job has one, it takes 70 ms at 10,000 and 6 s at 100,000.
+
+A job with an id and two resources takes about 1 KB while it's remembered. At a limit of 100,000, the peak was 124 MB after a million jobs, and the same after 20 million.
+
 ## What's proved
-These hold for every call that returns or fails. Only the ladder's search is proved to end.
+These hold for every call that returns or fails, and speak of remembered runs. Only the ladder's search is proved to end.
 - Every grant and retry is one of the resource's sizes. A ladder strictly rises, and ends at the largest size.
 - A retry gets strictly more of whatever ran out. In every resource it covers the failed run's peak, and is no less than its grant, unless that was above the largest size. If no size can do that, there's no plan.
 - A run that ran out is recorded as needing more than its grant, and no less than its peak. `advise` and `retry` then offer at least that much, or else the largest size, to any job of the kind whose input is as large, unless such a job has finished with less, before or since. The fit is given that limit too, or a retry that confirms it, though one retry may stand for several jobs with the same input and id. What the fit makes of it is only tested.
@@ -97,8 +153,11 @@ These hold for every call that returns or fails. Only the ladder's search is pro
 - Runs with different ids are never counted as one job, and neither takes the other's place in the fit.
 - A job is refused as `estimated` only if some run of its kind has finished, none with as large an input has finished within the largest size, and the fit's estimate is above that size. Then it gets no plan, and an `estimated` refusal quotes that estimate. Whether the estimate is right is only tested.
 - `Invalid` comes just on the mistakes that it lists, and `NoRuns` just for a kind with no runs. Which mistake `Invalid` names is only tested. Any other call of `advise` or `retry` gets a plan for each resource that it covers, or one of the two refusals above.
-- One kind never affects another's answers. Two advisers with the same resources, given the same reports of a kind, return the same plans, risks and refusals for it, whatever else either is told or asked (kinds.stet). So a kept fit is never stale.
-- A report that's refused changes nothing, and asking for advice changes no recorded run.
+- Two advisers with the same resources that remember the same runs of a kind return the same plans, risks and refusals for it, even if one is new and the other has forgotten many more (kinds.stet). So a kept fit is never stale, and a forgotten run has no say.
+- A kind never has more jobs than its limit. `report`, `set_limit` and `forget` forget just the jobs that are over the limit or the number to keep, whole, and never one before another whose latest run is older. `forget` returns how many went. An unmarked run starts a job. Which job a marked retry joins for this, if any, is only tested.
+- `runs_of` returns the runs that were reported and not forgotten, unchanged and in order, and `kinds` is sorted and has just the kinds with some.
+- One kind never affects another's runs, limit or answers. Two advisers with the same resources and the same limit for a kind, given the same reports of it, answer alike for it, whatever else either is asked, or told about other kinds.
+- A report or a limit that's refused changes nothing, and asking for advice changes no remembered run or limit.
 - No index or sum can go out of range.
 
 ## What's only tested
@@ -109,7 +168,9 @@ These hold for every call that returns or fails. Only the ladder's search is pro
 - That an estimate doesn't follow one or two odd runs, given six others, or a slope that has since levelled off, given a dozen level runs. Those runs are tested without noise. Beyond the inputs seen, it never falls, and rises at most twice as fast as the input.
 - That one or two odd runs don't make a plan or a risk steeper than proportional, given six others. Those are tested with noise only where they share an input. Noise among close inputs can pass for a steep rise by itself, and with under about 15 runs, two at the end of a real one can be taken for odd.
 - That one or two runaways always show in `risk_of_no_fit`, and that `risk` is never below it.
+- That a marked retry is forgotten with the right job, and that a restored adviser goes on to forget as the first does. Both are compared with a slow model on generated histories.
+- That a limit doesn't slow reporting, and that nothing is kept of a forgotten job.
 - That marked retries don't slow reporting, even if they share an input, so long as their ids differ.
 - Which amount a `seen_above` refusal quotes, and that a plan with one or two runaways doesn't take its job to be another.
 
-That amounts aren't negative is checked at run time. A negative one panics, or is refused if it's read from JSON.
+That amounts, and the number of jobs to keep, aren't negative is checked at run time. A negative one panics, or is refused if it's read from JSON.

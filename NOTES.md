@@ -1,7 +1,7 @@
 # Notes
 
 ## Open questions
-- **Should a limit below 1 fail with `Invalid`?** It has a failure of its own, `InvalidLimit`, and an adviser with a limit is made by `Adviser.with_limit`. A new case of `Invalid`, or a new failure of `Adviser.new`, would stop a program that matches on them all from building.
+- **What should a job get if it needs more than its kind's ceiling, though a larger size would do?** The ticket doesn't say. It's treated like one that needs more than any size, which keeps rules 2, 4, 7, 8 and 10. So its retry is refused, and it's a runaway for other jobs of the kind, even if it ran before the ceiling was set. A refusal doesn't say that a ceiling caused it, since a new field or reason would stop some of today's programs from building.
 
 ## Settled by the owner
 - **Should a run name its job?** It may, by an optional `job_id` (rule 9).
@@ -9,9 +9,10 @@
 - **May an estimate refuse a job?** Yes, and it needn't get any sharper. So beyond the inputs that were seen, rule 4 holds only most of the time. README.md gives the limits, and how to overrule it.
 - **Should an old finish lift newer runaways?** Yes, however many there are, for as long as it's remembered.
 - **Should risks ever take one run's floor as known?** Yes, unless that run was odd.
+- **Should a limit below 1 fail with `Invalid`?** No, it has a failure of its own, `InvalidLimit`.
 
 ## Rules that always hold
-These, and the other rules below, speak of remembered runs alone.
+These, and the other rules below, speak of remembered runs alone. Under a ceiling, a kind's sizes are just those within it, and "the largest size" is the largest of those.
 
 1. I'm never told to request a size that I can't request.
 2. A retry always gets more of the resource that ran out, and the ladder only goes up, to the largest size.
@@ -24,11 +25,13 @@ These, and the other rules below, speak of remembered runs alone.
 9. Runs with different ids are never counted as one job, and neither takes the other's place in the fit.
 10. A runaway that counts against my job always shows in its risk of no fit, and the grant's risk is never below that.
 11. Given six other finished runs, one or two odd ones never make my plan follow a slope steeper than proportional.
-12. Every plan, risk and refusal is exactly what a new adviser would give if it were told only the remembered runs, in their order.
+12. Every plan, risk and refusal is exactly what a new adviser would give if it had the same ceilings and were told only the remembered runs, in their order.
 13. A kind never remembers more jobs than its limit, and a job is remembered whole or not at all.
 14. A job is forgotten only for its own kind's limit or at my request, and never before one whose latest run is older.
-15. Reporting a kind's remembered runs to a new adviser with the same resources and limits restores it, so that both go on to answer and forget alike.
+15. Reporting a kind's remembered runs to a new adviser with the same resources, limits and ceilings restores it, so that both go on to answer and forget alike.
 16. Under a limit, memory doesn't grow with the number of jobs that have passed.
+17. I'm never told to request more than the kind's ceiling.
+18. A ceiling affects no other kind, and once it's taken away, every answer is as if it had never been set.
 
 ## Other rules
 - `ran_out` alone says whether a run hit its limit. A run that finished needed its peak, even if that's at or above its grant.
@@ -56,3 +59,6 @@ These, and the other rules below, speak of remembered runs alone.
 - A retry that joins a job never makes its kind forget. One whose job has already gone starts a job, and so can.
 - Kinds are sorted by the bytes of their names, so "Z" comes before "a".
 - The number of jobs to keep is an amount, so a negative one panics.
+- A ceiling below the smallest size, even a negative one, fails with `InvalidCeiling`. One for an unknown resource fails with `Invalid`, and so does taking one away from it.
+- Under a ceiling, the ladder is chosen afresh among the sizes within it, so it needn't be the start of the ladder with none.
+- In a retry, a resource that didn't run out gets less than its last grant only if that was above the largest size. If its peak was too, the retry is refused.

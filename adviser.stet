@@ -59,11 +59,23 @@ fn checked_limit(limit: Int?) -> Limit? fails InvalidLimit {
   Limit.of(jobs) else fail InvalidLimit { limit: jobs }
 }
 
+// The caller gave a ceiling that leaves no size to request. The call changed nothing. Like
+// `InvalidLimit`, this isn't a case of `Invalid`.
+pub data InvalidCeiling { resource: Text, ceiling: Int, smallest: Amount }
+
+InvalidCeiling is Shown {
+  fn text(self) -> Text {
+    "a ceiling for {@resource} must be at least its smallest size, {@smallest}, and not {@ceiling}"
+  }
+}
+
 pub type Adviser {
   resources: Map<Text, Resource>,
   // This is the limit of any kind that hasn't been given its own.
   usual_limit: Limit? = none,
   by_kind: Map<Text, Recall>,
+  // A key is a kind and a resource's name.
+  ceilings: Map<(Text, Text), Int> = Map(),
 }
   claim every name, resource in @resources { resource.name == name }
 
@@ -337,7 +349,8 @@ pub fn Adviser.advise(edit self, kind: Str, input_size: Amount) -> Map<Text, Pla
     }
 
     prove resource.name == name and identical(recall.runs(name), refreshed.runs(kind, name))
-    plans[name] = recall.plan(resource, input_size) else continue
+    capped = @ceilings.get((kind, name)).map(ceiling => resource.within(ceiling))
+    plans[name] = recall.plan(capped else resource, input_size) else continue
   }
 
   prove every name: Text { identical(@runs(kind, name), refreshed.runs(kind, name)) }
@@ -347,8 +360,8 @@ pub fn Adviser.advise(edit self, kind: Str, input_size: Amount) -> Map<Text, Pla
 }
 
 // Returns a plan for each resource of a run that ran out, for the job's next try. Whatever ran out
-// gets strictly more, and the rest get no less. The run's grants needn't have come from the
-// adviser.
+// gets strictly more, and the rest get no less, up to the largest size that the kind may ask for.
+// The run's grants needn't have come from the adviser.
 //
 // This doesn't record the run, so `report` it too.
 pub fn Adviser.retry(edit self, run: Run) -> Map<Text, Plan> fails Invalid | NoSizeFits {
@@ -411,7 +424,9 @@ fn Adviser.plan_retry(edit self, run: Run, name: Text, usage: Usage) -> Plan fai
     refusal.resource == name and (old self).is_right_refusal(run, usage, refusal)
   }
 
-  resource = @resources.get(name) else panic("the run's resources were checked")
+  whole = @resources.get(name) else panic("the run's resources were checked")
+  capped = @ceilings.get((run.kind, name)).map(ceiling => whole.within(ceiling))
+  resource = capped else whole
   seen = run.observe(usage, 0)
   too_small = seen.need.too_small()
   if edit @by_kind.get(run.kind) is some(recall)
@@ -437,8 +452,22 @@ pub fn Adviser.set_limit(edit self, kind: Str, limit: Int?) fails InvalidLimit {
   @drop_if_like_new(kind)
 }
 
+// Sets the most of a resource that a kind may ask for, or takes that ceiling away if it's none. The
+// kind is then advised as if the resource had no sizes above the ceiling.
+pub fn Adviser.set_ceiling(edit self, kind: Str, resource: Str, ceiling: Int?)
+    fails Invalid | InvalidCeiling {
+  whole = @resources.get(resource) else fail Invalid.unknown_resource(resource)
+  smallest = whole.smallest()
+  if ceiling is some(most) {
+    if most < smallest { fail InvalidCeiling { resource, ceiling: most, smallest } }
+    @ceilings[(kind, resource)] = most
+  } else {
+    @ceilings.swap_remove((kind, resource))
+  }
+}
+
 // Forgets all but the `keep` jobs of a kind whose latest runs were reported last, and returns how
-// many went. The kind keeps its limit.
+// many went. The kind keeps its limit and its ceilings.
 pub fn Adviser.forget(edit self, kind: Str, keep: Amount = 0) -> ignorable Size {
   claim @differs_only_in(kind, old self) and @limit(kind) == (old self).limit(kind)
   claim @journal(kind).is_cut_from((old self).journal(kind), keep)
@@ -468,7 +497,7 @@ pub fn Adviser.kinds(self) -> List<Text> {
 }
 
 // Returns a kind's remembered runs, as they were reported and in that order. Reporting them to a
-// new adviser with the same resources and limits restores the kind.
+// new adviser with the same resources, limits and ceilings restores the kind.
 pub fn Adviser.runs_of(self, kind: Str) -> List<Run> {
   claim identical(result, @journal(kind).reported())
 

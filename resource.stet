@@ -21,7 +21,7 @@ pub spec fn rises(sizes: [Amount]) -> Bool {
   }
 }
 
-// What to request of one resource.
+// What to request of one resource. Under a ceiling, the largest size is the largest within it.
 pub data Plan {
   grant: Amount,
   // What to request after each failure, in order. The last is the largest size, unless `grant` is.
@@ -37,7 +37,7 @@ NoSizes is Shown {
   fn text(self) -> Text { "{@resource} needs at least one allowed size" }
 }
 
-// Even the largest size is too small.
+// Even the largest size is too small. Under a ceiling, that's the largest size within it.
 pub data NoSizeFits { resource: Text, largest: Amount, reason: Shortage }
 
 // Either this job or three with no larger an input were seen to need too much, and one of them more
@@ -78,10 +78,24 @@ pub fn Resource.new(
   Resource { name, sizes: rising, lost_percent, failure_penalty }
 }
 
+internal fn Resource.smallest(self) -> Amount { @sizes[0] }
+
 pub fn Resource.largest(self) -> Amount {
   claim @sizes.has(result) and every size in @sizes { size <= result }
 
   @sizes[@sizes.size - 1]
+}
+
+// Returns the same resource with only the sizes that are within the ceiling.
+internal fn Resource.within(self, ceiling: Int) -> Resource {
+  require ceiling >= @smallest()
+
+  Resource {
+    name: @name,
+    sizes: @sizes[..@sizes.partition_point(size => size <= ceiling)],
+    lost_percent: @lost_percent,
+    failure_penalty: @failure_penalty,
+  }
 }
 
 // Every step of the plan can be requested, each is larger than the last, and they end at the top.

@@ -1,6 +1,9 @@
-// Tests giving a kind a ceiling for a resource, changing it and taking it away.
+// Tests giving a kind a ceiling for a resource, changing it and taking it away, and what becomes of
+// jobs that need more.
 
-import adviser { Adviser, Amount, Invalid, InvalidCeiling, NoRuns, Plan, Run }
+import adviser {
+  Adviser, Amount, Invalid, InvalidCeiling, NoRuns, NoSizeFits, Plan, Resource, Run, Usage,
+}
 
 import ./sweeps { finish, report_all, resources, stop }
 
@@ -94,4 +97,73 @@ test "a ceiling below the smallest size, or for an unknown resource, changes not
 test "a refused ceiling says what it should have been" {
   expect "{InvalidCeiling { resource: "memory", ceiling: 1023, smallest: 1024 }}"
     == "a ceiling for memory must be at least its smallest size, 1024, and not 1023"
+}
+
+test "a run that ran out of the largest size within the ceiling, or more, gets no retry" {
+  var sizer = Adviser(resources())
+  report_all(edit sizer, List.filled(each(50, 0), finish(1500)))
+  sizer.set_ceiling("sweep", "memory", 5000)
+  grant = each(4096, 4500, 8192)
+  expect sizer.retry(stop(grant)) fails NoSizeFits {
+    resource: "memory",
+    largest: 4096,
+    reason: :seen_above(grant),
+  }
+}
+
+test "a retry brings what didn't run out down to the ceiling, unless its peak was above that" {
+  var sizer = Adviser(resources())
+  sizer.set_ceiling("sweep", "disk", 4096)
+  var run = stop(1024)
+  run.usage["disk"] = Usage { grant: 16_384, peak: 4096, ran_out: false }
+  expect tries(sizer.retry(run)["disk"]) == [4096]
+  run.usage["disk"].peak = 4097
+  expect sizer.retry(run) fails NoSizeFits { resource: "disk", largest: 4096, .. }
+}
+
+test "jobs that needed more than the ceiling are runaways, until it's raised" {
+  var sizer = Adviser(resources())
+  report_all(edit sizer, List.filled(50, Run { ..finish(1500), input_size: 999 }))
+  sizer.set_ceiling("sweep", "memory", 4096)
+  too_large = stop(each(4096, 8192))
+  for runaways in 1..=2 {
+    sizer.report(too_large)
+    plan = sizer.plan()
+    expect tries(plan) == [4096]
+    expect plan.risk >= plan.risk_of_no_fit >= F64(runaways) / F64(51 + runaways)
+  }
+
+  sizer.report(too_large)
+  expect sizer.plan() fails NoSizeFits { largest: 4096, reason: :seen_above(_), .. }
+  sizer.set_ceiling("sweep", "memory", 16_384)
+  expect sizer.plan().grant > too_large.usage["memory"].grant
+}
+
+test "a kind whose jobs all finished above the ceiling is refused" {
+  var sizer = after_fifty(3000)
+  sizer.set_ceiling("sweep", "memory", 4095)
+  expect sizer.plan() fails NoSizeFits { largest: 2048, reason: :seen_above(2999), .. }
+}
+
+test "a job is refused on an estimate above the ceiling, and can be overruled within it" {
+  var sizer = Adviser(resources())
+  for input_size in 1..=50 { sizer.report(Run { ..finish(10 * input_size), input_size }) }
+  sizer.set_ceiling("sweep", "memory", 5000)
+  expect sizer.plan() fails NoSizeFits { largest: 4096, reason: :estimated(_), .. }
+  sizer.report(finish(4000))
+  expect tries(sizer.plan()) == [4096]
+}
+
+test "the ladder is chosen afresh under a ceiling, and not just cut short" {
+  // Trying 60 first costs 60 on half of the jobs, and on the rest saves 140 against 200, but only
+  // 30 against 90.
+  var sizer = Adviser([Resource("memory", [60, 90, 200])])
+  for job in 0..100 {
+    sizer.report(finish(if job % 2 == 0 { 60 } else { 100 }))
+  }
+
+  expect tries(sizer.plan()) == [60, 200]
+  sizer.set_ceiling("sweep", "memory", 90)
+  expect tries(sizer.plan()) == [90]
+  expect sizer.plan().risk_of_no_fit.is_near(0.5, 0.01)
 }

@@ -16,6 +16,7 @@ data Ledger {
   sizes: List<Amount>,
   lost_percent: Amount,
   penalty: Amount,
+  ceiling: Int? = none,
   runs: List<Observation> = [],
   jobs: List<Observation> = [],
 }
@@ -32,7 +33,9 @@ fn draw_ledger(name: Text, edit rng: random.Rng) -> Ledger {
   }
 }
 
-fn Ledger.largest(self) -> Amount { @sizes[@sizes.size - 1] }
+fn Ledger.allowed(self) -> List<Amount> { @sizes.filter(size => size <= (@ceiling else size)) }
+
+fn Ledger.largest(self) -> Amount { @allowed().max() else panic("a ceiling leaves a size") }
 
 fn least_of(need: Need) -> Int {
   match need {
@@ -126,7 +129,7 @@ fn Ledger.waste(self, rungs: [Amount], need: Int) -> F64 {
 // Each need is rounded up to a size that may be offered, which saves the same on every ladder.
 fn Ledger.needs(self, job: Job) -> List<(Int, F64)> {
   var needs = List<(Int, F64)>(), left = 1.0
-  for size in @sizes.filter(each => each >= job.least_grant) {
+  for size in @allowed().filter(each => each >= job.least_grant) {
     needs.push((size, left - job.risk(size)))
     left = job.risk(size)
   }
@@ -139,8 +142,10 @@ fn Ledger.expect_best(self, plan: Plan, job: Job) {
   expect plan.risk.is_near(max(job.risk(plan.grant), job.least_risk), 1e-12)
   expect plan.risk_of_no_fit.is_near(max(job.risk(@largest()), job.least_risk), 1e-12)
 
-  // Waste can't tell a free try from none, so each try before the last must also have a chance.
   tries = [plan.grant] + plan.retries
+  expect tries.all(size => @allowed().has(size)) and tries.last() == @largest()
+
+  // Waste can't tell a free try from none, so each try before the last must also have a chance.
   var left = 1.0
   for size in tries[..tries.size - 1] {
     expect job.risk(size) < left
@@ -171,11 +176,18 @@ fn expect_right(
   plans = ask() catch refusal {
     expect jobs.find_where(job => job.is_refused) is some(at)
       and ledgers[at].name == refusal.resource
+      and ledgers[at].largest() == refusal.largest
     return
   }
 
   expect jobs.all(job => not job.is_refused)
   for at, ledger in ledgers { ledger.expect_best(plans[ledger.name], jobs[at]) }
+}
+
+// A ceiling is a size, or somewhat above one.
+fn draw_ceiling(sizes: [Amount], edit rng: random.Rng) -> Int? {
+  if rng.chance(0.2) { return none }
+  sizes[rng.below(sizes.size)] + if rng.chance(0.5) { 0 } else { rng.below(50) }
 }
 
 // Most jobs are small, some are four times that, and a few are larger than any size.
@@ -197,11 +209,27 @@ fn draw_usage(needs: [Amount], edit rng: random.Rng) -> List<Usage> {
 
 test "no ladder that the floors allow wastes less than the plan" (seed: u32) {
   set_time_limit(120s)
+  expect_best_plans(seed, has_ceilings: false)
+}
+
+test "nor does one under ceilings that come and go" (seed: u32) {
+  set_time_limit(120s)
+  expect_best_plans(seed, has_ceilings: true)
+}
+
+fn expect_best_plans(seed: u32, has_ceilings: Bool) {
   var rng = random.new(seed)
   var ledgers = [draw_ledger("memory", edit rng), draw_ledger("disk", edit rng)]
   var advice =
     Adviser(ledgers.map(each => Resource(each.name, each.sizes, each.lost_percent, each.penalty)))
   for job in 0..rng.between(1, 14) {
+    for edit ledger in ledgers {
+      if has_ceilings and rng.chance(0.4) {
+        ledger.ceiling = draw_ceiling(ledger.sizes, edit rng)
+        advice.set_ceiling("job", ledger.name, ledger.ceiling)
+      }
+    }
+
     input = Amount(10 * rng.below(4))
     needs = [draw_need(input, edit rng), draw_need(input, edit rng)]
     for attempt in 0..3 {

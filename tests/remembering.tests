@@ -1,10 +1,14 @@
 // Compares the adviser with a slow model of what it should remember, which follows the words of
-// the ticket. Its answers are compared with those of a new adviser that's told only those runs.
+// the ticket. Its answers are compared with those of a new adviser that's told only those runs, and
+// has no ceilings, but only the sizes that are within them.
 
 import json
 import random
 
-import adviser { Adviser, Amount, Invalid, InvalidLimit, NoRuns, NoSizeFits, Plan, Run, Usage }
+import adviser {
+  Adviser, Amount, Invalid, InvalidCeiling, InvalidLimit, NoRuns, NoSizeFits, Plan, Resource, Run,
+  Usage,
+}
 
 import ./sweeps { report_all, resources }
 
@@ -12,10 +16,22 @@ const kinds: List<Text> = ["nightly", "sweep"]
 
 data Entry { run: Run, job: Int }
 
-// One kind's limit and remembered runs.
-data Model { limit: Int?, entries: List<Entry> = [], jobs_started: Int = 0 }
+// One kind's limit, ceilings and remembered runs.
+data Model {
+  limit: Int?,
+  ceilings: Map<Text, Int?> = Map(),
+  entries: List<Entry> = [],
+  jobs_started: Int = 0,
+}
 
 fn Model.runs(self) -> List<Run> { @entries.map(entry => entry.run) }
+
+fn Model.resources(self) -> List<Resource> {
+  resources().map(whole => {
+    ceiling = @ceilings.get(whole.name) else none
+    Resource(whole.name, whole.sizes.filter(size => size <= (ceiling else size)))
+  })
+}
 
 fn Model.report(edit self, run: Run) {
   repeated = @entries.last_where(entry => {
@@ -66,6 +82,10 @@ fn draw_limit(edit rng: random.Rng) -> Int? {
   if rng.chance(0.2) { none } else { rng.between(1, 12) }
 }
 
+fn draw_ceiling(edit rng: random.Rng) -> Int? {
+  if rng.chance(0.3) { none } else { max(1024, (1024 << rng.below(5)) + rng.between(-1, 1)) }
+}
+
 type Outcome = plans(List<(Text, Plan)>) | refusal(NoSizeFits) | no_runs
 
 fn answer(edit sizer: Adviser, run: Run) -> Outcome {
@@ -85,7 +105,11 @@ fn answer(edit sizer: Adviser, run: Run) -> Outcome {
 // Makes an adviser from what the first would save.
 fn restart(first: Adviser, usual_limit: Int?, models: Map<Text, Model>) -> Adviser {
   var restored = Adviser.with_limit(resources(), usual_limit)
-  for kind, model in models { restored.set_limit(kind, model.limit) }
+  for kind, model in models {
+    restored.set_limit(kind, model.limit)
+    for name, ceiling in model.ceilings { restored.set_ceiling(kind, name, ceiling) }
+  }
+
   for kind in first.kinds() {
     report_all(edit restored, json.decode<List<Run>>(json.encode(first.runs_of(kind))))
   }
@@ -98,10 +122,10 @@ test "the adviser remembers what the model does, and answers from that alone" (s
   usual_limit = draw_limit(edit rng)
   var sizer = Adviser.with_limit(resources(), usual_limit)
   var models = Map.of(kinds, kind => (kind, Model { limit: usual_limit }))
-  for _ in 0..120 {
+  for _ in 0..132 {
     kind = kinds[rng.below(kinds.size)]
     run = draw_run(kind, edit rng)
-    match rng.below(40) {
+    match rng.below(44) {
       0 | 1 => {
         keep = rng.below(6)
         expect sizer.forget(kind, keep) == models[kind].forget(keep)
@@ -115,10 +139,17 @@ test "the adviser remembers what the model does, and answers from that alone" (s
       5 => expect sizer.report(Run { ..run, usage: Map() }) fails :no_usage
       6 => sizer = restart(sizer, usual_limit, models)
       7..=14 => {
-        var fresh = Adviser(resources())
+        var fresh = Adviser(models[kind].resources())
         report_all(edit fresh, models[kind].runs())
         expect answer(edit sizer, run) == answer(edit fresh, run)
       }
+      15..=17 => {
+        name = resources()[rng.below(2)].name
+        ceiling = draw_ceiling(edit rng)
+        sizer.set_ceiling(kind, name, ceiling)
+        models[kind].ceilings[name] = ceiling
+      }
+      18 => expect sizer.set_ceiling(kind, "memory", rng.below(1024)) fails InvalidCeiling { .. }
       else => {
         sizer.report(run)
         models[kind].report(run)

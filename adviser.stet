@@ -78,6 +78,9 @@ pub type Adviser {
   ceilings: Map<(Text, Text), Int> = Map(),
 }
   claim every name, resource in @resources { resource.name == name }
+  claim every key, ceiling in @ceilings {
+    @resources.get(key.1) is some(resource) and ceiling >= resource.smallest()
+  }
 
 spec fn has_duplicates(offered: [Resource]) -> Bool {
   any i in 0..offered.size {
@@ -94,6 +97,7 @@ pub fn Adviser.new(offered: [Resource]) -> Adviser fails Invalid {
 
   claim if succeeds {
     result.by_kind.is_empty()
+      and result.ceilings.is_empty()
       and result.usual_limit is none
       and every resource in offered { result.resources.get(resource.name) == resource }
   }
@@ -116,7 +120,10 @@ pub fn Adviser.with_limit(offered: [Resource], limit: Int?) -> Adviser
     fails Invalid | InvalidLimit {
   claim (fails InvalidLimit) == (limit is some(jobs) and jobs < 1)
   claim (fails Invalid) == ((limit else 1) >= 1 and has_duplicates(offered))
-  claim if succeeds { result.by_kind.is_empty() and result.usual_limit == limit }
+  claim if succeeds {
+    result.by_kind.is_empty() and result.ceilings.is_empty() and result.usual_limit == limit
+  }
+
   claim if succeeds {
     Adviser(offered) returns plain and identical(result.resources, plain.resources)
   }
@@ -133,10 +140,31 @@ spec fn Adviser.journal(self, kind: Text) -> Journal {
   if @by_kind.get(kind) is some(recall) { recall.journal } else { Journal() }
 }
 
-// Nothing but this kind has changed.
+spec fn Adviser.ceiling(self, kind: Text, name: Text) -> Int? { @ceilings.get((kind, name)) }
+
+// The resource as this kind may ask for it. Its largest size is the one that the claims below mean.
+spec fn Adviser.offered(self, kind: Text, name: Text) -> Resource? {
+  whole = try @resources.get(name)
+  if @ceiling(kind, name) is some(ceiling) { whole.within(ceiling) } else { whole }
+}
+
+// The size is one of the resource's, and isn't above the kind's ceiling.
+spec fn Adviser.may_request(self, kind: Text, name: Text, size: Amount) -> Bool {
+  @resources.get(name) is some(whole)
+    and whole.sizes.has(size)
+    and if @ceiling(kind, name) is some(ceiling) { size <= ceiling }
+}
+
+spec fn Adviser.may_follow(self, kind: Text, name: Text, plan: Plan) -> Bool {
+  @may_request(kind, name, plan.grant)
+    and every size in plan.retries { @may_request(kind, name, size) }
+}
+
+// Nothing but this kind has changed, and no ceiling has.
 spec fn Adviser.differs_only_in(self, kind: Text, before: Adviser) -> Bool {
   identical(@resources, before.resources)
     and @usual_limit == before.usual_limit
+    and identical(@ceilings, before.ceilings)
     and every other: Text {
       other == kind or identical(@by_kind.get(other), before.by_kind.get(other))
     }
@@ -168,7 +196,7 @@ spec fn Adviser.observations(self, kind: Text, name: Text) -> [Observation] {
 
 // What a new fit of the kind's runs would advise for one resource.
 spec fn Adviser.fresh_advice(self, kind: Text, name: Text, input_size: Amount) -> Answer? {
-  (try @runs(kind, name)).answer(try @resources.get(name), input_size, -1, 0)
+  (try @runs(kind, name)).answer(try @offered(kind, name), input_size, -1, 0)
 }
 
 // The same for a retry, which has only its own run to go by if the kind has no others.
@@ -176,7 +204,7 @@ spec fn Adviser.fresh_retry(self, run: Run, name: Text) -> Answer? {
   usage = try run.usage.get(name)
   seen = run.observe(usage, 0)
   runs = @runs(run.kind, name) else Runs(seen, run.job_id)
-  runs.answer(try @resources.get(name), run.input_size, seen.need.too_small(), usage.grant)
+  runs.answer(try @offered(run.kind, name), run.input_size, seen.need.too_small(), usage.grant)
 }
 
 // The plan is what a new fit would give. It's of allowed sizes, clears both this run and the
@@ -184,7 +212,7 @@ spec fn Adviser.fresh_retry(self, run: Run, name: Text) -> Answer? {
 spec fn Adviser.is_right_retry(self, run: Run, name: Text, usage: Usage, plan: Plan) -> Bool {
   @fresh_retry(run, name) is some(:plan(fresh))
     and identical(fresh, plan)
-    and @resources.get(name) is some(resource)
+    and @offered(run.kind, name) is some(resource)
     and resource.allows(plan)
     and (if usage.ran_out { plan.grant > usage.grant })
     and plan.grant >= max(usage.peak, min(usage.grant, resource.largest()))
@@ -198,7 +226,8 @@ spec fn Adviser.is_right_refusal(self, run: Run, usage: Usage, refusal: NoSizeFi
   name = refusal.resource
   @fresh_retry(run, name) is some(:refusal(fresh))
     and identical(fresh, refusal)
-    and @resources.get(name) is some(resource)
+    and @offered(run.kind, name) is some(resource)
+    and refusal.largest == resource.largest()
     and match refusal.reason {
       :seen_above(_) => @is_seen_too_large(run.kind, name, run.input_size)
         or usage.peak > resource.largest()
@@ -211,13 +240,13 @@ spec fn Adviser.is_right_refusal(self, run: Run, usage: Usage, refusal: NoSizeFi
 
 // Three jobs of the kind, with no larger an input, still stand as needing more than any size.
 spec fn Adviser.is_seen_too_large(self, kind: Text, name: Text, input_size: Int) -> Bool {
-  @resources.get(name) is some(resource)
+  @offered(kind, name) is some(resource)
     and has_three_runaways(input_size, resource.largest(), @observations(kind, name))
 }
 
 // The fit of the kind's runs puts the least that this job could need above the largest size.
 spec fn Adviser.is_hopeless(self, kind: Text, name: Text, input_size: Amount) -> Bool {
-  @resources.get(name) is some(resource)
+  @offered(kind, name) is some(resource)
     and @runs(kind, name) is some(runs)
     and runs.is_hopeless(input_size, resource.largest())
 }
@@ -229,7 +258,7 @@ spec fn Adviser.estimate(self, kind: Text, name: Text, input_size: Amount) -> F6
 // However wrong the fit is, it can refuse a job only if some run of the kind has finished, and none
 // with as large an input has done so within the largest size.
 spec fn Adviser.may_estimate(self, kind: Text, name: Text, input_size: Int) -> Bool {
-  @resources.get(name) is some(resource)
+  @offered(kind, name) is some(resource)
     and @runs(kind, name) is some(runs)
     and runs.any_finished()
     and not has_fitted(input_size, resource.largest(), runs.observations)
@@ -276,10 +305,14 @@ pub fn Adviser.advise(edit self, kind: Str, input_size: Amount) -> Map<Text, Pla
 
   claim if succeeds {
     every name, plan in result {
-      @resources.get(name) is some(resource)
+      @offered(kind, name) is some(resource)
         and resource.allows(plan)
         and clears(plan.grant, input_size, resource.largest(), @observations(kind, name))
     }
+  }
+
+  claim if fails NoSizeFits { resource: name, largest, .. } {
+    @offered(kind, name) is some(resource) and largest == resource.largest()
   }
 
   claim if fails NoSizeFits { resource: name, reason: :seen_above(_), .. } {
@@ -332,7 +365,7 @@ pub fn Adviser.advise(edit self, kind: Str, input_size: Amount) -> Map<Text, Pla
     invariant recall.has_runs_of(studied)
 
     invariant every planned, plan in plans {
-      @resources.get(planned) is some(offered)
+      refreshed.offered(kind, planned) is some(offered)
         and offered.allows(plan)
         and clears(plan.grant, input_size, offered.largest(), refreshed.observations(kind, planned))
         and not refreshed.is_seen_too_large(kind, planned, input_size)
@@ -456,6 +489,21 @@ pub fn Adviser.set_limit(edit self, kind: Str, limit: Int?) fails InvalidLimit {
 // kind is then advised as if the resource had no sizes above the ceiling.
 pub fn Adviser.set_ceiling(edit self, kind: Str, resource: Str, ceiling: Int?)
     fails Invalid | InvalidCeiling {
+  claim (fails Invalid) == not @resources.has(resource)
+  claim (fails InvalidCeiling)
+    == (ceiling is some(most)
+      and @resources.get(resource) is some(whole)
+      and every size in whole.sizes { size > most })
+  claim if fails { identical(self, old self) }
+  claim if succeeds { @ceiling(kind, resource) == ceiling }
+  claim identical(self, Adviser { ..old self, ceilings: @ceilings })
+  claim every other: Text {
+    every name: Text {
+      (other == kind and name == resource)
+        or @ceiling(other, name) == (old self).ceiling(other, name)
+    }
+  }
+
   whole = @resources.get(resource) else fail Invalid.unknown_resource(resource)
   smallest = whole.smallest()
   if ceiling is some(most) {

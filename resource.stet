@@ -78,7 +78,11 @@ pub fn Resource.new(
   Resource { name, sizes: rising, lost_percent, failure_penalty }
 }
 
-internal fn Resource.smallest(self) -> Amount { @sizes[0] }
+internal fn Resource.smallest(self) -> Amount {
+  claim @sizes.has(result) and every size in @sizes { size >= result }
+
+  @sizes[0]
+}
 
 pub fn Resource.largest(self) -> Amount {
   claim @sizes.has(result) and every size in @sizes { size <= result }
@@ -88,7 +92,15 @@ pub fn Resource.largest(self) -> Amount {
 
 // Returns the same resource with only the sizes that are within the ceiling.
 internal fn Resource.within(self, ceiling: Int) -> Resource {
-  require ceiling >= @smallest()
+  proved require ceiling >= @smallest()
+  claim every size: Amount {
+    result.sizes.has(size) == (@sizes.has(size) and size <= ceiling)
+  }
+
+  claim result.name == @name
+    and result.lost_percent == @lost_percent
+    and result.failure_penalty == @failure_penalty
+  claim if ceiling >= @largest() { identical(result, self) }
 
   Resource {
     name: @name,

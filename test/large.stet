@@ -1,4 +1,5 @@
-// Reports a million jobs of one kind, with their retries, and plans among a million sizes.
+// Reports a million jobs of one kind, with their retries, and plans among a million sizes, with
+// and without a ceiling.
 
 import random
 
@@ -25,5 +26,12 @@ fn main() -> u8 {
   // This job needs from 151,000 to 153,000, and a failure costs far more than that headroom.
   plan = sizer.advise("job", 50_000)["memory"]
   Console.print("{plan}")
-  if 152_950 <= plan.grant <= 153_050 and plan.retries.last() == 1_000_000 { 0 } else { 1 }
+  if not (152_950 <= plan.grant <= 153_050 and plan.retries.last() == 1_000_000) { return 1 }
+
+  sizer.set_ceiling("job", "memory", 900_000)
+  capped = sizer.advise("job", 50_000)["memory"]
+  retried = sizer.retry(run_of(50_000, 899_999, 900_000, false))["memory"]
+  Console.print("{capped}\n{retried}")
+  if not (152_950 <= capped.grant <= 153_050 and capped.retries.last() == 900_000) { return 1 }
+  if retried.grant == 900_000 and retried.retries.is_empty() { 0 } else { 1 }
 }

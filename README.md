@@ -38,13 +38,32 @@ demo/main.stet is a whole scheduler loop, which also handles a kind's first job 
 | `advise(kind, input_size)` | Returns a `Plan` for each resource that the kind's remembered runs report. |
 | `retry(run)` | Returns a `Plan` for each resource of a run that ran out. It doesn't record the run. |
 | `set_limit(kind, limit)` | Gives a kind its own limit, or `none`, even before its first run. Lowering it forgets at once, and raising it brings nothing back. |
-| `forget(kind, keep: 0)` | Forgets all but the kind's latest `keep` jobs, and returns how many went. The kind keeps its limit. |
+| `set_ceiling(kind, resource, ceiling)` | Sets the most of a resource that a kind may ask for, even before its first run. `none` takes the ceiling away. |
+| `forget(kind, keep: 0)` | Forgets all but the kind's latest `keep` jobs, and returns how many went. The kind keeps its limit and its ceilings. |
 | `kinds()` | Returns the kinds that have remembered runs, sorted by name. |
 | `runs_of(kind)` | Returns a kind's remembered runs, as they were reported and in that order. |
 
 A `Plan` has the `grant`, its `retries`, the `risk` that the grant is too small, and the `risk_of_no_fit` in even the largest size. Amounts are whole numbers from 0 up, in any unit.
 
-`advise` and `retry` fail with `NoSizeFits` when no size is large enough, and its `reason` says whether that was seen or estimated. `advise` fails with `NoRuns` for a kind with no remembered runs, so make your own guess for its first job. `Invalid`, `NoSizes` and `InvalidLimit`, for a limit below 1, are mistakes in what you passed.
+`advise` and `retry` fail with `NoSizeFits` when no size is large enough, and its `reason` says whether that was seen or estimated. `advise` fails with `NoRuns` for a kind with no remembered runs, so make your own guess for its first job. `Invalid`, `NoSizes`, `InvalidLimit` (a limit below 1) and `InvalidCeiling` (a ceiling below the smallest size) are mistakes in what you passed.
+
+## Ceilings
+If a kind runs on a queue with smaller machines, give it a ceiling. To carry on from the first example:
+
+```stet
+sizer.set_ceiling("align", "memory", 10_000)
+capped = sizer.advise("align", 50)["memory"]
+Console.print("{capped.grant}, then {capped.retries}")  // 2048, then [4096, 8192]
+
+sizer.set_ceiling("align", "memory", none)  // This takes it away.
+```
+
+The kind is advised as if the resource had no sizes above the ceiling, which needn't be a size itself. So for that kind, "the largest size" on this page means the largest within the ceiling, here 8192.
+- The ladder ends at that size, and `risk_of_no_fit` is the chance that the job needs more. The ladder is chosen afresh, so its lower steps can change too.
+- A run that ran out of that size gets no retry. `NoSizeFits` gives that size as `largest`, so a refused job may still fit on a larger queue.
+- A job that needed more than that size is a runaway (see below), even if it finished, or ran before the ceiling was set.
+
+A ceiling changes no report and forgets nothing, and it stays when the kind's jobs are forgotten. One for an unknown resource fails with `Invalid`.
 
 ## Forgetting
 Programs change, and the adviser trusts every run that it remembers equally. So call `forget` when you know of a change, and set a limit for those that you don't. The job whose latest run was reported longest ago goes first, with all of its runs. A marked retry belongs to the job of the latest remembered stopped run with its kind, input and id, whichever resources they reported.
@@ -71,7 +90,7 @@ Start with 100 to 200, and go higher if large jobs are rare or many jobs run at 
 A limit counts jobs, and not runs, so a job that's retried for good keeps all of its runs.
 
 ## Restarting
-The adviser writes no files. Save the remembered runs, which can be written as JSON, and report them to a new adviser with the same resources and limits. It then answers and forgets as the first would have. Limits aren't in the runs, so set them before you report.
+The adviser writes no files. Save the remembered runs, which can be written as JSON, and report them to a new adviser with the same resources, limits and ceilings. It then answers and forgets as the first would have. Limits and ceilings aren't in the runs, so set them again, and limits before you report.
 
 ```stet
 import io
@@ -80,6 +99,7 @@ import json
 fn new_adviser() -> Adviser {
   var sizer = Adviser.with_limit([Resource("memory", [1024, 2048, 4096, 8192, 16_384])], 200)
   sizer.set_limit("nightly", none)
+  sizer.set_ceiling("nightly", "memory", 8192)
   sizer
 }
 
@@ -142,31 +162,36 @@ The first advice after a report fits that kind again, which takes about 10 ms fo
 
 The first advice after a job is forgotten also goes through the kind's remembered runs again. With two resources, it takes about 1 ms in all at a limit of 100, 30 ms at 10,000 and 130 ms at 100,000. It repeats those slow retries too, so if every job has one, it takes 70 ms at 10,000 and 6 s at 100,000.
 
+Under a ceiling, each advice copies the sizes that are within it, which takes 0.2 ms for a million.
+
 A job with an id and two resources takes about 1 KB while it's remembered. At a limit of 100,000, the peak was 124 MB after a million jobs, and the same after 20 million.
 
 ## What's proved
 These hold for every call that returns or fails, and speak of remembered runs. Only the ladder's search is proved to end.
 - Every grant and retry is one of the resource's sizes. A ladder strictly rises, and ends at the largest size.
+- No grant or retry is above the kind's ceiling, and nor is the size that a refusal gives as `largest`. In the rest of this list too, the largest size is the largest within the ceiling.
+- `set_ceiling` changes that one ceiling and nothing else, and fails just for an unknown resource or a ceiling below every size. A new adviser has no ceilings, and no other call changes one. So once a ceiling is taken away, answers are as if it had never been set.
 - A retry gets strictly more of whatever ran out. In every resource it covers the failed run's peak, and is no less than its grant, unless that was above the largest size. If no size can do that, there's no plan.
 - A run that ran out is recorded as needing more than its grant, and no less than its peak. `advise` and `retry` then offer at least that much, or else the largest size, to any job of the kind whose input is as large, unless such a job has finished with less, before or since. The fit is given that limit too, or a retry that confirms it, though one retry may stand for several jobs with the same input and id. What the fit makes of it is only tested.
 - A job is refused as `seen_above` only if the run passed to `retry` needed more than the largest size, or three runaways still count against it. With three, it gets no plan. An unmarked run is a job of its own, and a marked retry is counted with the latest stopped run that had its input and id.
 - Runs with different ids are never counted as one job, and neither takes the other's place in the fit.
 - A job is refused as `estimated` only if some run of its kind has finished, none with as large an input has finished within the largest size, and the fit's estimate is above that size. Then it gets no plan, and an `estimated` refusal quotes that estimate. Whether the estimate is right is only tested.
 - `Invalid` comes just on the mistakes that it lists, and `NoRuns` just for a kind with no runs. Which mistake `Invalid` names is only tested. Any other call of `advise` or `retry` gets a plan for each resource that it covers, or one of the two refusals above.
-- Two advisers with the same resources that remember the same runs of a kind return the same plans, risks and refusals for it, even if one is new and the other has forgotten many more (kinds.stet). So a kept fit is never stale, and a forgotten run has no say.
+- Two advisers with the same resources that have the same ceilings for a kind, and remember the same runs of it, return the same plans, risks and refusals for it, even if one is new and the other has forgotten many more (kinds.stet). So a kept fit is never stale, and a forgotten run has no say.
 - A kind never has more jobs than its limit. `report`, `set_limit` and `forget` forget just the jobs that are over the limit or the number to keep, whole, and never one before another whose latest run is older. `forget` returns how many went. An unmarked run starts a job. Which job a marked retry joins for this, if any, is only tested.
 - `runs_of` returns the runs that were reported and not forgotten, unchanged and in order, and `kinds` is sorted and has just the kinds with some.
-- One kind never affects another's runs, limit or answers. Two advisers with the same resources and the same limit for a kind, given the same reports of it, answer alike for it, whatever else either is asked, or told about other kinds.
-- A report or a limit that's refused changes nothing, and asking for advice changes no remembered run or limit.
+- One kind never affects another's runs, limit, ceilings or answers. Two advisers with the same resources and the same limit and ceilings for a kind, given the same reports of it, answer alike for it, whatever else either is asked, or told about other kinds.
+- A report, a limit or a ceiling that's refused changes nothing, and asking for advice changes no remembered run, limit or ceiling.
 - No index or sum can go out of range.
 
 ## What's only tested
-- That a plan wastes least. On generated histories of two resources, each plan from `advise` and `retry` is compared with every ladder that the floors allow, at its resource's `lost_percent` and `failure_penalty`. Each try before the last must have a chance of fitting. That test takes the forecast's risks as true.
+- That a plan wastes least. On generated histories of two resources, with and without ceilings, each plan from `advise` and `retry` is compared with every ladder that the floors allow, at its resource's `lost_percent` and `failure_penalty`. Each try before the last must have a chance of fitting. That test takes the forecast's risks as true.
 - The fit and the risks, which are estimates. On simulated workloads, after 60 jobs, the waste is within 1.2 to 1.4 times that of a planner who knows the true distribution, or 3 times if a tenth of the jobs are eight times the usual size.
 - The same with two resources, or with jobs that never fit, against such a planner who also plans each resource alone. The waste is within 1.2 to 1.4 times, or twice if a tenth of the jobs need far more disk.
 - That an estimate seldom refuses a job that would fit, and usually refuses one that clearly can't before it runs. It's wrong most often when a kind has under ten runs and the input is well beyond theirs. The rates are above.
 - That an estimate doesn't follow one or two odd runs, given six others, or a slope that has since levelled off, given a dozen level runs. Those runs are tested without noise. Beyond the inputs seen, it never falls, and rises at most twice as fast as the input.
 - That one or two odd runs don't make a plan or a risk steeper than proportional, given six others. Those are tested with noise only where they share an input. Noise among close inputs can pass for a steep rise by itself, and with under about 15 runs, two at the end of a real one can be taken for odd.
+- That under a ceiling, `risk_of_no_fit` is the forecast's chance of needing more than the largest size within it.
 - That one or two runaways always show in `risk_of_no_fit`, and that `risk` is never below it.
 - That a marked retry is forgotten with the right job, and that a restored adviser goes on to forget as the first does. Both are compared with a slow model on generated histories.
 - That a limit doesn't slow reporting, and that nothing is kept of a forgotten job.

@@ -167,22 +167,36 @@ Under a ceiling, each advice copies the sizes that are within it, which takes 0.
 A job with an id and two resources takes about 1 KB while it's remembered. At a limit of 100,000, the peak was 124 MB after a million jobs, and the same after 20 million.
 
 ## What's proved
-These hold for every call that returns or fails, and speak of remembered runs. Only the ladder's search is proved to end.
+These rules speak of remembered runs, and "the largest size" is the largest within the kind's ceiling. They leave two things out:
+- **How good the advice is.** Nothing about waste, risks or the accuracy of an estimate is proved. An adviser that always granted the largest size would keep every rule below.
+- **That every call ends without a panic.** The rules hold for each call that returns or fails. It is proved that no index or sum of amounts goes out of range.
+
+**Plans**
 - Every grant and retry is one of the resource's sizes. A ladder strictly rises, and ends at the largest size.
-- No grant or retry is above the kind's ceiling, and nor is the size that a refusal gives as `largest`. In the rest of this list too, the largest size is the largest within the ceiling.
-- `set_ceiling` changes that one ceiling and nothing else, and fails just for an unknown resource or a ceiling below every size. A new adviser has no ceilings, and no other call changes one. So once a ceiling is taken away, answers are as if it had never been set.
 - A retry gets strictly more of whatever ran out. In every resource it covers the failed run's peak, and is no less than its grant, unless that was above the largest size. If no size can do that, there's no plan.
-- A run that ran out is recorded as needing more than its grant, and no less than its peak. `advise` and `retry` then offer at least that much, or else the largest size, to any job of the kind whose input is as large, unless such a job has finished with less, before or since. The fit is given that limit too, or a retry that confirms it, though one retry may stand for several jobs with the same input and id. What the fit makes of it is only tested.
-- A job is refused as `seen_above` only if the run passed to `retry` needed more than the largest size, or three runaways still count against it. With three, it gets no plan. An unmarked run is a job of its own, and a marked retry is counted with the latest stopped run that had its input and id.
-- Runs with different ids are never counted as one job, and neither takes the other's place in the fit.
-- A job is refused as `estimated` only if some run of its kind has finished, none with as large an input has finished within the largest size, and the fit's estimate is above that size. Then it gets no plan, and an `estimated` refusal quotes that estimate. Whether the estimate is right is only tested.
-- `Invalid` comes just on the mistakes that it lists, and `NoRuns` just for a kind with no runs. Which mistake `Invalid` names is only tested. Any other call of `advise` or `retry` gets a plan for each resource that it covers, or one of the two refusals above.
-- Two advisers with the same resources that have the same ceilings for a kind, and remember the same runs of it, return the same plans, risks and refusals for it, even if one is new and the other has forgotten many more (kinds.stet). So a kept fit is never stale, and a forgotten run has no say.
-- A kind never has more jobs than its limit. `report`, `set_limit` and `forget` forget just the jobs that are over the limit or the number to keep, whole, and never one before another whose latest run is older. `forget` returns how many went. An unmarked run starts a job. Which job a marked retry joins for this, if any, is only tested.
-- `runs_of` returns the runs that were reported and not forgotten, unchanged and in order, and `kinds` is sorted and has just the kinds with some.
-- One kind never affects another's runs, limit, ceilings or answers. Two advisers with the same resources and the same limit and ceilings for a kind, given the same reports of it, answer alike for it, whatever else either is asked, or told about other kinds.
-- A report, a limit or a ceiling that's refused changes nothing, and asking for advice changes no remembered run, limit or ceiling.
-- No index or sum can go out of range.
+- A run that ran out counts as needing more than its grant, and no less than its peak. Any job of the kind with as large an input is then offered at least that much, or else the largest size. That doesn't hold once a job with as large an input has finished with less, before or since.
+- That limit is also kept for the fit, unless a retry that confirms it takes its place. One retry may take the place of several jobs with the same input and id. What the fit makes of it is only tested.
+
+**Refusals**
+- A job is refused as `seen_above` only if the run passed to `retry` needed more than the largest size, or three runaways count against it. With three, it gets no plan. A runaway doesn't count if a job with as large an input has finished with less, even if that job didn't fit either. So many jobs that finished above a ceiling can count as just one.
+- A job is refused as `estimated` only if the estimate is above the largest size, some run of its kind has finished, and none with as large an input has finished within that size. When all three hold, it gets no plan. An `estimated` refusal quotes that estimate.
+- `Invalid` comes just for two resources with one name, an unknown resource, a run with no usage, or a retry of a run in which nothing ran out. Which of those it names is only tested. `NoRuns` comes just for a kind with no runs. Any other call of `advise` or `retry` gets a plan for each resource that it covers, or one of the two refusals above.
+
+**Ceilings**
+- No grant or retry is above the kind's ceiling, and nor is the size that a refusal gives as `largest`.
+- `set_ceiling` changes that one ceiling and nothing else, and fails just for an unknown resource or a ceiling below every size. A new adviser has no ceilings, and no other call changes one. So once a ceiling is taken away, answers are as if it had never been set.
+
+**Jobs and forgetting**
+- An unmarked run always starts a job.
+- In counting a resource's runaways, a marked retry goes with the latest stopped run that had its input and id, and that reported that resource.
+- Runs with different ids are never counted as one runaway, and neither takes the other's place in the fit.
+- A kind never has more jobs than its limit. `report`, `set_limit` and `forget` forget just the jobs that are over the limit or the number to keep, and `forget` returns how many went. A job goes whole, and never before one whose latest run is older. Which job a marked retry is forgotten with is only tested, and so is keeping ids apart for that.
+- `runs_of` returns the runs that were reported and not forgotten, unchanged and in order. `kinds` is sorted, and has just the kinds with such runs.
+
+**What an answer depends on**
+- A kind's plans, risks and refusals depend only on the resources, the kind's ceilings and its remembered runs (kinds.stet). So they're never stale, a forgotten run has no say, and a new adviser that's given those three things answers alike.
+- One kind never affects another's runs, limit, ceilings or answers.
+- A report, a limit or a ceiling that's refused changes nothing. Asking for advice changes no remembered run, limit or ceiling.
 
 ## What's only tested
 - That a plan wastes least. On generated histories of two resources, with and without ceilings, each plan from `advise` and `retry` is compared with every ladder that the floors allow, at its resource's `lost_percent` and `failure_penalty`. Each try before the last must have a chance of fitting. That test takes the forecast's risks as true.

@@ -8,7 +8,7 @@
 - **Should risks discount odd runs, as estimates do?** Yes, as far as the slope goes (rules 10 and 11).
 - **May an estimate refuse a job?** Yes, and it needn't get any sharper. So beyond the inputs that were seen, rule 4 holds only most of the time. README.md gives the limits, and how to overrule it.
 - **Should an old finish lift newer runaways?** Yes, however many there are, for as long as it's remembered.
-- **Should risks ever take one run's floor as known?** Yes, unless that run was odd.
+- **Should risks ever take one run's floor as known?** Yes, unless that run was odd, or rule 19 applies.
 - **Should a limit below 1 fail with `Invalid`?** No, it has a failure of its own, `InvalidLimit`.
 
 ## Rules that always hold
@@ -32,12 +32,13 @@ These, and the other rules below, speak of remembered runs alone. Under a ceilin
 16. Under a limit, memory doesn't grow with the number of jobs that have passed.
 17. I'm never told to request more than the kind's ceiling.
 18. A ceiling affects no other kind, and once it's taken away, every answer is as if it had never been set.
+19. Where 20 jobs with my input, or within 1% of it, have finished, my risks are within 10 points of the share of them that needed more, however the other jobs behave. README.md says which jobs those are.
 
 ## Other rules
 - `ran_out` alone says whether a run hit its limit. A run that finished needed its peak, even if that's at or above its grant.
 - When a run runs out of one resource, its peaks in the others count only as lower bounds.
 - A run's need is a floor for jobs with as large an input, unless one of them has finished with less, before or since.
-- A plan's risks and waste take the job's floors as known, and so leave out the chance that it needs less. An odd job's floors only bound the grant.
+- A plan's risks and waste take the job's floors as known, and so leave out the chance that it needs less. An odd job's floors only bound the grant, and so do all floors where jobs like mine settle the risks (rule 19).
 - One or two runs, finished or stopped, are odd if they account for over a quarter of how much steeper than proportional the fit is, unless they lie within the noise of a rise that the others clearly show.
 - With odd runs, the line is held within what the others allow, which is from level to proportional unless those show a steep rise themselves. An odd run counts toward risks by its distance from that line.
 - A job that finished with a peak above the largest size is a runaway too.

@@ -47,6 +47,17 @@ A `Plan` has the `grant`, its `retries`, the `risk` that the grant is too small,
 
 `advise` and `retry` fail with `NoSizeFits` when no size is large enough, and its `reason` says whether that was seen or estimated. `advise` fails with `NoRuns` for a kind with no remembered runs, so make your own guess for its first job. `Invalid`, `NoSizes`, `InvalidLimit` (a limit below 1) and `InvalidCeiling` (a ceiling below the smallest size) are mistakes in what you passed.
 
+## How near a risk is
+It takes **20 finished jobs** with inputs **within 1%** of yours. Then `risk` and `risk_of_no_fit` are **within 10 points** of the share of those jobs that needed more, however the kind's other jobs behave.
+- The nearest jobs have the last word. If 20 have your very input, the share is of those, or else if 20 are within 0.1%, of those. Of more than 200 with different inputs, it's of the nearest 200.
+- If need clearly rises among those jobs, each is first moved along that rise to your input. Otherwise they're taken as they are.
+- A run that ran out, and whose retry hasn't finished, counts as needing more than its limit. So it can raise a risk above the share of the finished jobs.
+- For a retry, the share is of the jobs that needed more than its last run showed, and it takes 20 of those.
+
+That share is itself a sample. With 20 jobs it can be some 20 points from the true chance, and with 200 about 7.
+
+With fewer jobs that close, risks come from the errors of jobs of other sizes too, and can be far out if those behave differently. The exception is when 20 jobs within 10%, on both sides of your input, clearly contradict those risks. Then theirs are used.
+
 ## Ceilings
 If a kind runs on a queue with smaller machines, give it a ceiling. To carry on from the first example:
 
@@ -153,7 +164,8 @@ If it finishes within that size, no input up to that job's is refused on an esti
 1. It fits use against input size, for each kind and resource. A run that ran out counts as a lower bound, and a few runaway jobs don't tilt the fit (trend.stet).
 2. If one or two runs alone make that fit rise faster than in proportion to the input, and six others have finished, it holds the line to what the others allow (odd.stet). The odd runs still count toward risks, and a job with as large an input still gets what they needed, until one finishes with less.
 3. It takes the leftover errors as they are, without assuming a bell curve, and allows for a new record (residuals.stet, forecast.stet).
-4. Of all the ladders of allowed sizes, it picks the one whose headroom and failures are expected to waste least (ladder.stet).
+4. It holds those risks to what the jobs with nearby inputs needed, and goes by those jobs alone if they clearly contradict the fit (peers.stet, surprise.stet).
+5. Of all the ladders of allowed sizes, it picks the one whose headroom and failures are expected to waste least (ladder.stet).
 
 It refuses a job on an estimate only if the most hopeful of several readings of the runs says that it can't fit (estimate.stet).
 
@@ -202,6 +214,7 @@ These rules speak of remembered runs, and "the largest size" is the largest with
 - That a plan wastes least. On generated histories of two resources, with and without ceilings, each plan from `advise` and `retry` is compared with every ladder that the floors allow, at its resource's `lost_percent` and `failure_penalty`. Each try before the last must have a chance of fitting. That test takes the forecast's risks as true.
 - The fit and the risks, which are estimates. On simulated workloads, after 60 jobs, the waste is within 1.2 to 1.4 times that of a planner who knows the true distribution, or 3 times if a tenth of the jobs are eight times the usual size.
 - The same with two resources, or with jobs that never fit, against such a planner who also plans each resource alone. The waste is within 1.2 to 1.4 times, or twice if a tenth of the jobs need far more disk.
+- That risks are within 10 points of the share of 20 or more jobs like yours, on generated histories in which the other jobs have nothing to do with them.
 - That an estimate seldom refuses a job that would fit, and usually refuses one that clearly can't before it runs. It's wrong most often when a kind has under ten runs and the input is well beyond theirs. The rates are above.
 - That an estimate doesn't follow one or two odd runs, given six others, or a slope that has since levelled off, given a dozen level runs. Those runs are tested without noise. Beyond the inputs seen, it never falls, and rises at most twice as fast as the input.
 - That one or two odd runs don't make a plan or a risk steeper than proportional, given six others. Those are tested with noise only where they share an input. Noise among close inputs can pass for a steep rise by itself, and with under about 15 runs, two at the end of a real one can be taken for odd.

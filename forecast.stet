@@ -10,16 +10,12 @@ import ./trend
 
 must only panic explicitly
 
-// A job that beats the record tends to beat it by at least this share.
-const least_overshoot = 0.1
-
 pub type Model {
   line: Line,
   // If one or two odd jobs alone make `line` steep, it's held within this line through the others.
   usual: Line?,
   pub readonly odd_jobs: List<Size>,
   residuals: Residuals,
-  finished_runs: Size,
   estimate: Estimate?,
 }
 
@@ -43,7 +39,6 @@ pub fn Model.new(observations: [Observation]) -> Model {
     residuals: Residuals(
       if split is some(found) { held_errors(line, found) } else { errors(line, observations) }
     ),
-    finished_runs: finished.size,
     estimate: if finished.is_empty() { none } else { Estimate(fitted, finished) },
   }
 }
@@ -71,25 +66,12 @@ pub spec fn Model.has_only_limits(self) -> Bool { @estimate is none }
 pub fn Model.risk(self, input: Amount, size: Int) -> F64 {
   (low, high) = @range(input)
   width = (@usual else @line).trend.width(input)
-  if low == high { return @risk_around(low, width, size) }
-  [low, (low + high) / 2.0, high].sum(center => @risk_around(center, width, size)) / 3.0
+  if low == high { return @residuals.risk_around(low, width, size) }
+  [low, (low + high) / 2.0, high].sum(center => @residuals.risk_around(center, width, size)) / 3.0
 }
 
 fn Model.range(self, input: Amount) -> (F64, F64) {
   if @usual is some(usual) { @line.held_range(input, usual) } else { @line.range(input) }
-}
-
-fn Model.risk_around(self, center: F64, width: F64, size: Int) -> F64 {
-  // Needs are whole numbers, so a forecast fits a size if it rounds to that size or less.
-  limit = F64(size) + 0.5
-  risk = @residuals.risk_above((limit - center) / width)
-  record = center + @residuals.highest() * width
-  if limit <= record { return risk }
-
-  // Beyond the record, the tail is a Pareto distribution with exponent 2, for which the cheapest
-  // ladder doubles. The fewer runs have finished, the further the record is likely to be beaten.
-  overshoot = max(record, 1.0) * max(least_overshoot, 1.0 / (F64(@finished_runs) + 1.0))
-  risk / (1.0 + (limit - record) / overshoot).powi(2)
 }
 
 // Returns none if no run has finished, since limits alone are no ground for an estimate.

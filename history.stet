@@ -1,8 +1,10 @@
 // What one kind of job has used of one resource.
 
 import ./amount { Amount }
+import ./by_input { ByInput }
 import ./evidence { Observation, Shortfall, has_fitted, has_three_runaways, stands }
 import ./forecast { Model }
+import ./peers { Peers }
 import ./resource { NoSizeFits, Plan, Resource }
 import ./run { Run }
 import ./stopped { Label, Stopped, was_stopped }
@@ -57,7 +59,7 @@ pub type Runs {
     }
   }
 
-type Study { model: Model, standing: List<Observation>, job_count: Size }
+type Study { model: Model, jobs: ByInput, standing: List<Observation>, job_count: Size }
 
 fn Study.new(runs: Runs) -> Study {
   claim result.is_of(runs.observations)
@@ -65,6 +67,7 @@ fn Study.new(runs: Runs) -> Study {
 
   Study {
     model: Model(runs.jobs),
+    jobs: ByInput(runs.jobs),
     standing: evidence.standing(runs.observations),
     job_count: evidence.count_jobs(runs.observations),
   }
@@ -229,9 +232,10 @@ fn Study.plan(
 ) -> Plan fails NoSizeFits {
   largest = resource.largest()
   fitted = evidence.any_fitted(input, largest, @standing)
-  bounds = @bounds(input, largest)
+  peers = Peers(@jobs, @model, input, too_small)
+  bounds = @bounds(input, largest, peers)
   known = max(too_small, bounds.too_small)
-  plan = resource.plan(@model, input, known, max(at_least, bounds.least_grant), fitted)
+  plan = resource.plan(@model, input, known, max(at_least, bounds.least_grant), fitted, peers)
   Plan {
     ..plan,
     risk: max(plan.risk, bounds.least_risk),
@@ -242,7 +246,7 @@ fn Study.plan(
 // What the floors mean for a job. Its risks take only `too_small` as known.
 data Bounds { too_small: Shortfall, least_grant: Amount, least_risk: F64 = 0.0 }
 
-fn Study.bounds(self, input: Amount, largest: Amount) -> Bounds {
+fn Study.bounds(self, input: Amount, largest: Amount, peers: Peers) -> Bounds {
   claim every observations: List<Observation> {
     if @is_of(observations) {
       (result.too_small >= largest) == has_three_runaways(input, largest, observations)
@@ -256,8 +260,11 @@ fn Study.bounds(self, input: Amount, largest: Amount) -> Bounds {
 
   floor = evidence.too_small_for(input, @standing)
   if floor < largest {
-    // If the risks took an odd job's floor as known, they'd follow its rise.
-    too_small = if @model.odd_jobs.is_empty() {
+    // A floor can rest on one run, so many peers outweigh it. And if the risks took an odd job's
+    // floor as known, they'd follow its rise.
+    too_small = if peers.have_a_say() {
+      -1
+    } else if @model.odd_jobs.is_empty() {
       floor
     } else {
       evidence.too_small_for(input, @standing.filter(seen => not @model.odd_jobs.has(seen.job)))

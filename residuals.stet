@@ -3,13 +3,16 @@
 
 must only panic explicitly
 
+// A job that beats the record tends to beat it by at least this share.
+const least_overshoot = 0.1
+
 // If `is_exact` is false, the run was cut short and its true error is more than `error`.
 pub data Residual { error: F64, is_exact: Bool }
 
 // `risk` is the chance that the next job's error is more than `error`.
 data Step { error: F64, risk: F64 }
 
-pub type Residuals { steps: List<Step> } where steps.size > 0
+pub type Residuals { steps: List<Step>, finished_runs: Size } where steps.size > 0
 
 // This is the Kaplan-Meier estimate, in which a run that was cut short hands its share of the
 // chance to the errors above it. The next job is counted as one more run that's above them all,
@@ -24,14 +27,28 @@ pub fn Residuals.new(residuals: [Residual]) -> Residuals {
     steps.push(Step { error: residual.error, risk })
   }
 
-  Residuals { steps }
+  Residuals { steps, finished_runs: residuals.count(each => each.is_exact) }
 }
 
-pub fn Residuals.highest(self) -> F64 { @steps[@steps.size - 1].error }
+fn Residuals.highest(self) -> F64 { @steps[@steps.size - 1].error }
 
 // Returns the chance that the next error is more than this one. It's never 0, and it stops falling
 // at the highest error, since the runs say nothing of what lies beyond.
-pub fn Residuals.risk_above(self, error: F64) -> F64 {
+fn Residuals.risk_above(self, error: F64) -> F64 {
   covered = @steps.partition_point(step => step.error <= error)
   if covered == 0 { 1.0 } else { @steps[covered - 1].risk }
+}
+
+// Returns the chance of needing more than `size`, if need is `center` plus `width` times an error.
+pub fn Residuals.risk_around(self, center: F64, width: F64, size: Int) -> F64 {
+  // Needs are whole numbers, so a forecast fits a size if it rounds to that size or less.
+  limit = F64(size) + 0.5
+  risk = @risk_above((limit - center) / width)
+  record = center + @highest() * width
+  if limit <= record { return risk }
+
+  // Beyond the record, the tail is a Pareto distribution with exponent 2, for which the cheapest
+  // ladder doubles. The fewer runs have finished, the further the record is likely to be beaten.
+  overshoot = max(record, 1.0) * max(least_overshoot, 1.0 / (F64(@finished_runs) + 1.0))
+  risk / (1.0 + (limit - record) / overshoot).powi(2)
 }

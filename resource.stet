@@ -4,6 +4,7 @@ import ./amount { Amount }
 import ./evidence { Shortfall }
 import ./forecast { Model }
 import ./ladder { Candidate }
+import ./peers { Peers, no_peers }
 
 must only panic explicitly
 
@@ -128,6 +129,7 @@ internal fn Resource.plan(
   too_small: Shortfall,
   at_least: Amount = 0,
   has_fitted: Bool = false,
+  peers: Peers = no_peers(),
 ) -> Plan fails NoSizeFits {
   claim if succeeds { @allows(result) and result.grant > too_small }
   claim if succeeds { result.grant >= min(at_least, @largest()) }
@@ -146,13 +148,13 @@ internal fn Resource.plan(
 
   least = max(too_small + 1, min(at_least, largest))
   sizes = @sizes[@sizes.partition_point(size => size < least)..]
+  waiting = model.risk(input, too_small)
   candidates = sizes.map(size => Candidate {
     size,
-    risk: model.risk(input, size),
+    risk: peers.hold(model.risk(input, size), size, waiting),
     failure_cost: F64(size) * F64(@lost_percent) / 100.0 + F64(@failure_penalty),
   })
 
-  waiting = model.risk(input, too_small)
   rungs = ladder.cheapest(candidates, waiting)
   Plan {
     grant: sizes[rungs[0]],

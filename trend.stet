@@ -101,6 +101,12 @@ pub fn Trend.refit_evenly(self, observations: [Observation]) -> Trend {
   fit_line(observations, @shape, @origin, 0.0)
 }
 
+// Fits a straight line, with errors that don't widen.
+pub fn fit_straight(observations: [Observation]) -> Trend {
+  origin = observations.map(seen => seen.input).min() else panic("there are observations")
+  fit_line(observations, :straight, origin, 0.0)
+}
+
 fn best_trend(observations: [Observation], left_out: Size) -> Trend {
   require observations.size > 0
 

@@ -10,6 +10,11 @@ fn share_above(size: Amount, jobs: [Job]) -> F64 {
   F64(jobs.count(job => job.1 > size)) / F64(jobs.size)
 }
 
+fn ran_out(input_size: Amount, grant: Amount) -> Run {
+  memory = Usage { grant, peak: grant, ran_out: true }
+  Run { kind: "job", input_size, usage: Map.of_pairs([("memory", memory)]) }
+}
+
 fn steady_small_jobs() -> List<Job> { List.filled_by(950, j => (1 + j % 10, 500 + 2 * j % 5)) }
 
 test "large jobs that vary aren't given the risks of small ones that are steady" {
@@ -106,9 +111,61 @@ test "given twenty jobs like mine, my risks are within ten points of their share
   for grant in sizes {
     waiting = peers.filter(job => job.1 > grant)
     if waiting.size < 20 { continue }
-    memory = Usage { grant, peak: grant, ran_out: true }
-    failed = Run { kind: "job", input_size: input, usage: Map.of_pairs([("memory", memory)]) }
-    plan = sizer.retry(failed)["memory"]
+    plan = sizer.retry(ran_out(input, grant))["memory"]
     expect plan.risk.is_near(share_above(plan.grant, waiting), 0.1)
   }
+}
+
+// The job with the largest input needed 30,800, which is a floor for that input.
+test "one run's floor bounds the grant, but doesn't outweigh many jobs like mine" {
+  large: List<Job> = List.filled_by(50, j => (100_000 + 37 * j % 50, 20_000 + 400 * j))
+  var sizer = after(large, [30_000, 35_000, 1_000_000])
+  plan = plan_for(edit sizer, 100_049)
+  expect plan.grant == 35_000 and plan.risk.is_near(share_above(35_000, large), 0.1)
+}
+
+test "jobs that have levelled off aren't given the slope of the others" {
+  rising: List<Job> = List.filled_by(1000, j => (1 + j, 3 * (1 + j)))
+  (step, input) = each((1, 10_000), (1, 10_099), (20, 11_000))
+  level: List<Job> = List.filled_by(100, j => (10_000 + step * j, 3400 + 37 * j % 100))
+  var sizer = after(rising + level, [3500, 4096, 1_000_000])
+  expect_safe(edit sizer, input, 3500)
+}
+
+test "a clear rise among jobs like mine is followed" {
+  steep: List<Job> = List.filled_by(50, j => (100_000 + j, 20_000 + 400 * j))
+  var sizer = after(steady_small_jobs() + steep, List.filled_by(128, i => Amount(1024 * (i + 1))))
+  expect_safe(edit sizer, 100_010, 24_576)
+  expect_safe(edit sizer, 100_040, 36_864)
+}
+
+test "runs like mine that ran out count as needing more, and those killed early don't hide the rest" {
+  large: List<Job> = List.filled_by(50, j => (100_000, 20_000 + 400 * j))
+  (limit, count, risk) = each((40_000, 50, 0.5), (1024, 5000, 0.0))
+  var sizer = after(steady_small_jobs() + large, [1024, 40_000])
+  for _ in 0..count { sizer.report(ran_out(100_000, limit)) }
+  expect plan_for(edit sizer, 100_000).risk_of_no_fit.is_near(risk, 0.1)
+}
+
+test "a retry goes by the few that needed more, among a great many jobs with my input" {
+  jobs: List<Job> = List.filled_by(1000, j => (1000, if j < 25 { 2000 + j } else { 500 }))
+  others: List<Job> = List.filled_by(25, j => (900, 9000 + j))
+  var sizer = after(jobs + others, [1024, 2048, 1_000_000])
+  plan = sizer.retry(ran_out(1000, 1024))["memory"]
+  expect plan.grant == 2048 and plan.risk < 0.1
+}
+
+test "a line from the usual needs at one input to the rare ones at another isn't a rise" {
+  counts = [(999, 11, 1), (1000, 2, 4), (1001, 3, 4)]
+  jobs: List<Job> = counts.flat_map(((input, usual, huge)) => {
+    List.filled_by(usual + huge, j => (input, if j < usual { 51_892 + j } else { 415_160 + j }))
+  })
+
+  var sizer = after(jobs, [60_000])
+  expect plan_for(edit sizer, 1000).risk.is_near(share_above(60_000, jobs), 0.1)
+}
+
+test "two odd runs among jobs like mine aren't a rise" {
+  var sizer = after(List.filled(100, (1000, 3000)) + [(1001, 3300), (1002, 3600)], [4096, 8192])
+  expect_safe(edit sizer, 1009, 4096)
 }

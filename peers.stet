@@ -1,0 +1,138 @@
+// Holds a job's risks to what its peers needed, which are the jobs with inputs near its own.
+//
+// A model pools the errors of jobs of every size. That's sharper than the peers alone, so it's
+// followed as far as they allow, but the errors of one size can be quite unlike the rest.
+
+import ./amount { Amount }
+import ./by_input { ByInput }
+import ./evidence { Observation, Shortfall }
+import ./forecast { Model }
+import ./residuals { Residual, Residuals }
+import ./surprise { contradict }
+import ./trend
+
+must only panic explicitly
+
+// Fewer finished runs than this can't settle a risk, and more would only slow each advice.
+const fewest_peers = 20
+const most_peers = 200
+
+// How far a risk may be from the share of close peers that needed more. With less, their luck would
+// add waste where the model is right.
+const leeway = 0.08
+
+// Noise among close inputs can look like a rise, so one must show by this many standard errors.
+const errors_to_rise = 4.0
+
+// Each group is nearer to the job than the one before it, so the last has the last word.
+pub type Peers { too_small: Shortfall, groups: List<Group> }
+
+// `needs` are what the group's jobs would have needed at the job's own input. A risk may be so far
+// `below` or `above` theirs.
+data Group { rate: F64, needs: Residuals, below: F64 = 0.0, above: F64 = 0.0 }
+
+pub fn no_peers() -> Peers { Peers { too_small: -1, groups: [] } }
+
+// For a retry, `too_small` is what the job's own last run showed.
+pub fn Peers.new(runs: ByInput, model: Model, input: Amount, too_small: Shortfall) -> Peers {
+  close = runs.finished_within(input, input / 100).size
+  var groups = List<Group>(), replacement: Group? = none
+  for count in group_sizes(runs, input) {
+    peers = runs.nearest(input, count)
+    is_contradicted = if replacement is some(wider) {
+      contradict(peers, (other, size) => wider.risk(size, other - input))
+    } else {
+      contradict(peers, (other, size) => model.risk(other, size))
+    }
+
+    if is_contradicted {
+      group = Group(peers, input)
+      replacement = group
+      groups.push(group)
+    } else if count <= close and with_leeway(peers, input, too_small) is some(group) {
+      groups.push(group)
+    }
+  }
+
+  // Of a great many jobs with this input, those taken above may have too few for a retry to go by.
+  if runs.finished_within(input, 0).size > most_peers
+      and too_small >= 0
+      and with_leeway(runs.above(input, too_small, most_peers), input, too_small) is some(group) {
+    groups.push(group)
+  }
+
+  Peers { too_small, groups }
+}
+
+// Returns none if too few of the peers needed more than `too_small`.
+fn with_leeway(peers: [Observation], input: Amount, too_small: Shortfall) -> Group? {
+  waiting = peers.count(seen => seen.need is :exactly(peak) and peak > too_small)
+  if waiting < fewest_peers { return none }
+
+  // The group's own risks allow for a new record, which takes up some of the leeway.
+  Group { ..Group(peers, input), below: leeway, above: leeway - 1.0 / F64(waiting + 1) }
+}
+
+// Returns how many finished runs to take from those within a tenth of the input, a hundredth, a
+// thousandth and none, as long as there are enough.
+fn group_sizes(runs: ByInput, input: Amount) -> List<Size> {
+  // Need could have moved on from runs that are a tenth away, if they're all on one side.
+  near = runs.finished_within(input, input / 10)
+  is_among = near.size > 0 and near[0].input <= input <= near[near.size - 1].input
+  var sizes = List<Size>()
+  for reach in [if is_among { input / 10 } else { input / 100 }, input / 100, input / 1000, 0] {
+    count = runs.finished_within(input, reach).size
+    if count >= fewest_peers { sizes.push_unique(min(count, most_peers)) }
+  }
+
+  sizes
+}
+
+fn Group.new(peers: [Observation], input: Amount) -> Group {
+  // The model's rate would let the other jobs back in.
+  finished = peers.filter(seen => seen.need is :exactly(_))
+  rate = if clearly_rise(finished) { trend.fit_straight(finished).rate } else { 0.0 }
+  needs = peers.map(seen => Residual {
+    error: trend.height(seen) + rate * F64(input - seen.input),
+    is_exact: seen.need is :exactly(_),
+  })
+
+  Group { rate, needs: Residuals(needs) }
+}
+
+// This is Kendall's test, which goes by order alone. A line can fit well by passing through one or
+// two odd runs, or from the usual needs at one input to the rare ones at another.
+fn clearly_rise(finished: [Observation]) -> Bool {
+  var balance = 0.0
+  for at, a in finished {
+    for b in finished[..at] {
+      balance += F64(order(a.input, b.input) * order(a.need.too_small(), b.need.too_small()))
+    }
+  }
+
+  runs = F64(finished.size)
+  balance > errors_to_rise * (runs * (runs - 1.0) * (2.0 * runs + 5.0) / 18.0).sqrt()
+}
+
+fn order(a: Int, b: Int) -> Int {
+  if a < b { -1 } else if a > b { 1 } else { 0 }
+}
+
+// Returns the chance of needing more than `size`, with an input that's `extra` above the job's.
+fn Group.risk(self, size: Int, extra: Int = 0) -> F64 {
+  @needs.risk_around(@rate * F64(extra), 1.0, size)
+}
+
+pub fn Peers.have_a_say(self) -> Bool { not @groups.is_empty() }
+
+// Returns the model's `risk` for this size, or as near to it as the peers allow. Like that risk,
+// it's a part of `waiting`, which is the model's chance of needing more than `too_small`.
+pub fn Peers.hold(self, risk: F64, size: Int, waiting: F64) -> F64 {
+  var held = risk
+  for group in @groups {
+    own = group.risk(size) / group.risk(@too_small)
+    held = min(max(held, (own - group.below) * waiting), (own + group.above) * waiting)
+  }
+
+  held
+}

@@ -5,7 +5,7 @@ import adviser {
   Adviser, Amount, Invalid, InvalidCeiling, NoRuns, NoSizeFits, Plan, Resource, Run, Usage,
 }
 
-import ./sweeps { finish, report_all, resources, stop }
+import ./sweeps { finish, grant_for, report_all, resources, stop }
 
 fn after_fifty(peak: Amount) -> Adviser {
   var sizer = Adviser(resources())
@@ -166,4 +166,27 @@ test "the ladder is chosen afresh under a ceiling, and not just cut short" {
   sizer.set_ceiling("sweep", "memory", 90)
   expect tries(sizer.plan()) == [90]
   expect sizer.plan().risk_of_no_fit.is_near(0.5, 0.01)
+}
+
+test "jobs that all finished above the ceiling don't stop each other from counting" {
+  var sizer = Adviser(resources())
+  for j in 0..1000 {
+    sizer.report(Run { ..finish(2900 + 37 * j % 200), input_size: 1 + j })
+  }
+
+  for j in 0..20 { sizer.report(Run { ..finish(10_000 + j), input_size: 1200 }) }
+  sizer.set_ceiling("sweep", "memory", 8192)
+  expect grant_for(edit sizer, 1200) fails NoSizeFits {
+    largest: 8192,
+    reason: :seen_above(10_018),
+    ..,
+  }
+
+  expect grant_for(edit sizer, 500) == 4096
+  sizer.set_ceiling("sweep", "memory", none)
+  expect grant_for(edit sizer, 1200) == 16_384
+  sizer.set_ceiling("sweep", "memory", 8192)
+  sizer.report(Run { ..finish(8000), input_size: 1200 })
+  plan = sizer.advise("sweep", 1200)["memory"]
+  expect plan.grant == 8192 and plan.risk_of_no_fit.is_near(20.0 / 21.0, 0.1)
 }

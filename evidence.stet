@@ -112,7 +112,17 @@ spec fn is_runaway(seen: Observation, input: Int, largest: Int) -> Bool {
   seen.input <= input and seen.need.too_small() >= largest
 }
 
-// The floors of three different runaways still stand for this input.
+// A runaway counts against this input until a job with as large an input as its own has fitted.
+pub spec fn counts(
+  seen: Observation,
+  input: Int,
+  largest: Int,
+  observations: [Observation],
+) -> Bool {
+  is_runaway(seen, input, largest) and not has_fitted(seen.input, largest, observations)
+}
+
+// Three different runaways count against this input.
 pub spec fn has_three_runaways(input: Int, largest: Int, observations: [Observation]) -> Bool {
   any a in observations {
     any b in observations {
@@ -120,15 +130,23 @@ pub spec fn has_three_runaways(input: Int, largest: Int, observations: [Observat
         a.job != b.job
           and a.job != c.job
           and b.job != c.job
-          and is_runaway(a, input, largest)
-          and stands(a, observations)
-          and is_runaway(b, input, largest)
-          and stands(b, observations)
-          and is_runaway(c, input, largest)
-          and stands(c, observations)
+          and counts(a, input, largest, observations)
+          and counts(b, input, largest, observations)
+          and counts(c, input, largest, observations)
       }
     }
   }
+}
+
+pub proof fn only_a_fit_ends_a_refusal(
+  input: Amount,
+  largest: Amount,
+  observations: [Observation],
+  added: Observation,
+) {
+  require has_three_runaways(input, largest, observations)
+  claim has_three_runaways(input, largest, observations + [added])
+    or (added.need is :exactly(peak) and peak <= largest)
 }
 
 // Returns how many jobs made these runs.

@@ -2,7 +2,7 @@
 
 import ./amount { Amount }
 import ./by_input { ByInput }
-import ./evidence { Observation, Shortfall, has_fitted, has_three_runaways, stands }
+import ./evidence { Observation, Shortfall, counts, has_fitted, has_three_runaways, stands }
 import ./forecast { Model }
 import ./peers { Peers }
 import ./resource { NoSizeFits, Plan, Resource }
@@ -302,10 +302,11 @@ fn Study.has_three_runaways(self, input: Amount, largest: Amount) -> Bool {
 }
 
 // The grant is the largest size, or else more than whatever still stands as too small for this
-// input or a smaller one.
+// input or a smaller one, and no runaway counts against it.
 pub spec fn clears(grant: Int, input: Int, largest: Int, observations: [Observation]) -> Bool {
   grant == largest or every seen in observations {
-    if seen.input <= input and stands(seen, observations) { grant > seen.need.too_small() }
+    not counts(seen, input, largest, observations)
+      and if seen.input <= input and stands(seen, observations) { grant > seen.need.too_small() }
   }
 }
 

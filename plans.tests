@@ -77,6 +77,10 @@ fn Ledger.floors(self, input: Amount) -> List<Observation> {
   )
 }
 
+fn Ledger.has_fitted(self, input: Amount) -> Bool {
+  @runs.any(run => run.input >= input and run.need is :exactly(peak) and peak <= @largest())
+}
+
 // What's known of one job, and so what it may be offered.
 data Job {
   model: Model,
@@ -92,14 +96,14 @@ fn Ledger.job(self, input: Amount, failed: Run?) -> Job {
   own_need = if failed is some(run) { least_of(@shown_by(run)) } else { 0 }
   own_grant = if failed is some(run) { min(run.usage[@name].grant, @largest()) } else { 0 }
   floors = @floors(input)
-  runaways = Set.of(floors.filter(run => least_of(run.need) > @largest()).map(run => run.job)).size
+  too_large = @runs.filter(run => run.input <= input and least_of(run.need) > @largest())
+  runaways = Set.of(too_large.filter(run => not @has_fitted(run.input)).map(run => run.job)).size
   floor = floors.map(run => least_of(run.need)).max() else 0
   model = Model(@jobs)
   known = floors.filter(run => runaways == 0 and not model.odd_jobs.has(run.job))
   least_need = max(known.map(run => least_of(run.need)).max() else 0, own_need)
-  has_fitted =
-    @runs.any(run => run.input >= input and run.need is :exactly(peak) and peak <= @largest())
-  is_hopeless = not has_fitted and model.least_need(input) is some(need) and need > F64(@largest())
+  is_hopeless =
+    not @has_fitted(input) and model.least_need(input) is some(need) and need > F64(@largest())
   Job {
     model,
     input,

@@ -59,6 +59,17 @@ fn floors(tries: [Try], input: Amount) -> List<Try> {
   )
 }
 
+// Returns the runs with no larger an input that needed more than the largest size, unless a job
+// with as large an input as theirs has finished within it.
+fn runaway_runs(tries: [Try], input: Amount) -> List<Try> {
+  fits = tries.filter(run => run.ending is :finished and run.amount <= largest)
+  tries.filter(
+    run => run.input <= input
+      and run.least_need() > largest
+      and fits.all(fit => fit.input < run.input)
+  )
+}
+
 type Answer = plan(Plan) | seen(Amount) | estimated(F64)
 
 fn answer_to(ask: fn() -> Map<Text, Plan> fails NoSizeFits) -> Answer {
@@ -76,10 +87,11 @@ fn answer_to(ask: fn() -> Map<Text, Plan> fails NoSizeFits) -> Answer {
 // `own_need` is the least that the job's own run showed it to need.
 fn expect_right(answer: Answer, tries: [Try], input: Amount, own_need: Int) {
   standing = floors(tries, input)
-  runaways = Set.of(standing.filter(run => run.least_need() > largest).map(run => run.job)).size
+  counted = runaway_runs(tries, input)
+  runaways = Set.of(counted.map(run => run.job)).size
   expect (answer is :seen(_)) == (own_need > largest or runaways >= 3)
   if answer is :seen(amount) {
-    others = if runaways >= 3 { standing.map(run => run.least_need()) } else { [] }
+    others = if runaways >= 3 { counted.map(run => run.least_need()) } else { [] }
     expect ([own_need] + others).max() == amount + 1
   }
 

@@ -1,15 +1,16 @@
 # Notes
 
 ## Open questions
-- **What should a job get if it needs more than its kind's ceiling, though a larger size would do?** The ticket doesn't say. It's treated like one that needs more than any size, which keeps rules 2, 4, 7, 8 and 10. So its retry is refused, and it's a runaway for other jobs of the kind, even if it ran before the ceiling was set. A refusal doesn't say that a ceiling caused it, since a new field or reason would stop some of today's programs from building.
+None.
 
 ## Settled by the owner
 - **Should a run name its job?** It may, by an optional `job_id` (rule 9).
 - **Should risks discount odd runs, as estimates do?** Yes, as far as the slope goes (rules 10 and 11).
 - **May an estimate refuse a job?** Yes, and it needn't get any sharper. So beyond the inputs that were seen, rule 4 holds only most of the time. README.md gives the limits, and how to overrule it.
-- **Should an old finish lift newer runaways?** Yes, however many there are, for as long as it's remembered.
+- **Should an old finish lift newer runaways?** Yes, if it was within the largest size, however many there are, for as long as it's remembered.
 - **Should risks ever take one run's floor as known?** Yes, unless that run was odd, or rule 19 applies.
 - **Should a limit below 1 fail with `Invalid`?** No, it has a failure of its own, `InvalidLimit`.
+- **What should a job get if it needs more than its kind's ceiling?** It's treated like one that needs more than any size, and a refusal needn't say that a ceiling caused it.
 
 ## Rules that always hold
 These, and the other rules below, speak of remembered runs alone. Under a ceiling, a kind's sizes are just those within it, and "the largest size" is the largest of those.
@@ -33,6 +34,7 @@ These, and the other rules below, speak of remembered runs alone. Under a ceilin
 17. I'm never told to request more than the kind's ceiling.
 18. A ceiling affects no other kind, and once it's taken away, every answer is as if it had never been set.
 19. Where 20 jobs with my input, or within 1% of it, have finished, my risks are within 10 points of the share of them that needed more, however the other jobs behave. README.md says which jobs those are.
+20. A job that didn't fit never stops a runaway from counting.
 
 ## Other rules
 - `ran_out` alone says whether a run hit its limit. A run that finished needed its peak, even if that's at or above its grant.
@@ -41,7 +43,7 @@ These, and the other rules below, speak of remembered runs alone. Under a ceilin
 - A plan's risks and waste take the job's floors as known, and so leave out the chance that it needs less. An odd job's floors only bound the grant, and so do all floors where jobs like mine settle the risks (rule 19).
 - One or two runs, finished or stopped, are odd if they account for over a quarter of how much steeper than proportional the fit is, unless they lie within the noise of a rise that the others clearly show.
 - With odd runs, the line is held within what the others allow, which is from level to proportional unless those show a steep rise themselves. An odd run counts toward risks by its distance from that line.
-- A job that finished with a peak above the largest size is a runaway too.
+- A job that finished with a peak above the largest size is a runaway too. A runaway counts until a job with as large an input has finished within the largest size, before or since.
 - With one or two runaways, a plan's risks take only the job's own run as known, and no other floor. The job can still be refused on an estimate.
 - With three runaways, the amount in a refusal is the most that any of them, or the job itself, was seen to exceed.
 - An estimate alone refuses a job if even the most frugal finished run, scaled hopefully to this input, wouldn't fit. It never does once a job with as large an input has finished within the largest size. A job with any better chance gets a plan, whose `risk_of_no_fit` can still be close to 1. So one run that exits early can stop all such refusals.

@@ -133,7 +133,7 @@ Give each run a `job_id`, which is any text, if jobs of one kind can have the sa
 - An unmarked run always starts a job, so you can use an id again once its job is over.
 
 ## Runaway jobs
-A runaway is a job that needed more than the largest size, perhaps because it leaked. It gets no retry. What other jobs of its kind get depends on how many runaways had no larger an input than theirs, counting a job and its marked retries as one. A runaway doesn't count if a job with as large an input has finished with less, even earlier.
+A runaway is a job that needed more than the largest size, perhaps because it leaked. It gets no retry. What other jobs of its kind get depends on how many runaways had no larger an input than theirs, counting a job and its marked retries as one. A runaway doesn't count if a job with as large an input has finished within the largest size, even earlier.
 - **One or two:** the plan for that resource is the largest size, with no retries, unless the job is refused on an estimate. Its `risk` and `risk_of_no_fit` are at least the number of those runaways, divided by one more than the number of the kind's jobs that reported the resource. That goes for a retry too.
 - **Three or more:** `advise` and `retry` fail with `NoSizeFits`, whose reason is `seen_above`.
 
@@ -190,7 +190,7 @@ These rules speak of remembered runs, and "the largest size" is the largest with
 - That limit is also kept for the fit, unless a retry that confirms it takes its place. One retry may take the place of several jobs with the same input and id. What the fit makes of it is only tested.
 
 **Refusals**
-- A job is refused as `seen_above` only if the run passed to `retry` needed more than the largest size, or three runaways count against it. With three, it gets no plan. A runaway doesn't count if a job with as large an input has finished with less, even if that job didn't fit either. So many jobs that finished above a ceiling can count as just one.
+- A job is refused as `seen_above` only if the run passed to `retry` needed more than the largest size, or three runaways count against it. With three, it gets no plan, and with one or two, any plan is the largest size. A runaway counts unless a job with as large an input has finished within the largest size, so a job that didn't fit never stops one from counting.
 - A job is refused as `estimated` only if the estimate is above the largest size, some run of its kind has finished, and none with as large an input has finished within that size. When all three hold, it gets no plan. An `estimated` refusal quotes that estimate.
 - `Invalid` comes just for two resources with one name, an unknown resource, a run with no usage, or a retry of a run in which nothing ran out. Which of those it names is only tested. `NoRuns` comes just for a kind with no runs. Any other call of `advise` or `retry` gets a plan for each resource that it covers, or one of the two refusals above.
 

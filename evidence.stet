@@ -106,6 +106,18 @@ pub fn any_fitted(input: Amount, size: Amount, observations: [Observation]) -> B
   observations.any(seen => seen.input >= input and seen.need is :exactly(peak) and peak <= size)
 }
 
+// Returns the largest input that has finished within this size, or -1 if none has.
+pub fn largest_fitted(size: Amount, observations: [Observation]) -> Int {
+  claim every input: Amount { has_fitted(input, size, observations) == (input <= result) }
+
+  var largest = -1
+  for seen in observations {
+    if seen.need is :exactly(peak) and peak <= size { largest = max(largest, seen.input) }
+  }
+
+  largest
+}
+
 // A runaway is a job that needed more than the largest size. This run shows one, with no larger an
 // input than `input`.
 spec fn is_runaway(seen: Observation, input: Int, largest: Int) -> Bool {

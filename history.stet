@@ -59,7 +59,14 @@ pub type Runs {
     }
   }
 
-type Study { model: Model, jobs: ByInput, standing: List<Observation>, job_count: Size }
+type Study {
+  model: Model,
+  jobs: ByInput,
+  standing: List<Observation>,
+  // Which runaways count depends on the ceiling, so they're looked up in every run, by input.
+  runs: List<Observation>,
+  job_count: Size,
+}
 
 fn Study.new(runs: Runs) -> Study {
   claim result.is_of(runs.observations)
@@ -69,6 +76,7 @@ fn Study.new(runs: Runs) -> Study {
     model: Model(runs.jobs),
     jobs: ByInput(runs.jobs),
     standing: evidence.standing(runs.observations),
+    runs: runs.observations.sorted_by(seen => seen.input),
     job_count: evidence.count_jobs(runs.observations),
   }
 }
@@ -78,8 +86,13 @@ spec fn Study.is_of(self, observations: [Observation]) -> Bool {
     if stands(seen, observations) { @standing.has(seen) }
   })
     and (every seen in @standing { observations.has(seen) and stands(seen, observations) })
-    and every seen in observations {
+    and (every seen in observations {
       if seen.need is :exactly(peak) { has_fitted(seen.input, peak, @standing) }
+    })
+    and (every seen in observations { @runs.has(seen) })
+    and (every seen in @runs { observations.has(seen) })
+    and every i in 0..@runs.size {
+      every j in 0..i { @runs[j].input <= @runs[i].input }
     }
 }
 
@@ -254,51 +267,63 @@ fn Study.bounds(self, input: Amount, largest: Amount, peers: Peers) -> Bounds {
   }
 
   claim result.least_grant <= largest
-  claim result.least_grant == largest or every seen in @standing {
-    if seen.input <= input { result.least_grant > seen.need.too_small() }
+  claim every observations: List<Observation> {
+    if @is_of(observations) { clears(result.least_grant, input, largest, observations) }
   }
 
-  floor = evidence.too_small_for(input, @standing)
-  if floor < largest {
-    // A floor can rest on one run, so many peers outweigh it. And if the risks took an odd job's
-    // floor as known, they'd follow its rise.
-    too_small = if peers.have_a_say() {
-      -1
-    } else if @model.odd_jobs.is_empty() {
-      floor
-    } else {
-      evidence.too_small_for(input, @standing.filter(seen => not @model.odd_jobs.has(seen.job)))
-    }
-
-    return Bounds { too_small, least_grant: floor + 1 }
-  }
-
-  if @has_three_runaways(input, largest) {
-    return Bounds { too_small: floor, least_grant: largest }
+  unfitted = @unfitted(input, largest)
+  runaways = evidence.runaways(input, largest, unfitted, runaways_to_refuse)
+  if runaways.size >= runaways_to_refuse {
+    prove runaways[0].job != runaways[1].job
+      and runaways[0].job != runaways[2].job
+      and runaways[1].job != runaways[2].job
+      and unfitted.has(runaways[0])
+      and unfitted.has(runaways[1])
+      and unfitted.has(runaways[2])
+    return Bounds { too_small: evidence.too_small_for(input, unfitted), least_grant: largest }
   }
 
   // The risks take no floor as known, since a runaway's earlier tries leave lower floors too. And
   // the fit can pass through a runaway, which then leaves no error to raise them.
-  runaways = evidence.runaways(input, largest, @standing, runaways_to_refuse).size
-  Bounds { too_small: -1, least_grant: largest, least_risk: F64(runaways) / F64(@job_count + 1) }
+  if not runaways.is_empty() {
+    least_risk = F64(runaways.size) / F64(@job_count + 1)
+    return Bounds { too_small: -1, least_grant: largest, least_risk }
+  }
+
+  floor = evidence.too_small_for(input, @standing)
+  if floor >= largest { panic("a runaway that stands as a floor also counts") }
+
+  // A floor can rest on one run, so many peers outweigh it. And if the risks took an odd job's
+  // floor as known, they'd follow its rise.
+  too_small = if peers.have_a_say() {
+    -1
+  } else if @model.odd_jobs.is_empty() {
+    floor
+  } else {
+    evidence.too_small_for(input, @standing.filter(seen => not @model.odd_jobs.has(seen.job)))
+  }
+
+  Bounds { too_small, least_grant: floor + 1 }
 }
 
-fn Study.has_three_runaways(self, input: Amount, largest: Amount) -> Bool {
+// Returns the runs with no larger an input than this one, and a larger input than any that has
+// fitted. The runaways among them are the ones that count.
+fn Study.unfitted(self, input: Amount, largest: Amount) -> [Observation] {
   claim every observations: List<Observation> {
-    if @is_of(observations) { result == has_three_runaways(input, largest, observations) }
+    if @is_of(observations) {
+      (every seen in result {
+        observations.has(seen) and not has_fitted(seen.input, largest, observations)
+      })
+        and every seen in observations {
+          result.has(seen) or seen.input > input or has_fitted(seen.input, largest, observations)
+        }
+    }
   }
 
-  found = evidence.runaways(input, largest, @standing, runaways_to_refuse)
-  prove if found.size >= 3 {
-    found[0].job != found[1].job
-      and found[0].job != found[2].job
-      and found[1].job != found[2].job
-      and @standing.has(found[0])
-      and @standing.has(found[1])
-      and @standing.has(found[2])
-  }
-
-  found.size >= runaways_to_refuse
+  if evidence.any_fitted(input, largest, @standing) { return [] }
+  fitted = evidence.largest_fitted(largest, @standing)
+  no_larger = @runs[..@runs.partition_point(seen => seen.input <= input)]
+  no_larger[no_larger.partition_point(seen => seen.input <= fitted)..]
 }
 
 // The grant is the largest size, or else more than whatever still stands as too small for this

@@ -89,6 +89,8 @@ fn group_sizes(runs: ByInput, input: Amount) -> List<Size> {
 }
 
 fn Group.new(peers: [Observation], input: Amount) -> Group {
+  if peers.is_empty() { panic("a group has twenty runs") }
+
   // The model's rate would let the other jobs back in.
   finished = peers.filter(seen => seen.need is :exactly(_))
   rate = if clearly_rise(finished) { trend.fit_straight(finished).rate } else { 0.0 }

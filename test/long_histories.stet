@@ -1,0 +1,33 @@
+// Checks that the few largest jobs keep their say in a long history, as small jobs are reported.
+
+import adviser { Adviser, Amount, NoSizeFits, Resource, Run, Usage }
+
+fn finish(edit sizer: Adviser, input_size: Amount, peak: Amount) {
+  memory = Usage { grant: peak, peak, ran_out: false }
+  sizer.report(Run { kind: "job", input_size, usage: Map.of_pairs([("memory", memory)]) })
+}
+
+// Returns none for a refusal.
+fn grant_for(edit sizer: Adviser, input_size: Amount) -> Amount? {
+  sizer.advise("job", input_size)["memory"].grant catch NoSizeFits(_) { return none }
+}
+
+fn sees_that_need_levels_off() -> Bool {
+  var sizer = Adviser([Resource("memory", [1024, 2048, 4096, 8192, 16_384])])
+  for j in 0..12 { finish(edit sizer, 1010 + 10 * j, 3500) }
+  for j in 0..100_040 {
+    finish(edit sizer, 1 + j % 1000, 500 + 3 * (1 + j % 1000))
+    if j >= 99_999 and grant_for(edit sizer, 8000) is none { return false }
+  }
+
+  true
+}
+
+fn main() -> u8 {
+  if not sees_that_need_levels_off() {
+    Log.line("a job was refused on a slope that has levelled off")
+    return 1
+  }
+
+  0
+}

@@ -203,6 +203,19 @@ test "however need grew at first, no job is refused once a dozen runs show it le
   expect advice.estimate_against(each(1000, 1_000_000)) is none
 }
 
+test "nor is one when thousands of runs rose before that dozen" (seed: u32) {
+  set_time_limit(120s)
+  var rng = random.new(seed)
+  rising = draw_runs(edit rng)
+  cap = rising.map(run => run.1).max() else panic("there are runs")
+  step = rng.between(1, 10)
+  var runs = List.filled_by(rng.between(2000, 12_000), i => rising[i % rising.size])
+    + List.filled_by(rng.between(12, 20), i => (Amount(101 + step * i), cap))
+  rng.shuffle(edit runs)
+  var advice = after_finishing(runs)
+  for input in [1000, 1_000_000] { expect advice.estimate_against(input) is none }
+}
+
 // Every job needs from 2700 to 3300, whatever its input.
 test "noise among close inputs doesn't get a job of twice the size refused" {
   var rng = random.new(each(0, 7))

@@ -216,7 +216,7 @@ These rules speak of remembered runs, and "the largest size" is the largest with
 - The same with two resources, or with jobs that never fit, against such a planner who also plans each resource alone. The waste is within 1.2 to 1.4 times, or twice if a tenth of the jobs need far more disk.
 - That risks are within 10 points of the share of 20 or more jobs like yours, on generated histories in which the other jobs have nothing to do with them.
 - That an estimate seldom refuses a job that would fit, and usually refuses one that clearly can't before it runs. It's wrong most often when a kind has under ten runs and the input is well beyond theirs. The rates are above.
-- That an estimate doesn't follow one or two odd runs, given six others, or a slope that has since levelled off, given a dozen level runs. Those runs are tested without noise. Beyond the inputs seen, it never falls, and rises at most twice as fast as the input.
+- That an estimate doesn't follow one or two odd runs, given six others, or a slope that has since levelled off, given a dozen level runs, however long the history. Those runs are tested without noise. Beyond the inputs seen, it never falls, and rises at most twice as fast as the input.
 - That one or two odd runs don't make a plan or a risk steeper than proportional, given six others. Those are tested with noise only where they share an input. Noise among close inputs can pass for a steep rise by itself, and with under about 15 runs, two at the end of a real one can be taken for odd.
 - That under a ceiling, `risk_of_no_fit` is the forecast's chance of needing more than the largest size within it.
 - That one or two runaways always show in `risk_of_no_fit`, and that `risk` is never below it.

@@ -28,10 +28,8 @@ fn Reading.new(trend: Trend, finished: [Observation]) -> Reading {
 pub fn Estimate.new(whole: Trend, finished: [Observation]) -> Estimate {
   require finished.size > 0
 
-  runs = trend.sample_of(finished)
-  Estimate {
-    readings: [Reading(whole, finished), usual_reading(whole, runs)] + slower_ends(whole, runs),
-  }
+  usual = usual_reading(whole, trend.sample_of(finished))
+  Estimate { readings: [Reading(whole, finished), usual] + slower_ends(whole, finished) }
 }
 
 fn usual_reading(whole: Trend, runs: [Observation]) -> Reading {
@@ -51,8 +49,10 @@ fn slower_ends(whole: Trend, runs: [Observation]) -> List<Reading> {
   while count >= fewest_kept {
     decreases count
 
+    // Each end is sampled by itself, since a sample of all the runs can miss a short one.
+    end = trend.sample_of(by_input.last_items(count))
+
     // The whole fit may have taken the bend for errors that widen, which would hide it here.
-    end = by_input.last_items(count)
     of_end = whole.refit_evenly(end)
     if of_end.rate + errors_to_be_slower * of_end.rate_error(end.map(seen => seen.input))
         < whole.rate {

@@ -23,7 +23,27 @@ fn sees_that_need_levels_off() -> Bool {
   true
 }
 
+fn follows_a_rare_square() -> Bool {
+  var sizer = Adviser([Resource("memory", List.filled_by(8, i => Amount(1024 << i)))])
+  for j in 1..=20 { finish(edit sizer, 500 * j, 1000 + 250 * j * j) }
+  for j in 0..50_040 {
+    finish(edit sizer, 10 + j % 11, 10 * (90 + 8 * j % 21))
+    if j < 49_999 { continue }
+    grants = [1000, 2000, 4000].map(input => grant_for(edit sizer, input))
+    if grants[0] is not some(2048 | 4096) or grants[1] != 8192 or grants[2] != 32_768 {
+      return false
+    }
+  }
+
+  true
+}
+
 fn main() -> u8 {
+  if not follows_a_rare_square() {
+    Log.line("small jobs spoiled the advice for large ones")
+    return 1
+  }
+
   if not sees_that_need_levels_off() {
     Log.line("a job was refused on a slope that has levelled off")
     return 1

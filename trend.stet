@@ -6,6 +6,7 @@
 // counts for the chance of needing more than its limit, and not as a point on the line.
 
 import random
+import sorted
 
 import ./amount { Amount }
 import ./evidence { Observation }
@@ -26,6 +27,9 @@ const least_runs_for_curve = 10
 
 // Comparing shapes and widenings takes 18 fits, and this many runs are plenty to choose by.
 const runs_to_compare_on = 2000
+
+// A sample has up to this many of the runs with the largest inputs, and as many with the smallest.
+const outer_runs = 100
 
 // Amounts are whole numbers, so even a perfect line has this much noise.
 const least_scale = 0.25
@@ -84,11 +88,25 @@ pub fn fit(observations: [Observation], left_out: Size = 0) -> Trend {
   best_trend(sample_of(observations), left_out).refit(observations)
 }
 
-// Returns enough of the observations to compare fits on.
+// Returns enough of the observations to compare fits on. The outermost inputs say the most about
+// the shape, and may be too rare to be drawn, so they're always kept.
 pub fn sample_of(observations: [Observation]) -> List<Observation> {
   // The seed is fixed, so that the same runs always give the same advice.
   var rng = random.new(0)
-  rng.sample(observations, runs_to_compare_on)
+  if observations.size <= runs_to_compare_on { return rng.sample(observations, observations.size) }
+
+  var inputs = observations.map(seen => seen.input)
+  (low, high) = (nth(edit inputs, outer_runs), nth(edit inputs, observations.size - 1 - outer_runs))
+  outer = observations.filter(seen => seen.input < low or seen.input > high)
+  drawn = rng.sample(observations, runs_to_compare_on - 2 * outer_runs)
+  outer + drawn.filter(seen => low <= seen.input <= high)
+}
+
+fn nth(edit inputs: [Amount], rank: Size) -> Amount {
+  require rank < inputs.size
+
+  sorted.select_nth(edit inputs, rank, (a, b) => a < b)
+  inputs[rank]
 }
 
 // Fits a trend with the same shape and widening to these observations.

@@ -90,3 +90,9 @@ test "any observations give a finite trend" (first: Observation, rest: List<Obse
   expect trend.rate >= 0.0 and trend.scale.is_finite()
   expect observations.all(seen => trend.error(seen).is_finite())
 }
+
+test "a long history's shape goes by its outermost runs, however rare they are" {
+  crowd = List.filled_by(20_000, i => finished(10 + i % 11, 900 + 10 * (8 * i % 21)))
+  rare = List.filled_by(each(3, 20), i => finished(500 * (i + 1), 1000 + 250 * (i + 1) * (i + 1)))
+  expect fit(rare + crowd).shape == :square
+}

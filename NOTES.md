@@ -1,7 +1,7 @@
 # Notes
 
 ## Open questions
-None.
+- **Should rule 21 hold for just one or two large jobs?** The ticket says "never", but one or two runs that a crowd's fit disagrees with can't be told from leaks or early exits, which mustn't tilt it. So it takes three, and fewer may be treated as outliers, though their floors stand.
 
 ## Settled by the owner
 - **Should a run name its job?** It may, by an optional `job_id` (rule 9).
@@ -35,6 +35,7 @@ These, and the other rules below, speak of remembered runs alone. Under a ceilin
 18. A ceiling affects no other kind, and once it's taken away, every answer is as if it had never been set.
 19. Where 20 jobs with my input, or within 1% of it, have finished, my risks are within 10 points of the share of them that needed more, however the other jobs behave. README.md says which jobs those are.
 20. A job that didn't fit never stops a runaway from counting.
+21. When the runs follow a line, a square or a square root, more small jobs that agree with it never spoil the advice for three or more large ones.
 
 ## Other rules
 - `ran_out` alone says whether a run hit its limit. A run that finished needed its peak, even if that's at or above its grant.
@@ -50,6 +51,7 @@ These, and the other rules below, speak of remembered runs alone. Under a ceilin
 - An estimate must also hold on the finished runs alone, less the two that pull hardest on the slope, or as many as leave six. And it must hold on the six or more runs with the largest inputs, if those clearly rise more slowly.
 - Beyond the inputs that finished runs cover, an estimate never falls as the input grows.
 - The fit is a base amount plus a multiple of the input, its square or its square root, and never falls. A job that grows some other way is served with more waste. If it levels off, a much larger input can be refused on an estimate until the runs clearly show that.
+- If three or more finished runs lie far beyond most inputs, at either end, and the fit of all the runs clearly serves that end badly, its jobs go by a fit of the outermost runs alone: 10, 20, 40 and so on. The rules on odd runs and estimates then speak of those runs. An estimate must hold on the fit of all the runs too, unless that gives under half as much at the outermost input.
 - Outside the inputs that finished runs cover, need is taken to be anywhere from level to proportional, and narrower as the runs pin the slope down. Two runs never do. A risk may follow a steeper fit that isn't due to odd runs, but an estimate doesn't.
 - If no run of a kind has finished, nothing is refused on an estimate, and grants roughly double.
 - If several resources are too small, `advise` names the first that the adviser was given, and `retry` the first in the run.

@@ -163,9 +163,10 @@ If it finishes within that size, no input up to that job's is refused on an esti
 ## How it decides
 1. It fits use against input size, for each kind and resource. A run that ran out counts as a lower bound, and a few runaway jobs don't tilt the fit (trend.stet).
 2. If one or two runs alone make that fit rise faster than in proportion to the input, and six others have finished, it holds the line to what the others allow (odd.stet). The odd runs still count toward risks, and a job with as large an input still gets what they needed, until one finishes with less.
-3. It takes the leftover errors as they are, without assuming a bell curve, and allows for a new record (residuals.stet, forecast.stet).
-4. It holds those risks to what the jobs with nearby inputs needed, and goes by those jobs alone if they clearly contradict the fit (peers.stet, surprise.stet).
-5. Of all the ladders of allowed sizes, it picks the one whose headroom and failures are expected to waste least (ladder.stet).
+3. If a few jobs lie far from the rest, and that fit serves them badly, it fits them again without most of the others (ends.stet). So a crowd of small jobs can't outvote the large ones.
+4. It takes the leftover errors as they are, without assuming a bell curve, and allows for a new record (residuals.stet, forecast.stet).
+5. It holds those risks to what the jobs with nearby inputs needed, and goes by those jobs alone if they clearly contradict the fit (peers.stet, surprise.stet).
+6. Of all the ladders of allowed sizes, it picks the one whose headroom and failures are expected to waste least (ladder.stet).
 
 It refuses a job on an estimate only if the most hopeful of several readings of the runs says that it can't fit (estimate.stet).
 
@@ -215,6 +216,7 @@ These rules speak of remembered runs, and "the largest size" is the largest with
 - The fit and the risks, which are estimates. On simulated workloads, after 60 jobs, the waste is within 1.2 to 1.4 times that of a planner who knows the true distribution, or 3 times if a tenth of the jobs are eight times the usual size.
 - The same with two resources, or with jobs that never fit, against such a planner who also plans each resource alone. The waste is within 1.2 to 1.4 times, or twice if a tenth of the jobs need far more disk.
 - That risks are within 10 points of the share of 20 or more jobs like yours, on generated histories in which the other jobs have nothing to do with them.
+- That up to 10,000 small jobs on a line, a square or a square root don't spoil the advice for five or more large ones, with peaks rounded or not. A large job that lies on the curve then gets at most half as much again as it needs. One or two large jobs can still be taken for outliers.
 - That an estimate seldom refuses a job that would fit, and usually refuses one that clearly can't before it runs. It's wrong most often when a kind has under ten runs and the input is well beyond theirs. The rates are above.
 - That an estimate doesn't follow one or two odd runs, given six others, or a slope that has since levelled off, given a dozen level runs, however long the history. Those runs are tested without noise. Beyond the inputs seen, it never falls, and rises at most twice as fast as the input.
 - That one or two odd runs don't make a plan or a risk steeper than proportional, given six others. Those are tested with noise only where they share an input. Noise among close inputs can pass for a steep rise by itself, and with under about 15 runs, two at the end of a real one can be taken for odd.

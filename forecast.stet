@@ -11,7 +11,7 @@ import ./trend
 must only panic explicitly
 
 pub type Model {
-  line: Line,
+  pub readonly line: Line,
   // If one or two odd jobs alone make `line` steep, it's held within this line through the others.
   usual: Line?,
   pub readonly odd_jobs: List<Size>,

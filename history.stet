@@ -2,8 +2,8 @@
 
 import ./amount { Amount }
 import ./by_input { ByInput }
+import ./ends { Models }
 import ./evidence { Observation, Shortfall, counts, has_fitted, has_three_runaways, stands }
-import ./forecast { Model }
 import ./peers { Peers }
 import ./resource { NoSizeFits, Plan, Resource }
 import ./run { Run }
@@ -24,7 +24,7 @@ pub type History {
   claim @stopped_runs.is_of(@runs.observations, @runs.ids)
   claim @stopped_jobs.is_of(@runs.jobs, @runs.ids)
   claim if @study is some(study) { study.is_of(@runs.observations) }
-  claim if @study is some(study) and not @runs.any_finished() { study.model.has_only_limits() }
+  claim if @study is some(study) and not @runs.any_finished() { study.models.has_only_limits() }
   // A kept study is never stale.
   claim if @study is not none { identical(@study, @runs.study()) }
 
@@ -60,7 +60,7 @@ pub type Runs {
   }
 
 type Study {
-  model: Model,
+  models: Models,
   jobs: ByInput,
   standing: List<Observation>,
   // Which runaways count depends on the ceiling, so they're looked up in every run, by input.
@@ -70,11 +70,12 @@ type Study {
 
 fn Study.new(runs: Runs) -> Study {
   claim result.is_of(runs.observations)
-  claim if not runs.any_finished() { result.model.has_only_limits() }
+  claim if not runs.any_finished() { result.models.has_only_limits() }
 
+  jobs = ByInput(runs.jobs)
   Study {
-    model: Model(runs.jobs),
-    jobs: ByInput(runs.jobs),
+    models: Models(runs.jobs, jobs),
+    jobs,
     standing: evidence.standing(runs.observations),
     runs: runs.observations.sorted_by(seen => seen.input),
     job_count: evidence.count_jobs(runs.observations),
@@ -245,10 +246,10 @@ fn Study.plan(
 ) -> Plan fails NoSizeFits {
   largest = resource.largest()
   fitted = evidence.any_fitted(input, largest, @standing)
-  peers = Peers(@jobs, @model, input, too_small)
+  peers = Peers(@jobs, @models.at(input), input, too_small)
   bounds = @bounds(input, largest, peers)
   known = max(too_small, bounds.too_small)
-  plan = resource.plan(@model, input, known, max(at_least, bounds.least_grant), fitted, peers)
+  plan = resource.plan(@models, input, known, max(at_least, bounds.least_grant), fitted, peers)
   Plan {
     ..plan,
     risk: max(plan.risk, bounds.least_risk),
@@ -295,12 +296,13 @@ fn Study.bounds(self, input: Amount, largest: Amount, peers: Peers) -> Bounds {
 
   // A floor can rest on one run, so many peers outweigh it. And if the risks took an odd job's
   // floor as known, they'd follow its rise.
+  odd_jobs = @models.at(input).odd_jobs
   too_small = if peers.have_a_say() {
     -1
-  } else if @model.odd_jobs.is_empty() {
+  } else if odd_jobs.is_empty() {
     floor
   } else {
-    evidence.too_small_for(input, @standing.filter(seen => not @model.odd_jobs.has(seen.job)))
+    evidence.too_small_for(input, @standing.filter(seen => not odd_jobs.has(seen.job)))
   }
 
   Bounds { too_small, least_grant: floor + 1 }
@@ -378,7 +380,7 @@ pub spec fn Runs.estimate(self, input: Amount) -> F64? {
   @least_need(input)
 }
 
-fn Runs.least_need(self, input: Amount) -> F64? { (try @study()).model.least_need(input) }
+fn Runs.least_need(self, input: Amount) -> F64? { (try @study()).models.least_need(input) }
 
 // The estimate is above the largest size, and no job with as large an input has fitted in that.
 pub spec fn Runs.is_hopeless(self, input: Amount, largest: Amount) -> Bool {

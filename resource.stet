@@ -1,8 +1,8 @@
 // A resource, the sizes in which it can be requested, and plans made of those sizes.
 
 import ./amount { Amount }
+import ./ends { Models }
 import ./evidence { Shortfall }
-import ./forecast { Model }
 import ./ladder { Candidate }
 import ./peers { Peers, no_peers }
 
@@ -124,7 +124,7 @@ pub spec fn Resource.allows(self, plan: Plan) -> Bool {
 // within the largest size, which outweighs any estimate.
 internal fn Resource.plan(
   self,
-  model: Model,
+  models: Models,
   input: Amount,
   too_small: Shortfall,
   at_least: Amount = 0,
@@ -135,19 +135,20 @@ internal fn Resource.plan(
   claim if succeeds { result.grant >= min(at_least, @largest()) }
   claim fails
     == (too_small >= @largest()
-      or (not has_fitted and model.least_need(input) is some(need) and need > F64(@largest())))
+      or (not has_fitted and models.least_need(input) is some(need) and need > F64(@largest())))
 
   largest = @largest()
   if too_small >= largest {
     fail NoSizeFits { resource: @name, largest, reason: :seen_above(too_small) }
   }
 
-  if not has_fitted and model.least_need(input) is some(need) and need > F64(largest) {
+  if not has_fitted and models.least_need(input) is some(need) and need > F64(largest) {
     fail NoSizeFits { resource: @name, largest, reason: :estimated(need) }
   }
 
   least = max(too_small + 1, min(at_least, largest))
   sizes = @sizes[@sizes.partition_point(size => size < least)..]
+  model = models.at(input)
   waiting = model.risk(input, too_small)
   candidates = sizes.map(size => Candidate {
     size,

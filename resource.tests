@@ -1,10 +1,12 @@
+import ./by_input { ByInput }
 import ./evidence { finished }
 
 const doublings: [Amount; 7] = [1, 2, 4, 8, 16, 32, 64]
 
 // Nine jobs in ten need 2, and the rest need 30.
-fn mostly_small() -> Model {
-  Model(List.filled_by(200, i => finished(7, if i % 10 == 0 { 30 } else { 2 })))
+fn mostly_small() -> Models {
+  runs = List.filled_by(200, i => finished(7, if i % 10 == 0 { 30 } else { 2 }))
+  Models(runs, ByInput(runs))
 }
 
 test "sizes may come in any order, but there must be one" {

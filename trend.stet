@@ -219,7 +219,7 @@ fn Trend.improve(edit self, observations: [Observation]) -> F64 {
   line_gain + scale_gain
 }
 
-fn Trend.log_likelihood(self, observations: [Observation]) -> F64 {
+pub fn Trend.log_likelihood(self, observations: [Observation]) -> F64 {
   observations.sum(seen => {
     z = @error(seen) / @scale
     match seen.need {

@@ -25,6 +25,9 @@ const evidence_for_widening = 2.0
 const evidence_for_curve = 4.0
 const least_runs_for_curve = 10
 
+// A run that's more than this many times the scale from a line is an outlier.
+const errors_to_be_outlier = 10.0
+
 // Comparing shapes and widenings takes 18 fits, and this many runs are plenty to choose by.
 const runs_to_compare_on = 2000
 
@@ -157,10 +160,25 @@ fn fit_shape(observations: [Observation], shape: Shape, origin: Amount, largest:
   for widening in widenings {
     trend = fit_line(observations, shape, origin, (widening - 1.0) / shape.growth(0, largest))
     score = trend.log_likelihood(observations) - evidence_for_widening
-    if score > best.score { best = Scored { trend, score } }
+    if score > best.score and not trend.inflates_outliers(observations, largest) {
+      best = Scored { trend, score }
+    }
   }
 
   best
+}
+
+// When most small jobs have the same peak, the scale shrinks to nothing, and errors have to widen a
+// great deal to cover the large jobs. The likelihood hardly minds the other small jobs, but their
+// errors would be widened too. This returns whether over one run in a hundred is an outlier whose
+// error, at the largest input, would be more than twice as large a share of the need.
+fn Trend.inflates_outliers(self, observations: [Observation], largest: Amount) -> Bool {
+  inflated = observations.count(seen => {
+    @error(seen).abs() > errors_to_be_outlier * @scale
+      and @width(largest) * @at(seen.input) > 2.0 * @width(seen.input) * @at(largest)
+  })
+
+  inflated > observations.size / 100
 }
 
 fn fit_line(

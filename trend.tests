@@ -96,3 +96,10 @@ test "a long history's shape goes by its outermost runs, however rare they are" 
   rare = List.filled_by(each(3, 20), i => finished(500 * (i + 1), 1000 + 250 * (i + 1) * (i + 1)))
   expect fit(rare + crowd).shape == :square
 }
+
+test "errors don't widen so as to make a step in small peaks into a huge one in large peaks" {
+  small = List.filled_by(500, i => finished(10, if i % 5 == 0 { 1536 } else { 1280 }))
+  large = List.filled_by(10, i => finished(1000 * (i + 1), (1250 + 3000 * (i + 1)).round_up(256)))
+  trend = fit(small + large)
+  expect trend.width(10_000) / trend.width(10) <= 2.0 * trend.at(10_000) / trend.at(10)
+}

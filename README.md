@@ -88,11 +88,11 @@ Start with 100 to 200, and go higher if large jobs are rare or many jobs run at 
 |-:|-:|-:|-:|-:|-:|
 | 10 | 19%, 5% | 7% | 25% | 80% | 31% |
 | 20 | 17%, 3% | 8% | 31% | 63% | 34% |
-| 50 | 15%, 2% | 15% | 47% | 45% | 37% |
+| 50 | 15%, 2% | 15% | 48% | 45% | 37% |
 | 100 | 14%, 1% | 29% | 75% | 27% | 38% |
-| 200 | 14%, 1% | 58% | 129% | 18% | 32% |
-| 500 | 14%, 1% | 100% | 182% | 17% | 26% |
-| none | 14%, 1% | 100% | 182% | 17% | 21% |
+| 200 | 14%, 1% | 58% | 128% | 18% | 32% |
+| 500 | 14%, 1% | 100% | 181% | 17% | 26% |
+| none | 14%, 1% | 100% | 181% | 17% | 21% |
 
 - **A small limit follows a change sooner.** Above, advice caught up with a rise after about half as many jobs as the limit.
 - **It also forgets rare large jobs,** so the next one climbs through many retries. If one job in N is large, choose about four times N.
@@ -171,7 +171,7 @@ If it finishes within that size, no input up to that job's is refused on an esti
 It refuses a job on an estimate only if the most hopeful of several readings of the runs says that it can't fit (estimate.stet).
 
 ## Time and memory
-The first advice after a report fits that kind again, which takes about 10 ms for 10,000 runs and a quarter of a second for a million. That can double if the fit is steeper than proportional, and if odd runs make it so, a million take about 3 s. A report takes about a microsecond. The exception is a retry that needed less than many stopped runs with its very input and id, since it looks at each: 100,000 of those take 40 s. Distinct ids avoid that.
+The first advice after a report fits that kind again, which takes about 10 to 40 ms for 10,000 runs and half a second to a second for a million. If the inputs have a long tail, it can take 200 ms and 2 s. A fit that's steeper than proportional is checked for odd runs, which takes about 3 s for a million, and has taken 9 s when need grew as a cube. Each advice takes up to about 0.1 ms more where many jobs have inputs near its own. A report takes about a microsecond. The exception is a retry that needed less than many stopped runs with its very input and id, since it looks at each: 100,000 of those take 40 s. Distinct ids avoid that.
 
 The first advice after a job is forgotten also goes through the kind's remembered runs again. With two resources, it takes about 1 ms in all at a limit of 100, 30 ms at 10,000 and 130 ms at 100,000. It repeats those slow retries too, so if every job has one, it takes 70 ms at 10,000 and 6 s at 100,000.
 

@@ -105,6 +105,7 @@ fn Group.new(peers: [Observation], input: Amount) -> Group {
 // This is Kendall's test, which goes by order alone. A line can fit well by passing through one or
 // two odd runs, or from the usual needs at one input to the rare ones at another.
 fn clearly_rise(finished: [Observation]) -> Bool {
+  if finished.all(seen => seen.input == finished[0].input) { return false }
   var balance = 0.0
   for at, a in finished {
     for b in finished[..at] {

@@ -38,8 +38,20 @@ fn follows_a_rare_square() -> Bool {
   true
 }
 
+// Nearly all of the million runs have the same peak.
+fn follows_a_rounded_line() -> Bool {
+  var sizer = Adviser([Resource("memory", List.filled_by(12, i => Amount(1024 << i)))])
+  for j in 1..=1_000_000 {
+    finish(edit sizer, 1_000_000 / j, (500 + 1_000_000 / j).round_up(256))
+  }
+
+  [(5, 1024), (2000, 4096), (50_000, 65_536), (1_000_000, 1_048_576)].all(
+    ((input, grant)) => grant_for(edit sizer, input) == grant
+  )
+}
+
 fn main() -> u8 {
-  if not follows_a_rare_square() {
+  if not (follows_a_rare_square() and follows_a_rounded_line()) {
     Log.line("small jobs spoiled the advice for large ones")
     return 1
   }

@@ -144,6 +144,7 @@ A refusal whose reason is `estimated` can be wrong, mostly for an input well bey
 - With a noise of a fifth, and an input half again as large as any seen, a job with an even chance is refused in about 10% of histories of 3 to 9 runs, and under 1% of those of 20 to 60. At a quarter larger, a job that's sure to fit is refused in under 0.1%. A hopeless job still gets a plan in up to 7%.
 - If need is level with a noise of a tenth, and the inputs are all within 0.5% of each other, an input 20 times as large is refused in up to 10% of histories.
 - If need levels off, noise or too few runs can hide that. With 50 runs, a noise of a tenth and only the last seventh level, a far larger input is refused in 86%.
+- If most peaks are rounded to the same amount, and only a few large jobs show the rise, a job that's up to twice as large as any seen, and only just fits, is refused in up to 8% of histories.
 - With fewer than eight finished runs, one or two odd ones can still cause a refusal. If the only run finished above the largest size, every input as large is refused.
 
 A refused job never runs, so a wrong refusal lasts. To overrule one, run the job at the largest size, which the refusal gives. With `NoSizeFits` imported:
@@ -212,7 +213,7 @@ These rules speak of remembered runs, and "the largest size" is the largest with
 - A report, a limit or a ceiling that's refused changes nothing. Asking for advice changes no remembered run, limit or ceiling.
 
 ## What's only tested
-- That a plan wastes least. On generated histories of two resources, with and without ceilings, each plan from `advise` and `retry` is compared with every ladder that the floors allow, at its resource's `lost_percent` and `failure_penalty`. Each try before the last must have a chance of fitting. That test takes the forecast's risks as true.
+- That a plan wastes least. On generated histories of two resources, with and without ceilings, each plan from `advise` and `retry` is compared with every ladder that the floors allow, at its resource's `lost_percent` and `failure_penalty`. Each try before the last must have a chance of fitting. That test takes the fit's risks as true, and its histories are too short for nearby jobs to overrule them.
 - The fit and the risks, which are estimates. On simulated workloads, after 60 jobs, the waste is within 1.2 to 1.4 times that of a planner who knows the true distribution, or 3 times if a tenth of the jobs are eight times the usual size.
 - The same with two resources, or with jobs that never fit, against such a planner who also plans each resource alone. The waste is within 1.2 to 1.4 times, or twice if a tenth of the jobs need far more disk.
 - That risks are within 10 points of the share of 20 or more jobs like yours, on generated histories in which the other jobs have nothing to do with them.

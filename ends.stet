@@ -35,8 +35,8 @@ fn Edge.distance(self, input: Amount) -> Amount { (input - @input()).abs() }
 
 // Returns the input of the finished run that has `rank` others between it and this edge.
 fn Edge.nth_input(self, runs: ByInput, rank: Int) -> Amount {
-  at = if self is :smallest { rank } else { runs.finished.size - 1 - rank }
-  runs.finished.get(at)?.input else panic("so many runs have finished")
+  if not (0 <= rank < runs.finished.size) { panic("so many runs have finished") }
+  runs.finished[if self is :smallest { rank } else { runs.finished.size - 1 - rank }].input
 }
 
 // `by_input` has the same observations.

@@ -1,5 +1,7 @@
 // Tries the package's rules on generated reports, from the tiniest amounts to the largest.
 
+import random
+
 import adviser { Adviser, Amount, NoSizeFits, Plan, Resource, Run, Usage }
 
 data Report { input_size: Amount, memory: Usage, disk: Usage, is_retry: Bool }
@@ -66,6 +68,43 @@ test "advice is a rising ladder of allowed sizes" (
 
   expect plans.size == 2
   for _, plan in plans { setup.expect_sound(plan) }
+}
+
+// It takes twenty finished runs for peers or an end to have a say. These repeat a few reports in
+// uneven numbers, and nudge their amounts.
+test "advice and retries are sound among crowds of like runs" (
+  setup: Setup,
+  first: Report,
+  rest: List<Report>,
+  seed: u32,
+) {
+  set_time_limit(120s)
+  var rng = random.new(seed), reports = List<Report>()
+  models = [first] + rest.first_items(4)
+  for model in models {
+    for _ in 0..[3, 25, 120][rng.below(3)] {
+      peak = max(model.memory.peak - rng.below(3), 0)
+      memory = Usage { ..model.memory, peak, ran_out: rng.chance(0.1) }
+      input_size = max(model.input_size - rng.below(3), 0)
+      reports.push(Report { ..model, input_size, memory, disk: memory })
+    }
+  }
+
+  var advice = setup.after(reports)
+  for model in models {
+    failed = Report { ..model, memory: Usage { ..model.memory, ran_out: true } }
+    own: Report? = if rng.chance(0.5) { failed } else { none }
+    plans = (if own is none {
+      advice.advise("job", model.input_size)
+    } else {
+      advice.retry(failed.run())
+    }) catch NoSizeFits(refusal) {
+      setup.expect_grounds(refusal, reports, model.input_size, own)
+      continue
+    }
+
+    for _, plan in plans { setup.expect_sound(plan) }
+  }
 }
 
 test "a retry is larger in what ran out" (setup: Setup, reports: List<Report>, last: Report) {

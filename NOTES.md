@@ -2,13 +2,14 @@
 
 ## Open questions
 - **Should rule 21 hold for just one or two large jobs?** The ticket says "never", but one or two runs that a crowd's fit disagrees with can't be told from leaks or early exits, which mustn't tilt it. So it takes three, and fewer may be treated as outliers, though their floors stand.
+- **Does rule 19 outrank the answer below on one run's floor?** Taking a floor as known can double a risk, so both can't hold. Where 20 jobs like mine have finished, rule 19 wins, and floors only bound the grant.
 
 ## Settled by the owner
 - **Should a run name its job?** It may, by an optional `job_id` (rule 9).
 - **Should risks discount odd runs, as estimates do?** Yes, as far as the slope goes (rules 10 and 11).
 - **May an estimate refuse a job?** Yes, and it needn't get any sharper. So beyond the inputs that were seen, rule 4 holds only most of the time. README.md gives the limits, and how to overrule it.
 - **Should an old finish lift newer runaways?** Yes, if it was within the largest size, however many there are, for as long as it's remembered.
-- **Should risks ever take one run's floor as known?** Yes, unless that run was odd, or rule 19 applies.
+- **Should risks ever take one run's floor as known?** Yes, unless that run was odd.
 - **Should a limit below 1 fail with `Invalid`?** No, it has a failure of its own, `InvalidLimit`.
 - **What should a job get if it needs more than its kind's ceiling?** It's treated like one that needs more than any size, and a refusal needn't say that a ceiling caused it.
 

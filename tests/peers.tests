@@ -169,3 +169,10 @@ test "two odd runs among jobs like mine aren't a rise" {
   var sizer = after(List.filled(100, (1000, 3000)) + [(1001, 3300), (1002, 3600)], [4096, 8192])
   expect_safe(edit sizer, 1009, 4096)
 }
+
+test "one job that exits early doesn't undo twenty with its input" {
+  small: List<Job> = List.filled_by(1000, j => (1 + j, 900 + 37 * j % 100))
+  large: List<Job> = List.filled_by(20, j => (2000, 10_000 + j))
+  var sizer = after(small + large + [(2000, 50)], doublings(1024, 16_384))
+  expect plan_for(edit sizer, 2000).grant == 16_384
+}

@@ -8,8 +8,9 @@ pub module
 part kinds, recall
 
 import ./amount
-import ./evidence { Observation, Shortfall, has_fitted, has_three_runaways }
-import ./history { Answer, History, Runs, clears, jobs_after }
+import ./answer { Answer, LastTry, Request, clears, fresh_answer, fresh_estimate }
+import ./evidence { Observation, has_fitted, has_three_runaways }
+import ./history { History, Runs, jobs_after }
 import ./journal { Journal }
 import ./resource as resources
 import ./run as runs
@@ -20,8 +21,8 @@ pub type Amount = amount.Amount
 pub type Resource = resources.Resource
 pub type Plan = resources.Plan
 pub type NoSizes = resources.NoSizes
-pub type NoSizeFits = resources.NoSizeFits
-pub type Shortage = resources.Shortage
+pub type NoSizeFits = answer.NoSizeFits
+pub type Shortage = answer.Shortage
 pub type Run = runs.Run
 pub type Usage = runs.Usage
 
@@ -196,7 +197,7 @@ spec fn Adviser.observations(self, kind: Text, name: Text) -> [Observation] {
 
 // What a new fit of the kind's runs would advise for one resource.
 spec fn Adviser.fresh_advice(self, kind: Text, name: Text, input_size: Amount) -> Answer? {
-  (try @runs(kind, name)).answer(try @offered(kind, name), input_size, -1, 0)
+  fresh_answer(try @runs(kind, name), try @offered(kind, name), Request { input: input_size })
 }
 
 // The same for a retry, which has only its own run to go by if the kind has no others.
@@ -204,7 +205,8 @@ spec fn Adviser.fresh_retry(self, run: Run, name: Text) -> Answer? {
   usage = try run.usage.get(name)
   seen = run.observe(usage, 0)
   runs = @runs(run.kind, name) else Runs(seen, run.job_id)
-  runs.answer(try @offered(run.kind, name), run.input_size, seen.need.too_small(), usage.grant)
+  last_try = LastTry { grant: usage.grant, shortfall: seen.need.too_small() }
+  fresh_answer(runs, try @offered(run.kind, name), Request { input: run.input_size, last_try })
 }
 
 // The plan is what a new fit would give. It's of allowed sizes, clears both this run and the
@@ -248,11 +250,11 @@ spec fn Adviser.is_seen_too_large(self, kind: Text, name: Text, input_size: Int)
 spec fn Adviser.is_hopeless(self, kind: Text, name: Text, input_size: Amount) -> Bool {
   @offered(kind, name) is some(resource)
     and @runs(kind, name) is some(runs)
-    and runs.is_hopeless(input_size, resource.largest())
+    and answer.is_hopeless(runs, input_size, resource.largest())
 }
 
 spec fn Adviser.estimate(self, kind: Text, name: Text, input_size: Amount) -> F64? {
-  (try @runs(kind, name)).estimate(input_size)
+  fresh_estimate(try @runs(kind, name), input_size)
 }
 
 // However wrong the fit is, it can refuse a job only if some run of the kind has finished, and none
@@ -383,7 +385,7 @@ pub fn Adviser.advise(edit self, kind: Str, input_size: Amount) -> Map<Text, Pla
 
     prove resource.name == name and identical(recall.runs(name), refreshed.runs(kind, name))
     capped = @ceilings.get((kind, name)).map(ceiling => resource.within(ceiling))
-    plans[name] = recall.plan(capped else resource, input_size) else continue
+    plans[name] = recall.plan(capped else resource, Request { input: input_size }) else continue
   }
 
   prove every name: Text { identical(@runs(kind, name), refreshed.runs(kind, name)) }
@@ -461,14 +463,14 @@ fn Adviser.plan_retry(edit self, run: Run, name: Text, usage: Usage) -> Plan fai
   capped = @ceilings.get((run.kind, name)).map(ceiling => whole.within(ceiling))
   resource = capped else whole
   seen = run.observe(usage, 0)
-  too_small = seen.need.too_small()
-  if edit @by_kind.get(run.kind) is some(recall)
-      and recall.plan(resource, run.input_size, too_small, usage.grant) is some(plan) {
+  last_try = LastTry { grant: usage.grant, shortfall: seen.need.too_small() }
+  request = Request { input: run.input_size, last_try }
+  if edit @by_kind.get(run.kind) is some(recall) and recall.plan(resource, request) is some(plan) {
     return plan
   }
 
   var this_run_alone = History(seen, run.job_id)
-  this_run_alone.plan(resource, run.input_size, too_small, usage.grant)
+  answer.plan_from(edit this_run_alone, resource, request)
 }
 
 // Gives one kind its own limit, or none. Any jobs over it are forgotten at once.

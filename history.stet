@@ -1,23 +1,16 @@
-// What one kind of job has used of one resource.
+// Records what one kind of job has used of one resource.
 
-import ./amount { Amount }
-import ./by_input { ByInput }
-import ./ends { Models }
-import ./evidence { Observation, Shortfall, counts, has_fitted, has_three_runaways, stands }
-import ./peers { Peers }
-import ./resource { NoSizeFits, Plan, Resource }
+import ./evidence { Observation }
 import ./run { Run }
 import ./stopped { Label, Stopped, was_stopped }
+import ./study { Study }
 
 must only panic explicitly
-
-// One or two runaways may just have leaked, and a job that's refused never runs to show otherwise.
-const runaways_to_refuse = 3
 
 pub type History {
   pub readonly runs: Runs,
   // This is made when it's first needed, and dropped by the next report.
-  study: Study?,
+  pub readonly study: Study?,
   stopped_runs: Stopped,
   stopped_jobs: Stopped,
 }
@@ -58,44 +51,6 @@ pub type Runs {
       }
     }
   }
-
-type Study {
-  models: Models,
-  jobs: ByInput,
-  standing: List<Observation>,
-  // Which runaways count depends on the ceiling, so they're looked up in every run, by input.
-  runs: List<Observation>,
-  job_count: Size,
-}
-
-fn Study.new(runs: Runs) -> Study {
-  claim result.is_of(runs.observations)
-  claim if not runs.any_finished() { result.models.has_only_limits() }
-
-  jobs = ByInput(runs.jobs)
-  Study {
-    models: Models(runs.jobs, jobs),
-    jobs,
-    standing: evidence.standing(runs.observations),
-    runs: runs.observations.sorted_by(seen => seen.input),
-    job_count: evidence.count_jobs(runs.observations),
-  }
-}
-
-spec fn Study.is_of(self, observations: [Observation]) -> Bool {
-  (every seen in observations {
-    if stands(seen, observations) { @standing.has(seen) }
-  })
-    and (every seen in @standing { observations.has(seen) and stands(seen, observations) })
-    and (every seen in observations {
-      if seen.need is :exactly(peak) { has_fitted(seen.input, peak, @standing) }
-    })
-    and (every seen in observations { @runs.has(seen) })
-    and (every seen in @runs { observations.has(seen) })
-    and every i in 0..@runs.size {
-      every j in 0..i { @runs[j].input <= @runs[i].input }
-    }
-}
 
 pub fn History.new(first: Observation, job_id: Text?) -> History {
   proved require first.job == 0
@@ -189,202 +144,16 @@ fn supersedes(retry: Observation, earlier: Observation) -> Bool {
     and limit <= retry.need.too_small()
 }
 
-// For a retry, `too_small` and `at_least` give what this job's own last run showed and was granted.
-pub fn History.plan(
-  edit self,
-  resource: Resource,
-  input: Amount,
-  too_small: Shortfall = -1,
-  at_least: Amount = 0,
-) -> Plan fails NoSizeFits {
-  spec observations = old @runs.observations
-  spec fresh = (old @runs).answer(resource, input, too_small, at_least)
-
-  claim identical(@runs, old @runs)
-  claim if fails NoSizeFits(refusal) {
-    refusal.resource == resource.name and refusal.largest == resource.largest()
-  }
-
-  claim if succeeds { fresh is some(:plan(plan)) and identical(plan, result) }
-  claim if fails NoSizeFits(refusal) {
-    fresh is some(:refusal(other)) and identical(other, refusal)
-  }
-
-  claim if succeeds {
-    resource.allows(result) and clears(result.grant, input, resource.largest(), observations)
-  }
-
-  claim if succeeds {
-    result.grant > too_small and result.grant >= min(at_least, resource.largest())
-  }
-
-  claim (fails NoSizeFits { reason: :seen_above(_), .. })
-    == (too_small >= resource.largest()
-      or has_three_runaways(input, resource.largest(), observations))
-
-  claim if fails NoSizeFits { reason: :estimated(need), .. } {
-    @runs.is_hopeless(input, resource.largest()) and @runs.estimate(input) == need
-  }
-
-  claim if fails NoSizeFits { reason: :estimated(_), .. } {
-    @runs.any_finished() and not has_fitted(input, resource.largest(), observations)
-  }
-
-  claim if succeeds { not @runs.is_hopeless(input, resource.largest()) }
+// Studies the runs, unless that's been done since the last was added.
+pub fn History.make_study(edit self) {
+  claim identical(@runs, old @runs) and @study is not none
 
   if @study is none { @study = @runs.study() }
-  study = @study else panic("the study was just made")
-  study.plan(resource, input, too_small, at_least)
 }
 
-fn Study.plan(
-  self,
-  resource: Resource,
-  input: Amount,
-  too_small: Shortfall,
-  at_least: Amount,
-) -> Plan fails NoSizeFits {
-  largest = resource.largest()
-  fitted = evidence.any_fitted(input, largest, @standing)
-  peers = Peers(@jobs, @models.at(input), input, too_small)
-  bounds = @bounds(input, largest, peers)
-  known = max(too_small, bounds.too_small)
-  plan = resource.plan(@models, input, known, max(at_least, bounds.least_grant), fitted, peers)
-  Plan {
-    ..plan,
-    risk: max(plan.risk, bounds.least_risk),
-    risk_of_no_fit: max(plan.risk_of_no_fit, bounds.least_risk),
-  }
-}
-
-// What the floors mean for a job. Its risks take only `too_small` as known.
-data Bounds { too_small: Shortfall, least_grant: Amount, least_risk: F64 = 0.0 }
-
-fn Study.bounds(self, input: Amount, largest: Amount, peers: Peers) -> Bounds {
-  claim every observations: List<Observation> {
-    if @is_of(observations) {
-      (result.too_small >= largest) == has_three_runaways(input, largest, observations)
-    }
-  }
-
-  claim result.least_grant <= largest
-  claim every observations: List<Observation> {
-    if @is_of(observations) { clears(result.least_grant, input, largest, observations) }
-  }
-
-  unfitted = @unfitted(input, largest)
-  runaways = evidence.runaways(input, largest, unfitted, runaways_to_refuse)
-  if runaways.size >= runaways_to_refuse {
-    prove runaways[0].job != runaways[1].job
-      and runaways[0].job != runaways[2].job
-      and runaways[1].job != runaways[2].job
-      and unfitted.has(runaways[0])
-      and unfitted.has(runaways[1])
-      and unfitted.has(runaways[2])
-    return Bounds { too_small: evidence.too_small_for(input, unfitted), least_grant: largest }
-  }
-
-  // The risks take no floor as known, since a runaway's earlier tries leave lower floors too. And
-  // the fit can pass through a runaway, which then leaves no error to raise them.
-  if not runaways.is_empty() {
-    least_risk = F64(runaways.size) / F64(@job_count + 1)
-    return Bounds { too_small: -1, least_grant: largest, least_risk }
-  }
-
-  floor = evidence.too_small_for(input, @standing)
-  if floor >= largest { panic("a runaway that stands as a floor also counts") }
-
-  // A floor can rest on one run, so many peers outweigh it. And if the risks took an odd job's
-  // floor as known, they'd follow its rise.
-  odd_jobs = @models.at(input).odd_jobs
-  too_small = if peers.have_a_say() {
-    -1
-  } else if odd_jobs.is_empty() {
-    floor
-  } else {
-    evidence.too_small_for(input, @standing.filter(seen => not odd_jobs.has(seen.job)))
-  }
-
-  Bounds { too_small, least_grant: floor + 1 }
-}
-
-// Returns the runs with no larger an input than this one, and a larger input than any that has
-// fitted. The runaways among them are the ones that count.
-fn Study.unfitted(self, input: Amount, largest: Amount) -> [Observation] {
-  claim every observations: List<Observation> {
-    if @is_of(observations) {
-      (every seen in result {
-        observations.has(seen) and not has_fitted(seen.input, largest, observations)
-      })
-        and every seen in observations {
-          result.has(seen) or seen.input > input or has_fitted(seen.input, largest, observations)
-        }
-    }
-  }
-
-  if evidence.any_fitted(input, largest, @standing) { return [] }
-  fitted = evidence.largest_fitted(largest, @standing)
-  no_larger = @runs[..@runs.partition_point(seen => seen.input <= input)]
-  no_larger[no_larger.partition_point(seen => seen.input <= fitted)..]
-}
-
-// The grant is the largest size, or else more than whatever still stands as too small for this
-// input or a smaller one, and no runaway counts against it.
-pub spec fn clears(grant: Int, input: Int, largest: Int, observations: [Observation]) -> Bool {
-  grant == largest or every seen in observations {
-    not counts(seen, input, largest, observations)
-      and if seen.input <= input and stands(seen, observations) { grant > seen.need.too_small() }
-  }
-}
-
-pub type Answer = plan(Plan) | refusal(NoSizeFits)
-
-// What these runs alone give, with nothing kept from an earlier call. Proofs about callers only
-// need to know that the same runs give the same answer, so it's opaque.
-pub spec fn Runs.answer(
-  self,
-  resource: Resource,
-  input: Amount,
-  too_small: Shortfall,
-  at_least: Amount,
-) -> Answer? {
-  opaque
-
-  @work_out(resource, input, too_small, at_least)
-}
-
-// This and the next are optional only because a proof takes a call that doesn't return as none.
-fn Runs.study(self) -> Study? { Study(self) }
-
-fn Runs.work_out(
-  self,
-  resource: Resource,
-  input: Amount,
-  too_small: Shortfall,
-  at_least: Amount,
-) -> Answer? {
-  study = try @study()
-  plan = study.plan(resource, input, too_small, at_least) catch refusal { return :refusal(refusal) }
-
-  :plan(plan)
-}
+// This is optional only because a proof takes a call that doesn't return as none.
+pub fn Runs.study(self) -> Study? { Study(@observations, @jobs) }
 
 pub spec fn Runs.any_finished(self) -> Bool {
   any seen in @observations { seen.need is :exactly(_) }
-}
-
-// The least that a new fit of these runs says a job with this input could need.
-pub spec fn Runs.estimate(self, input: Amount) -> F64? {
-  opaque
-
-  @least_need(input)
-}
-
-fn Runs.least_need(self, input: Amount) -> F64? { (try @study()).models.least_need(input) }
-
-// The estimate is above the largest size, and no job with as large an input has fitted in that.
-pub spec fn Runs.is_hopeless(self, input: Amount, largest: Amount) -> Bool {
-  @estimate(input) is some(need)
-    and need > F64(largest)
-    and not has_fitted(input, largest, @observations)
 }

@@ -31,8 +31,6 @@ pub type Peers { too_small: Shortfall, groups: List<Group> }
 // `below` or `above` theirs.
 data Group { rate: F64, needs: Residuals, below: F64 = 0.0, above: F64 = 0.0 }
 
-pub fn no_peers() -> Peers { Peers { too_small: -1, groups: [] } }
-
 // For a retry, `too_small` is what the job's own last run showed.
 pub fn Peers.new(runs: ByInput, model: Model, input: Amount, too_small: Shortfall) -> Peers {
   close = runs.finished_within(input, input / 100).size

@@ -118,17 +118,11 @@ fn Recall.refresh(edit self) {
 }
 
 // Returns none if the resource has no history.
-fn Recall.plan(
-  edit self,
-  resource: Resource,
-  input: Amount,
-  too_small: Shortfall = -1,
-  at_least: Amount = 0,
-) -> Plan? fails NoSizeFits {
+fn Recall.plan(edit self, resource: Resource, request: Request) -> Plan? fails NoSizeFits {
   claim @has_runs_of(old self)
 
   edit history = @histories.get(resource.name) else return none
-  history.plan(resource, input, too_small, at_least)
+  answer.plan_from(edit history, resource, request)
 }
 
 // Only the fits that are kept may differ.

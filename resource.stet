@@ -1,10 +1,7 @@
 // A resource, the sizes in which it can be requested, and plans made of those sizes.
 
 import ./amount { Amount }
-import ./ends { Models }
-import ./evidence { Shortfall }
 import ./ladder { Candidate }
-import ./peers { Peers, no_peers }
 
 must only panic explicitly
 
@@ -36,24 +33,6 @@ pub data NoSizes { resource: Text }
 
 NoSizes is Shown {
   fn text(self) -> Text { "{@resource} needs at least one allowed size" }
-}
-
-// Even the largest size is too small. Under a ceiling, that's the largest size within it.
-pub data NoSizeFits { resource: Text, largest: Amount, reason: Shortage }
-
-// Either this job or three with no larger an input were seen to need too much, and one of them more
-// than this amount, or else the fit says that the job needs about this much at the very least.
-pub type Shortage = seen_above(Amount) | estimated(F64)
-
-NoSizeFits is Shown {
-  fn text(self) -> Text {
-    need = match @reason {
-      :seen_above(amount) => "more than {amount}"
-      :estimated(amount) => "an estimated {amount.to_fixed(0)} or more"
-    }
-
-    "no size of {@resource} is large enough: the job needs {need}, and the largest is {@largest}"
-  }
 }
 
 // `sizes` are the amounts that can be requested, in any order. A run that fails is taken to waste
@@ -119,40 +98,21 @@ pub spec fn Resource.allows(self, plan: Plan) -> Bool {
     and (plan.retries.last() else plan.grant) == @largest()
 }
 
-// Returns the cheapest plan for a job that's known to need more than `too_small`. Its grant is no
-// less than `at_least`, if there's a size that large. If `has_fitted`, as large a job has finished
-// within the largest size, which outweighs any estimate.
-internal fn Resource.plan(
+// Returns the cheapest plan whose grant is at least `least`. `risk` gives the chance that the job
+// needs more than a size, which is a part of `waiting`, the chance that it needs this plan at all.
+internal fn Resource.cheapest_plan(
   self,
-  models: Models,
-  input: Amount,
-  too_small: Shortfall,
-  at_least: Amount = 0,
-  has_fitted: Bool = false,
-  peers: Peers = no_peers(),
-) -> Plan fails NoSizeFits {
-  claim if succeeds { @allows(result) and result.grant > too_small }
-  claim if succeeds { result.grant >= min(at_least, @largest()) }
-  claim fails
-    == (too_small >= @largest()
-      or (not has_fitted and models.least_need(input) is some(need) and need > F64(@largest())))
+  least: Amount,
+  waiting: F64,
+  risk: fn(Amount) -> F64,
+) -> Plan {
+  proved require least <= @largest()
+  claim @allows(result) and result.grant >= least
 
-  largest = @largest()
-  if too_small >= largest {
-    fail NoSizeFits { resource: @name, largest, reason: :seen_above(too_small) }
-  }
-
-  if not has_fitted and models.least_need(input) is some(need) and need > F64(largest) {
-    fail NoSizeFits { resource: @name, largest, reason: :estimated(need) }
-  }
-
-  least = max(too_small + 1, min(at_least, largest))
   sizes = @sizes[@sizes.partition_point(size => size < least)..]
-  model = models.at(input)
-  waiting = model.risk(input, too_small)
   candidates = sizes.map(size => Candidate {
     size,
-    risk: peers.hold(model.risk(input, size), size, waiting),
+    risk: risk(size),
     failure_cost: F64(size) * F64(@lost_percent) / 100.0 + F64(@failure_penalty),
   })
 

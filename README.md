@@ -208,7 +208,7 @@ These rules speak of remembered runs, and "the largest size" is the largest with
 - `runs_of` returns the runs that were reported and not forgotten, unchanged and in order. `kinds` is sorted, and has just the kinds with such runs.
 
 **What an answer depends on**
-- A kind's plans, risks and refusals depend only on the resources, the kind's ceilings and its remembered runs (kinds.stet). So they're never stale, a forgotten run has no say, and a new adviser that's given those three things answers alike.
+- A kind's plans, risks and refusals depend only on the resources, the kind's ceilings and its remembered runs (proved.stet). So they're never stale, a forgotten run has no say, and a new adviser that's given those three things answers alike.
 - One kind never affects another's runs, limit, ceilings or answers.
 - A report, a limit or a ceiling that's refused changes nothing. Asking for advice changes no remembered run, limit or ceiling.
 

@@ -2,10 +2,14 @@
 //
 // Report runs as they end, and ask for advice before the next one starts. The advice weighs wasted
 // headroom against the cost of failing and running again.
+//
+// This file has the public calls. Its parts have their failures (failures.stet), a kind's state
+// (recall.stet), the terms that claims use (terms.stet) and proofs about several calls
+// (proved.stet).
 
 pub module
 
-part kinds, recall
+part failures, proved, recall, terms
 
 import ./amount
 import ./answer { Answer, LastTry, Request, clears, fresh_answer, fresh_estimate }
@@ -26,50 +30,6 @@ pub type Shortage = answer.Shortage
 pub type Run = runs.Run
 pub type Usage = runs.Usage
 
-// No run of this kind is remembered, so there's nothing to base advice on.
-pub data NoRuns { kind: Text }
-
-NoRuns is Shown {
-  fn text(self) -> Text { "no runs of {@kind} have been reported" }
-}
-
-// The caller's mistake. The call changed nothing.
-pub type Invalid = duplicate_resource(Text) | unknown_resource(Text) | no_usage | nothing_ran_out
-
-Invalid is Shown {
-  fn text(self) -> Text {
-    match self {
-      :duplicate_resource(name) => "two resources are named {name}"
-      :unknown_resource(name) => "no resource is named {name}"
-      :no_usage => "the run gives no resource's usage"
-      :nothing_ran_out => "the run needs no retry, since nothing ran out"
-    }
-  }
-}
-
-// The caller asked to remember fewer than one job. The call changed nothing. This isn't a case of
-// `Invalid`, so that a match on those needn't change.
-pub data InvalidLimit { limit: Int }
-
-InvalidLimit is Shown {
-  fn text(self) -> Text { "a limit must be at least 1 job, and not {@limit}" }
-}
-
-fn checked_limit(limit: Int?) -> Limit? fails InvalidLimit {
-  jobs = try limit
-  Limit.of(jobs) else fail InvalidLimit { limit: jobs }
-}
-
-// The caller gave a ceiling that leaves no size to request. The call changed nothing. Like
-// `InvalidLimit`, this isn't a case of `Invalid`.
-pub data InvalidCeiling { resource: Text, ceiling: Int, smallest: Amount }
-
-InvalidCeiling is Shown {
-  fn text(self) -> Text {
-    "a ceiling for {@resource} must be at least its smallest size, {@smallest}, and not {@ceiling}"
-  }
-}
-
 pub type Adviser {
   resources: Map<Text, Resource>,
   // This is the limit of any kind that hasn't been given its own.
@@ -82,12 +42,6 @@ pub type Adviser {
   claim every key, ceiling in @ceilings {
     @resources.get(key.1) is some(resource) and ceiling >= resource.smallest()
   }
-
-spec fn has_duplicates(offered: [Resource]) -> Bool {
-  any i in 0..offered.size {
-    any j in 0..i { offered[i].name == offered[j].name }
-  }
-}
 
 // Makes an adviser that remembers every job.
 pub fn Adviser.new(offered: [Resource]) -> Adviser fails Invalid {
@@ -133,139 +87,6 @@ pub fn Adviser.with_limit(offered: [Resource], limit: Int?) -> Adviser
   Adviser { ..Adviser(offered), usual_limit }
 }
 
-spec fn Adviser.limit(self, kind: Text) -> Limit? {
-  if @by_kind.get(kind) is some(recall) { recall.limit } else { @usual_limit }
-}
-
-spec fn Adviser.journal(self, kind: Text) -> Journal {
-  if @by_kind.get(kind) is some(recall) { recall.journal } else { Journal() }
-}
-
-spec fn Adviser.ceiling(self, kind: Text, name: Text) -> Int? { @ceilings.get((kind, name)) }
-
-// The resource as this kind may ask for it. Its largest size is the one that the claims below mean.
-spec fn Adviser.offered(self, kind: Text, name: Text) -> Resource? {
-  whole = try @resources.get(name)
-  if @ceiling(kind, name) is some(ceiling) { whole.within(ceiling) } else { whole }
-}
-
-// The size is one of the resource's, and isn't above the kind's ceiling.
-spec fn Adviser.may_request(self, kind: Text, name: Text, size: Amount) -> Bool {
-  @resources.get(name) is some(whole)
-    and whole.sizes.has(size)
-    and if @ceiling(kind, name) is some(ceiling) { size <= ceiling }
-}
-
-spec fn Adviser.may_follow(self, kind: Text, name: Text, plan: Plan) -> Bool {
-  @may_request(kind, name, plan.grant)
-    and every size in plan.retries { @may_request(kind, name, size) }
-}
-
-// Nothing but this kind has changed, and no ceiling has.
-spec fn Adviser.differs_only_in(self, kind: Text, before: Adviser) -> Bool {
-  identical(@resources, before.resources)
-    and @usual_limit == before.usual_limit
-    and identical(@ceilings, before.ceilings)
-    and every other: Text {
-      other == kind or identical(@by_kind.get(other), before.by_kind.get(other))
-    }
-}
-
-// No run and no limit has changed, though a kind's histories may have been made again.
-spec fn Adviser.only_studied(self, kind: Text, before: Adviser) -> Bool {
-  @differs_only_in(kind, before)
-    and @limit(kind) == before.limit(kind)
-    and identical(@journal(kind), before.journal(kind))
-}
-
-// The kind's histories hold just what its remembered runs show. The spec functions below read those
-// histories, so claims use them only together with this.
-spec fn Adviser.is_up_to_date(self, kind: Text) -> Bool { @by_kind.get(kind)?.is_stale != true }
-
-// Only the fits that are kept for this kind may differ.
-spec fn Adviser.has_runs_of(self, kind: Text, before: Adviser) -> Bool {
-  @only_studied(kind, before)
-    and @is_up_to_date(kind) == before.is_up_to_date(kind)
-    and every name: Text { identical(@runs(kind, name), before.runs(kind, name)) }
-}
-
-spec fn Adviser.runs(self, kind: Text, name: Text) -> Runs? { (try @by_kind.get(kind)).runs(name) }
-
-spec fn Adviser.observations(self, kind: Text, name: Text) -> [Observation] {
-  if @runs(kind, name) is some(runs) { runs.observations } else { [] }
-}
-
-// What a new fit of the kind's runs would advise for one resource.
-spec fn Adviser.fresh_advice(self, kind: Text, name: Text, input_size: Amount) -> Answer? {
-  fresh_answer(try @runs(kind, name), try @offered(kind, name), Request { input: input_size })
-}
-
-// The same for a retry, which has only its own run to go by if the kind has no others.
-spec fn Adviser.fresh_retry(self, run: Run, name: Text) -> Answer? {
-  usage = try run.usage.get(name)
-  seen = run.observe(usage, 0)
-  runs = @runs(run.kind, name) else Runs(seen, run.job_id)
-  last_try = LastTry { grant: usage.grant, shortfall: seen.need.too_small() }
-  fresh_answer(runs, try @offered(run.kind, name), Request { input: run.input_size, last_try })
-}
-
-// The plan is what a new fit would give. It's of allowed sizes, clears both this run and the
-// floors, and isn't for a job that should have been refused.
-spec fn Adviser.is_right_retry(self, run: Run, name: Text, usage: Usage, plan: Plan) -> Bool {
-  @fresh_retry(run, name) is some(:plan(fresh))
-    and identical(fresh, plan)
-    and @offered(run.kind, name) is some(resource)
-    and resource.allows(plan)
-    and (if usage.ran_out { plan.grant > usage.grant })
-    and plan.grant >= max(usage.peak, min(usage.grant, resource.largest()))
-    and clears(plan.grant, run.input_size, resource.largest(), @observations(run.kind, name))
-    and not @is_seen_too_large(run.kind, name, run.input_size)
-    and not @is_hopeless(run.kind, name, run.input_size)
-}
-
-// The refusal is what a new fit would give, and has the grounds that its reason states.
-spec fn Adviser.is_right_refusal(self, run: Run, usage: Usage, refusal: NoSizeFits) -> Bool {
-  name = refusal.resource
-  @fresh_retry(run, name) is some(:refusal(fresh))
-    and identical(fresh, refusal)
-    and @offered(run.kind, name) is some(resource)
-    and refusal.largest == resource.largest()
-    and match refusal.reason {
-      :seen_above(_) => @is_seen_too_large(run.kind, name, run.input_size)
-        or usage.peak > resource.largest()
-        or (usage.ran_out and usage.grant >= resource.largest())
-      :estimated(need) => @is_hopeless(run.kind, name, run.input_size)
-        and @estimate(run.kind, name, run.input_size) == need
-        and @may_estimate(run.kind, name, run.input_size)
-    }
-}
-
-// Three jobs of the kind, with no larger an input, still stand as needing more than any size.
-spec fn Adviser.is_seen_too_large(self, kind: Text, name: Text, input_size: Int) -> Bool {
-  @offered(kind, name) is some(resource)
-    and has_three_runaways(input_size, resource.largest(), @observations(kind, name))
-}
-
-// The fit of the kind's runs puts the least that this job could need above the largest size.
-spec fn Adviser.is_hopeless(self, kind: Text, name: Text, input_size: Amount) -> Bool {
-  @offered(kind, name) is some(resource)
-    and @runs(kind, name) is some(runs)
-    and answer.is_hopeless(runs, input_size, resource.largest())
-}
-
-spec fn Adviser.estimate(self, kind: Text, name: Text, input_size: Amount) -> F64? {
-  fresh_estimate(try @runs(kind, name), input_size)
-}
-
-// However wrong the fit is, it can refuse a job only if some run of the kind has finished, and none
-// with as large an input has done so within the largest size.
-spec fn Adviser.may_estimate(self, kind: Text, name: Text, input_size: Int) -> Bool {
-  @offered(kind, name) is some(resource)
-    and @runs(kind, name) is some(runs)
-    and runs.any_finished()
-    and not has_fitted(input_size, resource.largest(), runs.observations)
-}
-
 // Records a run, whether it finished or ran out. It may leave out resources that weren't measured.
 // If it takes the kind over its limit, the job whose latest run is oldest is forgotten.
 pub fn Adviser.report(edit self, run: Run) fails Invalid {
@@ -283,19 +104,6 @@ pub fn Adviser.report(edit self, run: Run) fails Invalid {
 
   @check(run)
   @by_kind.get_or_insert_by(run.kind, () => Recall { limit: @usual_limit }).add(run)
-}
-
-fn Adviser.check(self, run: Run) fails Invalid {
-  if run.usage.is_empty() { fail :no_usage }
-  for name, _ in run.usage {
-    if not @resources.has(name) { fail :unknown_resource(name) }
-  }
-}
-
-fn Adviser.refresh(edit self, kind: Str) {
-  claim @only_studied(kind, old self) and @is_up_to_date(kind)
-
-  if edit @by_kind.get(kind) is some(recall) { recall.refresh() }
 }
 
 // Returns a plan for each resource that the kind's remembered runs report, by the resource's name.
@@ -451,28 +259,6 @@ pub fn Adviser.retry(edit self, run: Run) -> Map<Text, Plan> fails Invalid | NoS
   plans
 }
 
-fn Adviser.plan_retry(edit self, run: Run, name: Text, usage: Usage) -> Plan fails NoSizeFits {
-  proved require run.usage.get(name) == usage
-  claim @has_runs_of(run.kind, old self)
-  claim if succeeds { (old self).is_right_retry(run, name, usage, result) }
-  claim if fails NoSizeFits(refusal) {
-    refusal.resource == name and (old self).is_right_refusal(run, usage, refusal)
-  }
-
-  whole = @resources.get(name) else panic("the run's resources were checked")
-  capped = @ceilings.get((run.kind, name)).map(ceiling => whole.within(ceiling))
-  resource = capped else whole
-  seen = run.observe(usage, 0)
-  last_try = LastTry { grant: usage.grant, shortfall: seen.need.too_small() }
-  request = Request { input: run.input_size, last_try }
-  if edit @by_kind.get(run.kind) is some(recall) and recall.plan(resource, request) is some(plan) {
-    return plan
-  }
-
-  var this_run_alone = History(seen, run.job_id)
-  answer.plan_from(edit this_run_alone, resource, request)
-}
-
 // Gives one kind its own limit, or none. Any jobs over it are forgotten at once.
 pub fn Adviser.set_limit(edit self, kind: Str, limit: Int?) fails InvalidLimit {
   claim fails == (limit is some(jobs) and jobs < 1)
@@ -529,15 +315,6 @@ pub fn Adviser.forget(edit self, kind: Str, keep: Amount = 0) -> ignorable Size 
   gone
 }
 
-// A kind with no runs takes memory only if it has a limit of its own.
-fn Adviser.drop_if_like_new(edit self, kind: Str) {
-  if @by_kind.get(kind) is some(recall)
-      and recall.journal.is_empty()
-      and recall.limit == @usual_limit {
-    @by_kind.swap_remove(kind)
-  }
-}
-
 // Returns the kinds that have remembered runs, sorted by name.
 pub fn Adviser.kinds(self) -> List<Text> {
   claim result.is_sorted()
@@ -552,4 +329,53 @@ pub fn Adviser.runs_of(self, kind: Str) -> List<Run> {
   claim identical(result, @journal(kind).reported())
 
   if @by_kind.get(kind) is some(recall) { recall.journal.in_order() } else { [] }
+}
+
+fn checked_limit(limit: Int?) -> Limit? fails InvalidLimit {
+  jobs = try limit
+  Limit.of(jobs) else fail InvalidLimit { limit: jobs }
+}
+
+fn Adviser.check(self, run: Run) fails Invalid {
+  if run.usage.is_empty() { fail :no_usage }
+  for name, _ in run.usage {
+    if not @resources.has(name) { fail :unknown_resource(name) }
+  }
+}
+
+fn Adviser.refresh(edit self, kind: Str) {
+  claim @only_studied(kind, old self) and @is_up_to_date(kind)
+
+  if edit @by_kind.get(kind) is some(recall) { recall.refresh() }
+}
+
+fn Adviser.plan_retry(edit self, run: Run, name: Text, usage: Usage) -> Plan fails NoSizeFits {
+  proved require run.usage.get(name) == usage
+  claim @has_runs_of(run.kind, old self)
+  claim if succeeds { (old self).is_right_retry(run, name, usage, result) }
+  claim if fails NoSizeFits(refusal) {
+    refusal.resource == name and (old self).is_right_refusal(run, usage, refusal)
+  }
+
+  whole = @resources.get(name) else panic("the run's resources were checked")
+  capped = @ceilings.get((run.kind, name)).map(ceiling => whole.within(ceiling))
+  resource = capped else whole
+  seen = run.observe(usage, 0)
+  last_try = LastTry { grant: usage.grant, shortfall: seen.need.too_small() }
+  request = Request { input: run.input_size, last_try }
+  if edit @by_kind.get(run.kind) is some(recall) and recall.plan(resource, request) is some(plan) {
+    return plan
+  }
+
+  var this_run_alone = History(seen, run.job_id)
+  answer.plan_from(edit this_run_alone, resource, request)
+}
+
+// A kind with no runs takes memory only if it has a limit of its own.
+fn Adviser.drop_if_like_new(edit self, kind: Str) {
+  if @by_kind.get(kind) is some(recall)
+      and recall.journal.is_empty()
+      and recall.limit == @usual_limit {
+    @by_kind.swap_remove(kind)
+  }
 }

@@ -114,50 +114,15 @@ pub fn Adviser.advise(edit self, kind: Str, input_size: Amount) -> Map<Text, Pla
   claim @only_studied(kind, old self) and @is_up_to_date(kind)
 
   claim if succeeds {
-    every name, plan in result {
-      @offered(kind, name) is some(resource)
-        and resource.allows(plan)
-        and clears(plan.grant, input_size, resource.largest(), @observations(kind, name))
-    }
-  }
-
-  claim if fails NoSizeFits { resource: name, largest, .. } {
-    @offered(kind, name) is some(resource) and largest == resource.largest()
-  }
-
-  claim if fails NoSizeFits { resource: name, reason: :seen_above(_), .. } {
-    @is_seen_too_large(kind, name, input_size)
-  }
-
-  claim if fails NoSizeFits { resource: name, reason: :estimated(need), .. } {
-    @is_hopeless(kind, name, input_size)
-      and @estimate(kind, name, input_size) == need
-      and @may_estimate(kind, name, input_size)
-  }
-
-  claim if succeeds {
-    every name, _ in result {
-      not @is_seen_too_large(kind, name, input_size) and not @is_hopeless(kind, name, input_size)
-    }
+    every name, plan in result { @is_right_plan(kind, name, first_request(input_size), plan) }
   }
 
   claim if succeeds {
     every name, _ in @resources { result.has(name) == (@runs(kind, name) is not none) }
   }
 
+  claim if fails NoSizeFits(refusal) { @is_right_refusal(kind, first_request(input_size), refusal) }
   claim (fails NoRuns) == every name, _ in @resources { @runs(kind, name) is none }
-
-  // Each plan or refusal is the one that a new fit of this kind's runs would give.
-  claim if succeeds {
-    every name, plan in result {
-      @fresh_advice(kind, name, input_size) is some(:plan(fresh)) and identical(fresh, plan)
-    }
-  }
-
-  claim if fails NoSizeFits(refusal) {
-    @fresh_advice(kind, refusal.resource, input_size) is some(:refusal(fresh))
-      and identical(fresh, refusal)
-  }
 
   // If several resources are too small, the first is named.
   claim if fails NoSizeFits(refusal) {
@@ -170,30 +135,27 @@ pub fn Adviser.advise(edit self, kind: Str, input_size: Amount) -> Map<Text, Pla
   spec refreshed = self
   edit recall = @by_kind.get(kind) else fail NoRuns { kind }
   spec studied = recall
+  request = Request { input: input_size }
   var plans = Map<Text, Plan>()
   for name, resource in @resources {
     invariant recall.has_runs_of(studied)
-
-    invariant every planned, plan in plans {
-      refreshed.offered(kind, planned) is some(offered)
-        and offered.allows(plan)
-        and clears(plan.grant, input_size, offered.largest(), refreshed.observations(kind, planned))
-        and not refreshed.is_seen_too_large(kind, planned, input_size)
-        and not refreshed.is_hopeless(kind, planned, input_size)
-    }
-
-    invariant every planned, plan in plans {
-      refreshed.fresh_advice(kind, planned, input_size) is some(:plan(fresh))
-        and identical(fresh, plan)
-    }
-
+    invariant every planned, plan in plans { refreshed.is_right_plan(kind, planned, request, plan) }
     invariant every done, _ in @resources {
       _rest.has(done) or plans.has(done) or refreshed.runs(kind, done) is none
     }
 
+    prove @resources.position(name) is some(at) and every earlier in 0..at {
+      refreshed.fresh_advice(kind, @resources.key_at(earlier), input_size) is not some(:refusal(_))
+    }
+
     prove resource.name == name and identical(recall.runs(name), refreshed.runs(kind, name))
-    capped = @ceilings.get((kind, name)).map(ceiling => resource.within(ceiling))
-    plans[name] = recall.plan(capped else resource, Request { input: input_size }) else continue
+    plan = recall.plan(resource, @ceilings.get((kind, name)), request) catch refusal {
+      // A refusal is caught only to give the proof this step.
+      prove refusal.resource == name and refreshed.is_right_refusal(kind, request, refusal)
+      fail refusal
+    }
+
+    plans[name] = plan else continue
   }
 
   prove every name: Text { identical(@runs(kind, name), refreshed.runs(kind, name)) }
@@ -222,7 +184,14 @@ pub fn Adviser.retry(edit self, run: Run) -> Map<Text, Plan> fails Invalid | NoS
   }
 
   claim if fails NoSizeFits(refusal) {
-    run.usage.get(refusal.resource) is some(usage) and @is_right_refusal(run, usage, refusal)
+    run.usage.get(refusal.resource) is some(usage)
+      and @is_right_refusal(run.kind, retry_request(run, usage), refusal)
+  }
+
+  claim if fails NoSizeFits { resource: name, largest, reason: :seen_above(_) } {
+    @is_seen_too_large(run.kind, name, run.input_size)
+      or (run.usage.get(name) is some(usage)
+        and (usage.peak > largest or (usage.ran_out and usage.grant >= largest)))
   }
 
   claim (fails Invalid)
@@ -354,21 +323,22 @@ fn Adviser.plan_retry(edit self, run: Run, name: Text, usage: Usage) -> Plan fai
   claim @has_runs_of(run.kind, old self)
   claim if succeeds { (old self).is_right_retry(run, name, usage, result) }
   claim if fails NoSizeFits(refusal) {
-    refusal.resource == name and (old self).is_right_refusal(run, usage, refusal)
+    refusal.resource == name
+      and (old self).is_right_refusal(run.kind, retry_request(run, usage), refusal)
   }
 
-  whole = @resources.get(name) else panic("the run's resources were checked")
-  capped = @ceilings.get((run.kind, name)).map(ceiling => whole.within(ceiling))
-  resource = capped else whole
-  seen = run.observe(usage, 0)
-  last_try = LastTry { grant: usage.grant, shortfall: seen.need.too_small() }
+  resource = @resources.get(name) else panic("the run's resources were checked")
+  ceiling = @ceilings.get((run.kind, name))
+  last_try = LastTry { grant: usage.grant, shortfall: run.observe(usage, 0).need.too_small() }
   request = Request { input: run.input_size, last_try }
-  if edit @by_kind.get(run.kind) is some(recall) and recall.plan(resource, request) is some(plan) {
-    return plan
+  plan = if edit @by_kind.get(run.kind) is some(recall) {
+    recall.plan(resource, ceiling, request)
+  } else {
+    var no_runs = Recall {}
+    no_runs.plan(resource, ceiling, request)
   }
 
-  var this_run_alone = History(seen, run.job_id)
-  answer.plan_from(edit this_run_alone, resource, request)
+  plan else panic("a retry can go by its own run")
 }
 
 // A kind with no runs takes memory only if it has a limit of its own.

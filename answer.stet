@@ -23,6 +23,11 @@ pub fn Request.own_shortfall(self) -> Shortfall { @last_try?.shortfall else -1 }
 
 pub fn Request.last_grant(self) -> Amount { @last_try?.grant else 0 }
 
+// Returns the last try as the first run of a history.
+pub fn Request.own_run(self) -> Observation? {
+  Observation { input: @input, need: :more_than((try @last_try).shortfall), job: 0 }
+}
+
 // Even the largest size is too small. Under a ceiling, that's the largest size within it.
 pub data NoSizeFits { resource: Text, largest: Amount, reason: Shortage }
 

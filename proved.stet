@@ -142,6 +142,12 @@ fn advise_both(edit a: Adviser, edit b: Adviser, kind: Text, input: Amount) -> (
   outcomes = (advice_of(edit a, kind, input), advice_of(edit b, kind, input))
   proof same_runs_make_same_histories(kind, a, b)
   proof same_ceilings_make_same_advice(kind, input, a, b)
+  prove if remember_alike(kind, a, b)
+      and outcomes.0 is :refusal(one)
+      and outcomes.1 is :refusal(other) {
+    one.resource == other.resource
+  }
+
   outcomes
 }
 

@@ -117,12 +117,22 @@ fn Recall.refresh(edit self) {
   @is_stale = false
 }
 
-// Returns none if the resource has no history.
-fn Recall.plan(edit self, resource: Resource, request: Request) -> Plan? fails NoSizeFits {
+// Plans one resource within its ceiling. If the resource has no history, a retry goes by its own
+// run alone, and a first try gets none.
+fn Recall.plan(edit self, whole: Resource, ceiling: Int?, request: Request) -> Plan?
+    fails NoSizeFits {
+  proved require if ceiling is some(most) { most >= whole.smallest() }
   claim @has_runs_of(old self)
 
-  edit history = @histories.get(resource.name) else return none
-  answer.plan_from(edit history, resource, request)
+  // This copies the sizes only if there's a ceiling.
+  capped = ceiling.map(most => whole.within(most))
+  resource = capped else whole
+  if edit @histories.get(whole.name) is some(history) {
+    return answer.plan_from(edit history, resource, request)
+  }
+
+  var own_run_alone = History(try request.own_run(), none)
+  answer.plan_from(edit own_run_alone, resource, request)
 }
 
 // Only the fits that are kept may differ.

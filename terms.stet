@@ -70,48 +70,61 @@ spec fn Adviser.observations(self, kind: Text, name: Text) -> [Observation] {
   if @runs(kind, name) is some(runs) { runs.observations } else { [] }
 }
 
-// What a new fit of the kind's runs would advise for one resource.
+spec fn first_request(input_size: Amount) -> Request { Request { input: input_size } }
+
+spec fn retry_request(run: Run, usage: Usage) -> Request {
+  shortfall = run.observe(usage, 0).need.too_small()
+  Request { input: run.input_size, last_try: LastTry { grant: usage.grant, shortfall } }
+}
+
+// What a new fit of the kind's runs would answer for one resource. If the kind has none, a retry
+// has only its own run to go by, and a first try gets no answer.
+spec fn Adviser.fresh(self, kind: Text, name: Text, request: Request) -> Answer? {
+  runs = @runs(kind, name) else Runs(try request.own_run(), none)
+  fresh_answer(runs, try @offered(kind, name), request)
+}
+
 spec fn Adviser.fresh_advice(self, kind: Text, name: Text, input_size: Amount) -> Answer? {
-  fresh_answer(try @runs(kind, name), try @offered(kind, name), Request { input: input_size })
+  @fresh(kind, name, first_request(input_size))
 }
 
-// The same for a retry, which has only its own run to go by if the kind has no others.
 spec fn Adviser.fresh_retry(self, run: Run, name: Text) -> Answer? {
-  usage = try run.usage.get(name)
-  seen = run.observe(usage, 0)
-  runs = @runs(run.kind, name) else Runs(seen, run.job_id)
-  last_try = LastTry { grant: usage.grant, shortfall: seen.need.too_small() }
-  fresh_answer(runs, try @offered(run.kind, name), Request { input: run.input_size, last_try })
+  @fresh(run.kind, name, retry_request(run, try run.usage.get(name)))
 }
 
-// The plan is what a new fit would give. It's of allowed sizes, clears both this run and the
-// floors, and isn't for a job that should have been refused.
-spec fn Adviser.is_right_retry(self, run: Run, name: Text, usage: Usage, plan: Plan) -> Bool {
-  @fresh_retry(run, name) is some(:plan(fresh))
+// The plan is what a new fit would give. It's of allowed sizes, clears the floors, and isn't for a
+// job that should have been refused.
+spec fn Adviser.is_right_plan(self, kind: Text, name: Text, request: Request, plan: Plan) -> Bool {
+  @fresh(kind, name, request) is some(:plan(fresh))
     and identical(fresh, plan)
-    and @offered(run.kind, name) is some(resource)
+    and @offered(kind, name) is some(resource)
     and resource.allows(plan)
+    and clears(plan.grant, request.input, resource.largest(), @observations(kind, name))
+    and not @is_seen_too_large(kind, name, request.input)
+    and not @is_hopeless(kind, name, request.input)
+}
+
+// A retry's plan also clears the run that it follows.
+spec fn Adviser.is_right_retry(self, run: Run, name: Text, usage: Usage, plan: Plan) -> Bool {
+  @is_right_plan(run.kind, name, retry_request(run, usage), plan)
+    and @offered(run.kind, name) is some(resource)
     and (if usage.ran_out { plan.grant > usage.grant })
     and plan.grant >= max(usage.peak, min(usage.grant, resource.largest()))
-    and clears(plan.grant, run.input_size, resource.largest(), @observations(run.kind, name))
-    and not @is_seen_too_large(run.kind, name, run.input_size)
-    and not @is_hopeless(run.kind, name, run.input_size)
 }
 
 // The refusal is what a new fit would give, and has the grounds that its reason states.
-spec fn Adviser.is_right_refusal(self, run: Run, usage: Usage, refusal: NoSizeFits) -> Bool {
+spec fn Adviser.is_right_refusal(self, kind: Text, request: Request, refusal: NoSizeFits) -> Bool {
   name = refusal.resource
-  @fresh_retry(run, name) is some(:refusal(fresh))
+  @fresh(kind, name, request) is some(:refusal(fresh))
     and identical(fresh, refusal)
-    and @offered(run.kind, name) is some(resource)
+    and @offered(kind, name) is some(resource)
     and refusal.largest == resource.largest()
     and match refusal.reason {
-      :seen_above(_) => @is_seen_too_large(run.kind, name, run.input_size)
-        or usage.peak > resource.largest()
-        or (usage.ran_out and usage.grant >= resource.largest())
-      :estimated(need) => @is_hopeless(run.kind, name, run.input_size)
-        and @estimate(run.kind, name, run.input_size) == need
-        and @may_estimate(run.kind, name, run.input_size)
+      :seen_above(_) => @is_seen_too_large(kind, name, request.input)
+        or (request.last_try is some(last) and last.shortfall >= resource.largest())
+      :estimated(need) => @is_hopeless(kind, name, request.input)
+        and @estimate(kind, name, request.input) == need
+        and @may_estimate(kind, name, request.input)
     }
 }
 

@@ -2,14 +2,22 @@
 // that a user would hope for, so a change that improves one should change its test and README.md
 // too.
 
-import adviser { Adviser, Amount, NoSizeFits, Resource, Run, Usage }
+import adviser { Adviser, NoSizeFits }
 
-import ./histories { Job, after, doublings, plan_for }
-import ./sweeps { finish, grant_for, marked, report_all, resources, stop }
+import ./helpers {
+  after, doublings, finished, grant_for, killed, marked, plan_for, ran_out, report_all, reported_as,
+  resources, run_of, used,
+}
 
 test "marking reruns of a job that finished keeps that job past the limit" {
   var sizer = Adviser.with_limit(resources(), 2)
-  runs = [stop(1024), marked(finish(1500)), finish(1400), marked(finish(1600)), finish(1300)]
+  runs = [
+    ran_out(1000, 1024),
+    marked(finished(1000, 1500)),
+    finished(1000, 1400),
+    marked(finished(1000, 1600)),
+    finished(1000, 1300),
+  ]
   report_all(edit sizer, runs)
   expect sizer.runs_of("sweep").map(run => run.usage["memory"].peak) == [1024, 1500, 1600, 1300]
 }
@@ -18,8 +26,8 @@ test "marking reruns of a job that finished keeps that job past the limit" {
 fn after_runaways_in_turn(ids: [Text?]) -> Adviser {
   var sizer = Adviser(resources())
   for id in ids {
-    of_disk = Run { ..stop(1024, id), usage: Map.of_pairs([("disk", stop(1024).usage["memory"])]) }
-    report_all(edit sizer, [of_disk, marked(stop(16_384, id))])
+    of_disk = reported_as("disk", ran_out(1000, 1024, id))
+    report_all(edit sizer, [of_disk, marked(ran_out(1000, 16_384, id))])
   }
 
   sizer
@@ -27,7 +35,7 @@ fn after_runaways_in_turn(ids: [Text?]) -> Adviser {
 
 test "jobs that don't overlap need ids, if their runs report different resources" {
   var without_ids = after_runaways_in_turn([none, none, none])
-  plan = without_ids.advise("sweep", 1000)["memory"]
+  plan = plan_for(edit without_ids, 1000)
   expect plan.grant == 16_384 and plan.retries.is_empty()
 
   var with_ids = after_runaways_in_turn(["a", "b", "c"])
@@ -40,7 +48,7 @@ test "jobs that don't overlap need ids, if their runs report different resources
 
 test "a first job that finished above the ceiling gets somewhat smaller inputs refused too" {
   var sizer = Adviser(resources())
-  sizer.report(finish(9000))
+  sizer.report(finished(1000, 9000))
   sizer.set_ceiling("sweep", "memory", 8192)
   for (input, estimate) in [(1000, 9000.0), (999, 8991.0)] {
     expect grant_for(edit sizer, input) fails NoSizeFits {
@@ -54,17 +62,14 @@ test "a first job that finished above the ceiling gets somewhat smaller inputs r
 }
 
 test "after only empty inputs, a retry goes straight to the largest size" {
-  var sizer = after(List.filled_by(20, j => (0, 500 + j)), doublings(1024, 131_072))
+  var sizer = after(List.filled_by(20, j => finished(0, 500 + j)), doublings(1024, 131_072))
   plan = plan_for(edit sizer, 1000)
   expect plan.grant == 1024 and plan.retries == [131_072]
-  expect sizer.retry(Run { ..stop(1024), kind: "job" })["memory"].grant == 131_072
+  expect sizer.retry(ran_out(1000, 1024))["memory"].grant == 131_072
 }
 
 test "jobs that were killed early for lack of disk give a low risk for little memory" {
-  var sizer = Adviser(resources()), run = stop(1024)
-  run.usage["disk"] = run.usage["memory"]
-  run.usage["memory"] = Usage { grant: 8192, peak: 50, ran_out: false }
-  report_all(edit sizer, List.filled(20, run))
+  var sizer = after(List.filled(20, run_of(1000, used(8192, 50), disk: killed(1024))))
   plans = sizer.advise("sweep", 1000)
   expect plans["disk"].grant == 2048
   expect plans["memory"].grant == 1024 and plans["memory"].risk < 0.01

@@ -2,29 +2,23 @@
 
 import adviser { Adviser, Amount, Invalid, InvalidLimit, NoSizeFits, Resource, Run }
 
-import ./sweeps { finish, grant_for, marked, report_all, resources, stop }
-
-fn after(limit: Int?, runs: [Run]) -> Adviser {
-  var sizer = Adviser.with_limit(resources(), limit)
-  report_all(edit sizer, runs)
-  sizer
-}
+import ./helpers { after, finished, grant_for, marked, ran_out, report_all, resources }
 
 fn grant_after(limit: Int?, runs: [Run]) -> Amount {
-  var sizer = after(limit, runs)
+  var sizer = after(runs, limit: limit)
   grant_for(edit sizer, 1000)
 }
 
 test "under a limit, advice follows a need that rises or falls" {
-  rise = List.filled(200, finish(3000)) + List.filled(50, finish(6000))
+  rise = List.filled(200, finished(1000, 3000)) + List.filled(50, finished(1000, 6000))
   expect grant_after(50, rise) == 8192 and grant_after(none, rise) == 4096
-  fall = List.filled(200, finish(6000)) + List.filled(50, finish(1500))
+  fall = List.filled(200, finished(1000, 6000)) + List.filled(50, finished(1000, 1500))
   expect grant_after(50, fall) == 2048 and grant_after(none, fall) == 8192
 }
 
 test "forgetting can bring a refusal back, and end it" {
-  runs = [finish(3000), stop(16_384), stop(16_384), stop(16_384)]
-  var sizer = after(3, runs[..3])
+  runs = [finished(1000, 3000), ran_out(1000, 16_384), ran_out(1000, 16_384), ran_out(1000, 16_384)]
+  var sizer = after(runs[..3], limit: 3)
   expect grant_for(edit sizer, 1000) == 16_384
   sizer.report(runs[3])
   expect grant_for(edit sizer, 1000) fails NoSizeFits { reason: :seen_above(16_384), .. }
@@ -34,44 +28,50 @@ test "forgetting can bring a refusal back, and end it" {
 }
 
 test "the job whose latest run is oldest goes, with all of its runs" {
-  retry = marked(finish(3000, "a"))
-  var sizer = after(2, [stop(2048, "a"), finish(900, "b"), retry, finish(900, "c")])
-  expect sizer.runs_of("sweep") == [stop(2048, "a"), retry, finish(900, "c")]
-  sizer.report(finish(900, "d"))
-  expect sizer.runs_of("sweep") == [finish(900, "c"), finish(900, "d")]
+  retry = marked(finished(1000, 3000, "a"))
+  var sizer = after(
+    [ran_out(1000, 2048, "a"), finished(1000, 900, "b"), retry, finished(1000, 900, "c")],
+    limit: 2,
+  )
+  expect sizer.runs_of("sweep") == [ran_out(1000, 2048, "a"), retry, finished(1000, 900, "c")]
+  sizer.report(finished(1000, 900, "d"))
+  expect sizer.runs_of("sweep") == [finished(1000, 900, "c"), finished(1000, 900, "d")]
 }
 
 test "a retry whose job has gone starts a job, and is still marked" {
-  retry = marked(finish(3000, "a"))
-  sizer = after(2, [stop(2048, "a"), finish(900, "b"), finish(900, "c"), retry])
-  expect sizer.runs_of("sweep") == [finish(900, "c"), retry]
+  retry = marked(finished(1000, 3000, "a"))
+  sizer = after(
+    [ran_out(1000, 2048, "a"), finished(1000, 900, "b"), finished(1000, 900, "c"), retry],
+    limit: 2,
+  )
+  expect sizer.runs_of("sweep") == [finished(1000, 900, "c"), retry]
 }
 
 test "a forgotten run is no floor" {
-  var sizer = after(10, [Run { ..stop(8192), input_size: 2000 }] + List.filled(9, finish(3000)))
+  var sizer = after([ran_out(2000, 8192)] + List.filled(9, finished(1000, 3000)), limit: 10)
   expect grant_for(edit sizer, 2000) == 16_384
-  sizer.report(finish(3000))
+  sizer.report(finished(1000, 3000))
   expect grant_for(edit sizer, 2000) == 8192
 }
 
 fn finish_with(other_resource: Text) -> Run {
-  var run = finish(3000)
+  var run = finished(1000, 3000)
   run.usage[other_resource] = run.usage["memory"]
   run
 }
 
 test "a resource gets no plan once its runs have gone, and a refused report forgets nothing" {
-  var sizer = after(2, [finish_with("disk"), finish(3000)])
+  var sizer = after([finish_with("disk"), finished(1000, 3000)], limit: 2)
   expect sizer.advise("sweep", 1000).keys() == ["memory", "disk"]
   expect sizer.report(finish_with("tape")) fails :unknown_resource("tape")
-  expect sizer.runs_of("sweep") == [finish_with("disk"), finish(3000)]
-  sizer.report(finish(3000))
+  expect sizer.runs_of("sweep") == [finish_with("disk"), finished(1000, 3000)]
+  sizer.report(finished(1000, 3000))
   expect sizer.advise("sweep", 1000).keys() == ["memory"]
 }
 
 test "a kind can have its own limit, and keeps it" {
-  sweep = List.filled_by(8, i => finish(900, "{i}"))
-  nightly = List.filled_by(20, i => Run { ..finish(900, "{i}"), kind: "nightly" })
+  sweep = List.filled_by(8, i => finished(1000, 900, "{i}"))
+  nightly = List.filled_by(20, i => Run { ..finished(1000, 900, "{i}"), kind: "nightly" })
   var sizer = Adviser.with_limit(resources(), 5)
   sizer.set_limit("nightly", none)
   expect sizer.kinds().is_empty()

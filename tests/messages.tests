@@ -2,7 +2,7 @@
 
 import adviser { Adviser, Run }
 
-import ./sweeps { finish, resources }
+import ./helpers { finished, reported_as, resources }
 
 // Returns none if the call succeeds.
 fn message_of<E: Shown>(call: fn(edit Adviser) fails E) -> Text? {
@@ -22,13 +22,13 @@ test "a refused limit says what it should have been" {
 }
 
 test "a refused report says what's wrong with the run" {
-  of_gpu = Run { ..finish(900), usage: Map.of_pairs([("gpu", finish(900).usage["memory"])]) }
+  of_gpu = reported_as("gpu", finished(1000, 900))
   expect message_of(sizer => sizer.report(of_gpu)) == "no resource is named gpu"
-  expect message_of(sizer => sizer.report(Run { ..finish(900), usage: Map() }))
+  expect message_of(sizer => sizer.report(Run { ..finished(1000, 900), usage: Map() }))
     == "the run gives no resource's usage"
 }
 
 test "a retry of a run that finished says that it needs none" {
-  expect message_of(sizer => { _ = sizer.retry(finish(900)) })
+  expect message_of(sizer => { _ = sizer.retry(finished(1000, 900)) })
     == "the run needs no retry, since nothing ran out"
 }

@@ -4,22 +4,22 @@ import random
 
 import adviser { Adviser, Amount, NoSizeFits }
 
-import ./histories { Job, after, doublings, expect_safe, plan_for }
+import ./helpers { Job, after, doublings, finishes, plan_for, safe_grant_for }
 
 test "a straight line is followed when most peaks are rounded to the same amount" {
   jobs: List<Job> =
     List.filled_by(500, j => (10_000 / (j + 1), (500 + 10_000 / (j + 1)).round_up(256)))
-  var sizer = after(jobs, doublings(1024, 131_072))
+  var sizer = after(finishes(jobs), doublings(1024, 131_072))
   for (input, grant) in [(2000, 4096), (5000, 8192), (10_000, 16_384)] {
-    expect_safe(edit sizer, input, grant)
+    expect safe_grant_for(edit sizer, input) == grant
   }
 }
 
 test "ten jobs on a line are followed, though a hundred small ones all have the same peak" {
   large: List<Job> = List.filled_by(10, j => (1000 * (j + 1), 1500 + 1000 * j))
-  var sizer = after(large + List.filled_by(100, j => (1 + j % 10, 512)), doublings(1024, 16_384))
-  expect_safe(edit sizer, 3000, 4096)
-  expect_safe(edit sizer, 10_000, 16_384)
+  var sizer = after(finishes(large + List.filled_by(100, j => (1 + j % 10, 512))))
+  expect safe_grant_for(edit sizer, 3000) == 4096
+  expect safe_grant_for(edit sizer, 10_000) == 16_384
 }
 
 // Need grows from `base` by `growth` at input 10,000, and is rounded up to a multiple of `step`.
@@ -68,7 +68,7 @@ fn Curve.among_crowd(
   }
 
   rng.shuffle(edit jobs)
-  after(jobs, fine_sizes())
+  after(finishes(jobs), fine_sizes())
 }
 
 fn Curve.expect_followed(self, edit sizer: Adviser, inputs: [Amount]) {
@@ -110,7 +110,7 @@ test "steady small jobs don't hide how much the large ones vary" {
     large = draw_rare(20, edit rng)
     jobs: List<Job> = large.map(input => (input, curve.need(input, rng.between(90, 110))))
       + List.filled_by(1000, j => (10 + j % 10, curve.need(10 + j % 10)))
-    var sizer = after(jobs, fine_sizes())
+    var sizer = after(finishes(jobs), fine_sizes())
     for input in large {
       plan = plan_for(edit sizer, input)
       quoted += plan.risk

@@ -10,7 +10,7 @@ import adviser {
   Usage,
 }
 
-import ./sweeps { report_all, resources }
+import ./helpers { report_all, resources }
 
 const kinds: List<Text> = ["nightly", "sweep"]
 

@@ -1,3 +1,4 @@
+// The statistics are tested on observations, which these make as tests/helpers.stet makes runs.
 pub fn finished(input: Amount, peak: Amount) -> Observation {
   Observation { input, need: :exactly(peak), job: 0 }
 }

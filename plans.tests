@@ -9,6 +9,7 @@ import ./adviser { Adviser, Amount, Invalid, NoRuns, NoSizeFits, Plan, Resource,
 
 import ./evidence { Need, Observation }
 import ./forecast { Model }
+import ./tests/helpers { finished, ran_out, run_of }
 
 // One resource, and what the runs so far have shown of it.
 data Ledger {
@@ -230,7 +231,7 @@ fn expect_best_plans(seed: u32, has_ceilings: Bool) {
     for edit ledger in ledgers {
       if has_ceilings and rng.chance(0.4) {
         ledger.ceiling = draw_ceiling(ledger.sizes, edit rng)
-        advice.set_ceiling("job", ledger.name, ledger.ceiling)
+        advice.set_ceiling("sweep", ledger.name, ledger.ceiling)
       }
     }
 
@@ -238,8 +239,7 @@ fn expect_best_plans(seed: u32, has_ceilings: Bool) {
     needs = [draw_need(input, edit rng), draw_need(input, edit rng)]
     for attempt in 0..3 {
       used = draw_usage(needs, edit rng)
-      usage: Map<Text, Usage> = Map.of_pairs([("memory", used[0]), ("disk", used[1])])
-      run = Run { kind: "job", input_size: input, usage, is_retry: attempt > 0, job_id: id_of(job) }
+      run = Run { ..run_of(input, used[0], used[1], id_of(job)), is_retry: attempt > 0 }
       is_stopped = used.any(each => each.ran_out)
 
       // A caller may ask for the retry before it reports the run, or after.
@@ -254,7 +254,7 @@ fn expect_best_plans(seed: u32, has_ceilings: Bool) {
     }
 
     asked: Amount = [0, 10, 25, 30, 60, 900][rng.below(6)]
-    expect_right(ledgers, asked, none, () => advice.advise("job", asked) catch NoRuns(_) {
+    expect_right(ledgers, asked, none, () => advice.advise("sweep", asked) catch NoRuns(_) {
       panic("one ran")
     })
   }
@@ -268,20 +268,12 @@ fn expect_right_retry(edit advice: Adviser, ledgers: [Ledger], run: Run) {
 
 // The tests below work the waste out by hand, so they don't rely on the forecast.
 
-fn run_of(peak: Amount, ran_out: Bool = false) -> Run {
-  Run {
-    kind: "job",
-    input_size: 7,
-    usage: Map.of_pairs([("memory", Usage { grant: peak, peak, ran_out })]),
-  }
-}
-
 // Of 199 runs, 100 need 10, 80 need 100 and 19 need 1000. The next may set a record, so its chances
 // of needing more than 10 and more than 100 are 100 and 20 in 200.
 fn three_modes(lost_percent: Amount, failure_penalty: Amount) -> Adviser {
   var advice = Adviser([Resource("memory", [10, 100, 1000], lost_percent, failure_penalty)])
   for (count, peak) in [(100, 10), (80, 100), (19, 1000)] {
-    for _ in 0..count { advice.report(run_of(peak)) }
+    for _ in 0..count { advice.report(finished(7, peak)) }
   }
 
   advice
@@ -292,7 +284,7 @@ test "first advice buys headroom just when a failure costs more than it" {
   (lost_percent, failure_penalty, grant) =
     each((100, 79, 10), (100, 81, 100), (890, 0, 10), (910, 0, 100), (0, 89, 10), (0, 91, 100))
   var advice = three_modes(lost_percent, failure_penalty)
-  expect advice.advise("job", 7)["memory"].grant == grant
+  expect advice.advise("sweep", 7)["memory"].grant == grant
 }
 
 test "a retry weighs only the jobs that are still waiting" {
@@ -300,7 +292,7 @@ test "a retry weighs only the jobs that are still waiting" {
   (lost_percent, failure_penalty, grant) =
     each((100, 3499, 100), (100, 3501, 1000), (3590, 0, 100), (3610, 0, 1000))
   var advice = three_modes(lost_percent, failure_penalty)
-  plan = advice.retry(run_of(10, ran_out: true))["memory"]
+  plan = advice.retry(ran_out(7, 10))["memory"]
   expect plan.grant == grant
   if grant == 100 { expect plan.risk.is_near(0.2, 1e-9) }
 }
@@ -314,7 +306,7 @@ test "a size that's sure to fail isn't tried, even if failing costs nothing" {
   peaks: List<Amount> =
     each([3352, 6820, 2568, 6170, 3705], [6909, 5937, 3187, 2346, 4097, 3850, 8994, 6285])
   var advice = Adviser([memory])
-  for peak in peaks { advice.report(Run { ..run_of(peak), input_size: 100 }) }
-  plan = advice.advise("job", 99)["memory"]
+  for peak in peaks { advice.report(finished(100, peak)) }
+  plan = advice.advise("sweep", 99)["memory"]
   expect plan.grant > 2000 and plan.risk < 1.0
 }

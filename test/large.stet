@@ -3,12 +3,9 @@
 
 import random
 
-import adviser { Adviser, Amount, Resource, Run, Usage }
+import adviser { Adviser, Amount, Resource }
 
-fn run_of(input_size: Amount, grant: Amount, need: Amount, is_retry: Bool) -> Run {
-  memory = Usage { grant, peak: min(need, grant), ran_out: need > grant }
-  Run { kind: "job", input_size, usage: Map.of_pairs([("memory", memory)]), is_retry }
-}
+import /tests/helpers { marked, plan_for, ran_out, run_of, used }
 
 fn main() -> u8 {
   var sizer = Adviser([Resource("memory", List.filled_by(1_000_000, i => Amount(i + 1)))])
@@ -17,20 +14,20 @@ fn main() -> u8 {
     input_size = rng.below(100_000)
     usual = 1000 + 3 * input_size
     need = usual + rng.below(2000)
-    sizer.report(run_of(input_size, usual + 1800, need, false))
+    sizer.report(run_of(input_size, used(usual + 1800, need)))
     if need > usual + 1800 {
-      sizer.report(run_of(input_size, 2 * usual + 2000, need, true))
+      sizer.report(marked(run_of(input_size, used(2 * usual + 2000, need))))
     }
   }
 
   // This job needs from 151,000 to 153,000, and a failure costs far more than that headroom.
-  plan = sizer.advise("job", 50_000)["memory"]
+  plan = plan_for(edit sizer, 50_000)
   Console.print("{plan}")
   if not (152_950 <= plan.grant <= 153_050 and plan.retries.last() == 1_000_000) { return 1 }
 
-  sizer.set_ceiling("job", "memory", 900_000)
-  capped = sizer.advise("job", 50_000)["memory"]
-  retried = sizer.retry(run_of(50_000, 899_999, 900_000, false))["memory"]
+  sizer.set_ceiling("sweep", "memory", 900_000)
+  capped = plan_for(edit sizer, 50_000)
+  retried = sizer.retry(ran_out(50_000, 899_999))["memory"]
   Console.print("{capped}\n{retried}")
   if not (152_950 <= capped.grant <= 153_050 and capped.retries.last() == 900_000) { return 1 }
   if retried.grant == 900_000 and retried.retries.is_empty() { 0 } else { 1 }

@@ -1,6 +1,8 @@
 // Checks that a report is about as quick under a limit as with none, however the jobs overlap.
 
-import adviser { Adviser, Resource, Run, Usage }
+import adviser { Adviser, Resource, Run }
+
+import /tests/helpers { finished, marked, ran_out }
 
 const jobs = 1_000_000
 
@@ -8,24 +10,15 @@ const jobs = 1_000_000
 // With `one_endless`, the first job is retried for good, so the oldest run is never forgotten.
 type Pattern = own_ids | sweep | late_retries | one_endless
 
-fn run_of(job_id: Text?, ran_out: Bool, is_retry: Bool) -> Run {
-  memory = if ran_out {
-    Usage { grant: 1024, peak: 1024, ran_out }
-  } else {
-    Usage { grant: 4096, peak: 2000, ran_out }
-  }
-
-  Run { kind: "job", input_size: 1, usage: Map.of_pairs([("memory", memory)]), is_retry, job_id }
-}
-
 fn Pattern.run(self, step: Size) -> Run {
   match self {
-    :own_ids => run_of("{step}", true, false)
-    :sweep => run_of(none, step % 10 == 0, step % 10 == 1)
-    :late_retries if step % 2 == 0 => run_of("{step}", true, false)
-    :late_retries => run_of("{step - 90_001}", false, true)
-    :one_endless if step % 5 == 0 => run_of("endless", true, true)
-    :one_endless => run_of("{step}", false, false)
+    :own_ids => ran_out(1, 1024, "{step}")
+    :sweep if step % 10 == 0 => ran_out(1, 1024)
+    :sweep => Run { ..finished(1, 2000), is_retry: step % 10 == 1 }
+    :late_retries if step % 2 == 0 => ran_out(1, 1024, "{step}")
+    :late_retries => marked(finished(1, 2000, "{step - 90_001}"))
+    :one_endless if step % 5 == 0 => marked(ran_out(1, 1024, "endless"))
+    :one_endless => finished(1, 2000, "{step}")
   }
 }
 
@@ -39,8 +32,8 @@ fn Pattern.time_to_report(self, limit: Int?, allowed: Duration) -> Duration? {
   }
 
   time = Clock.monotonic() - start
-  _ = sizer.advise("job", 1)
-  if limit is some(most) and sizer.forget("job") != most { panic("the kind should be full") }
+  _ = sizer.advise("sweep", 1)
+  if limit is some(most) and sizer.forget("sweep") != most { panic("the kind should be full") }
   time
 }
 

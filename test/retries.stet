@@ -1,7 +1,9 @@
 // Checks that a marked retry is about as quick to report as any other run, in a long history,
 // wherever the run that it repeats is, and whether or not there is one.
 
-import adviser { Adviser, Amount, Resource, Run, Usage }
+import adviser { Adviser, Resource, Run }
+
+import /tests/helpers { fitted, killed, run_of }
 
 const jobs = 400_000
 
@@ -11,26 +13,21 @@ type Order = at_once | after_the_batch | alone
 // A retry that uses less disk than the stopped run did confirms no bound on it.
 data Batch { order: Order, inputs: Size, uses_less_disk: Bool, has_ids: Bool }
 
-fn run_of(job_id: Text?, input_size: Amount, memory: Usage, disk_peak: Amount) -> Run {
-  disk = Usage { grant: 1000, peak: disk_peak, ran_out: false }
-  Run { kind: "job", input_size, usage: Map.of_pairs([("memory", memory), ("disk", disk)]), job_id }
-}
-
 // One job in ten runs out, and is run again.
 fn Batch.runs(self, is_marked: Bool) -> List<Run> {
   var all = List<Run>(), later = List<Run>()
   for job in 0..jobs {
     input_size = job % @inputs
     job_id: Text? = if @has_ids { "job {job}" } else { none }
-    finish = run_of(job_id, input_size, Usage { grant: 4096, peak: 2000, ran_out: false }, 500)
+    finish = run_of(input_size, fitted(4096, 2000), fitted(1000, 500), job_id)
     if job % 10 != 0 {
       all.push(finish)
       continue
     }
 
-    killed = Usage { grant: 1024, peak: 1024, ran_out: true }
     if @order is not :alone {
-      all.push(run_of(job_id, input_size, killed, if @uses_less_disk { 600 } else { 400 }))
+      disk = fitted(1000, if @uses_less_disk { 600 } else { 400 })
+      all.push(run_of(input_size, killed(1024), disk, job_id))
     }
 
     retry = Run { ..finish, is_retry: is_marked }

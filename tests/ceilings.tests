@@ -6,7 +6,7 @@ import adviser {
 }
 
 import ./helpers {
-  after, finished, grant_for, plan_for, ran_out, report_all, resources, run_of, used,
+  after, finished, fitted, grant_for, plan_for, ran_out, report_all, resources, run_of,
 }
 
 fn after_fifty(peak: Amount) -> Adviser { after(List.filled(50, finished(1000, peak))) }
@@ -45,7 +45,7 @@ test "a retry stays within the ceiling, even if the kind has no runs" {
 test "a ceiling is for one kind and one resource" {
   var sizer = Adviser(resources())
   for kind in ["small", "big"] {
-    run = Run { ..run_of(1000, used(16_384, 3000), disk: used(16_384, 3000)), kind }
+    run = Run { ..run_of(1000, fitted(16_384, 3000), disk: fitted(16_384, 3000)), kind }
     report_all(edit sizer, List.filled(50, run))
   }
 

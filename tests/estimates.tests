@@ -2,39 +2,23 @@
 
 import random
 
-import adviser { Adviser, Amount, Invalid, NoRuns, NoSizeFits, Plan, Resource, Run, Usage }
+import adviser { Adviser, Amount, Invalid, NoRuns, NoSizeFits, Plan, Usage }
 
-const largest: Amount = 16_384
+import ./helpers { Job, after, finishes, fitted, grant_for, largest, ran_out, run_of }
 
-fn run_of(input_size: Amount, memory: Usage) -> Run {
-  Run { kind: "job", input_size, usage: Map.of_pairs([("memory", memory)]) }
-}
-
-fn ran_out(input_size: Amount, grant: Amount) -> Run {
-  run_of(input_size, Usage { grant, peak: grant, ran_out: true })
-}
-
-// Each run is an input and a peak. Some ran on a larger machine than can now be requested.
-fn after_finishing(runs: [(Amount, Amount)]) -> Adviser {
-  var advice = Adviser([Resource("memory", [1024, 4096, largest])])
-  for (input, peak) in runs {
-    advice.report(run_of(input, Usage { grant: max(peak, largest), peak, ran_out: false }))
-  }
-
-  advice
-}
+fn after_finishing(jobs: [Job]) -> Adviser { after(finishes(jobs), [1024, 4096, largest]) }
 
 // The fit explains these two runs by errors that widen, so at input 0 it allows almost none.
 test "a job isn't refused on an estimate once one with a larger input has fitted" {
   var advice = after_finishing([(0, 40_000), (90, each(400, largest))])
   input = each(0, 10, 90)
-  expect advice.advise("job", input) succeeds
+  expect advice.advise("sweep", input) succeeds
   expect advice.retry(ran_out(input, 1024)) succeeds
 }
 
 // Returns the estimate on which first advice is refused, and expects the same of a retry.
 fn Adviser.estimate_against(edit self, input_size: Amount) -> F64? {
-  first = estimate_in(() => @advise("job", input_size) catch NoRuns(_) { panic("a job has run") })
+  first = estimate_in(() => @advise("sweep", input_size) catch NoRuns(_) { panic("a job has run") })
   again = estimate_in(() => @retry(ran_out(input_size, 0)) catch Invalid(_) { panic("it ran out") })
   expect first == again
   first
@@ -126,7 +110,7 @@ test "a job that's far too large is refused, when need grows as a noisy square" 
 }
 
 // Need grows with the input, its square or its square root. Its noise may grow along with it.
-fn draw_runs(edit rng: random.Rng) -> List<(Amount, Amount)> {
+fn draw_runs(edit rng: random.Rng) -> List<Job> {
   power = [0.5, 1.0, 2.0][rng.below(3)]
   (base, growth) = (F64(rng.below(3000)), F64(rng.below(10_000)))
   (percent, noise) = (rng.below(40), rng.below(2) * rng.below(500))
@@ -149,7 +133,7 @@ test "beyond the inputs seen, a larger job is refused if a smaller one is" (seed
 }
 
 test "one odd run at a new input doesn't get the jobs beyond it refused" {
-  odd: (Amount, Amount) = each((1001, 3300), (999, 50), (1010, 9000), (1010, 20_000))
+  odd: Job = each((1001, 3300), (999, 50), (1010, 9000), (1010, 20_000))
   var advice = after_finishing(List.filled(100, (Amount(1000), Amount(3000))) + [odd])
   expect advice.estimate_against(each(1010, 1050, 1100)) is none
 }
@@ -246,11 +230,11 @@ test "an estimate rises at most twice as fast as the input, from the largest tha
 test "a caller overrules an estimate by running the job at the largest size" {
   var advice = after_finishing(List.filled_by(100, i => (Amount(i + 1), Amount(400 + 30 * i))))
   expect advice.estimate_against(1000) is not none
-  grant = advice.advise("job", 1000)["memory"].grant catch NoSizeFits(refusal) {
+  grant = advice.advise("sweep", 1000)["memory"].grant catch NoSizeFits(refusal) {
     if refusal.reason is not :estimated(_) { fail refusal }
     refusal.largest
   }
 
-  advice.report(run_of(1000, Usage { grant, peak: 9000, ran_out: false }))
-  expect advice.advise("job", 1000)["memory"].grant == largest
+  advice.report(run_of(1000, fitted(grant, 9000)))
+  expect grant_for(edit advice, 1000) == largest
 }

@@ -4,6 +4,8 @@ import random
 
 import adviser { Adviser, Amount, Invalid, NoRuns, NoSizeFits, Plan, Resource, Run, Usage }
 
+import ./helpers { run_of }
+
 const sizes: [Amount; 3] = [10, 20, 40]
 const largest: Amount = 40
 
@@ -19,8 +21,7 @@ data Try { job: Int, id: Text?, input: Amount, amount: Amount, ending: Ending, i
 fn Try.run(self) -> Run {
   memory = Usage { grant: @amount, peak: @amount, ran_out: @ending is :out_of_memory }
   disk = Usage { grant: 1, peak: 1, ran_out: @ending is :out_of_disk }
-  usage: Map<Text, Usage> = Map.of_pairs([("memory", memory), ("disk", disk)])
-  Run { kind: "job", input_size: @input, usage, is_retry: @is_retry, job_id: @id }
+  Run { ..run_of(@input, memory, disk, @id), is_retry: @is_retry }
 }
 
 fn Try.least_need(self) -> Int {
@@ -123,7 +124,7 @@ test "floors are kept, and only a job's own run or three runaways show that it c
     tries.push(run)
     advice.report(run.run())
     for input in 0..inputs {
-      answer = answer_to(() => advice.advise("job", input) catch NoRuns(_) { panic("one ran") })
+      answer = answer_to(() => advice.advise("sweep", input) catch NoRuns(_) { panic("one ran") })
       expect_right(answer, tries, input, 0)
     }
 

@@ -20,6 +20,8 @@ pub fn used(grant: Amount, need: Amount) -> Usage {
   Usage { grant, peak: min(need, grant), ran_out: need > grant }
 }
 
+pub fn fitted(grant: Amount, peak: Amount) -> Usage { Usage { grant, peak, ran_out: false } }
+
 pub fn killed(grant: Amount) -> Usage { Usage { grant, peak: grant, ran_out: true } }
 
 pub fn run_of(input_size: Amount, memory: Usage, disk: Usage? = none, job_id: Text? = none) -> Run {
@@ -31,14 +33,14 @@ pub fn run_of(input_size: Amount, memory: Usage, disk: Usage? = none, job_id: Te
 
 // A peak above the largest size is from a larger machine than can now be requested.
 pub fn finished(input_size: Amount, peak: Amount, job_id: Text? = none) -> Run {
-  run_of(input_size, used(max(peak, largest), peak), job_id: job_id)
+  run_of(input_size, fitted(max(peak, largest), peak), job_id: job_id)
 }
 
 pub fn ran_out(input_size: Amount, grant: Amount, job_id: Text? = none) -> Run {
   run_of(input_size, killed(grant), job_id: job_id)
 }
 
-pub fn marked(run: Run) -> Run { Run { ..run, is_retry: true } }
+pub fn marked(take run: Run) -> Run { Run { ..run, is_retry: true } }
 
 // The same run, but reporting its usage of memory as that of another resource.
 pub fn reported_as(name: Str, run: Run) -> Run {

@@ -3,23 +3,21 @@
 import json
 import random
 
-import adviser { Adviser, Amount, NoSizeFits, Plan, Resource, Run, Usage }
+import adviser { Amount, NoSizeFits, Plan, Run }
 
-const largest: Amount = 16_384
+import ./helpers { after, largest, marked, plan_for, run_of, used }
 
 fn first_try(job_id: Text?, grant: Amount, need: Amount) -> Run {
-  memory = Usage { grant, peak: min(need, grant), ran_out: need > grant }
-  Run { kind: "sweep", input_size: 100, usage: Map.of_pairs([("memory", memory)]), job_id }
+  run_of(100, used(grant, need), job_id: job_id)
 }
 
 fn retried(job_id: Text?, grant: Amount, need: Amount) -> Run {
-  Run { ..first_try(job_id, grant, need), is_retry: true }
+  marked(first_try(job_id, grant, need))
 }
 
 fn plan_after(runs: [Run]) -> Plan {
-  var advice = Adviser([Resource("memory", [1024, 2048, 4096, 8192, largest])])
-  for run in runs { advice.report(run) }
-  advice.advise("sweep", 100)["memory"]
+  var advice = after(runs)
+  plan_for(edit advice, 100)
 }
 
 const too_much: Amount = 1_000_000

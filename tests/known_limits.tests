@@ -5,8 +5,8 @@
 import adviser { Adviser, NoSizeFits }
 
 import ./helpers {
-  after, doublings, finished, grant_for, killed, marked, plan_for, ran_out, report_all, reported_as,
-  resources, run_of, used,
+  after, doublings, finished, fitted, grant_for, killed, marked, plan_for, ran_out, report_all,
+  reported_as, resources, run_of,
 }
 
 test "marking reruns of a job that finished keeps that job past the limit" {
@@ -69,7 +69,7 @@ test "after only empty inputs, a retry goes straight to the largest size" {
 }
 
 test "jobs that were killed early for lack of disk give a low risk for little memory" {
-  var sizer = after(List.filled(20, run_of(1000, used(8192, 50), disk: killed(1024))))
+  var sizer = after(List.filled(20, run_of(1000, fitted(8192, 50), disk: killed(1024))))
   plans = sizer.advise("sweep", 1000)
   expect plans["disk"].grant == 2048
   expect plans["memory"].grant == 1024 and plans["memory"].risk < 0.01

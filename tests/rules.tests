@@ -4,11 +4,12 @@ import random
 
 import adviser { Adviser, Amount, NoSizeFits, Plan, Resource, Run, Usage }
 
+import ./helpers { run_of }
+
 data Report { input_size: Amount, memory: Usage, disk: Usage, is_retry: Bool }
 
 fn Report.run(self) -> Run {
-  usage: Map<Text, Usage> = Map.of_pairs([("memory", @memory), ("disk", @disk)])
-  Run { kind: "job", input_size: @input_size, usage, is_retry: @is_retry }
+  Run { ..run_of(@input_size, @memory, @disk), is_retry: @is_retry }
 }
 
 data Setup { size: Amount, other_sizes: List<Amount>, lost_percent: Amount, penalty: Amount }
@@ -61,7 +62,7 @@ test "advice is a rising ladder of allowed sizes" (
   input_size: Amount,
 ) {
   var advice = setup.after([first] + rest)
-  plans = advice.advise("job", input_size) catch NoSizeFits(refusal) {
+  plans = advice.advise("sweep", input_size) catch NoSizeFits(refusal) {
     setup.expect_grounds(refusal, [first] + rest, input_size, none)
     return
   }
@@ -95,7 +96,7 @@ test "advice and retries are sound among crowds of like runs" (
     failed = Report { ..model, memory: Usage { ..model.memory, ran_out: true } }
     own: Report? = if rng.chance(0.5) { failed } else { none }
     plans = (if own is none {
-      advice.advise("job", model.input_size)
+      advice.advise("sweep", model.input_size)
     } else {
       advice.retry(failed.run())
     }) catch NoSizeFits(refusal) {
@@ -134,11 +135,11 @@ test "while every run has run out, the only refusal is for lack of a larger size
   highest = runs.filter(run => run.0 <= input_size).map(run => run.1).max() else panic("one is")
   largest = setup.sizes().max() else panic("there is a size")
   if largest > highest {
-    expect advice.advise("job", input_size)["memory"].grant > highest
+    expect advice.advise("sweep", input_size)["memory"].grant > highest
   } else if runs.count(run => run.0 <= input_size and run.1 >= largest) < 3 {
-    expect advice.advise("job", input_size)["memory"].grant == largest
+    expect advice.advise("sweep", input_size)["memory"].grant == largest
   } else {
-    expect advice.advise("job", input_size) fails NoSizeFits { .. }
+    expect advice.advise("sweep", input_size) fails NoSizeFits { .. }
   }
 }
 
@@ -160,10 +161,10 @@ test "asking for advice doesn't change later advice" (
     run = Report { input_size: input, memory: usage, disk: usage, is_retry: false }.run()
     asked.report(run)
     quiet.report(run)
-    _ = asked.advise("job", input)
+    _ = asked.advise("sweep", input)
   }
 
   if not reports.is_empty() {
-    expect asked.advise("job", input_size) == quiet.advise("job", input_size)
+    expect asked.advise("sweep", input_size) == quiet.advise("sweep", input_size)
   }
 }

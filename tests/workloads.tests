@@ -3,7 +3,9 @@
 
 import random
 
-import adviser { Adviser, Amount, Resource, Run, Usage }
+import adviser { Adviser, Amount, Resource, Run }
+
+import ./helpers { plan_for, run_of, used }
 
 // `allowance` is how many times the ideal waste the adviser may incur, once it has seen 60 jobs.
 table Workload | allowance: F64 {
@@ -54,16 +56,9 @@ fn ideal_waste(needs: [Int], step: Int) -> F64 {
 fn run_job(edit advice: Adviser, input_size: Amount, need: Amount, first_grant: Amount) -> Int {
   var grant = first_grant, waste = 0
   loop {
-    usage = Usage { grant, peak: min(need, grant), ran_out: need > grant }
-    run = Run {
-      kind: "job",
-      input_size,
-      usage: Map.of_pairs([("memory", usage)]),
-      is_retry: grant != first_grant,
-    }
-
+    run = Run { ..run_of(input_size, used(grant, need)), is_retry: grant != first_grant }
     advice.report(run)
-    if not usage.ran_out { return waste + grant - need }
+    if not run.ran_out() { return waste + grant - need }
     waste += grant
     grant = advice.retry(run)["memory"].grant
   }
@@ -86,7 +81,7 @@ test "following the advice wastes little more than the ideal, and no job that fi
         continue
       }
 
-      plan = advice.advise("job", input)["memory"]
+      plan = plan_for(edit advice, input)
       wasted = run_job(edit advice, input, need, plan.grant)
       if job < 60 { continue }
       waste += wasted

@@ -5,6 +5,8 @@ import random
 
 import adviser { Adviser, Amount, Invalid, NoRuns, NoSizeFits, Resource, Run, Usage }
 
+import ./ideal { ideal_plan }
+
 // Each resource's sizes are the multiples of its step, up to 40 of them.
 table Part | step: Amount {
   memory   | 512
@@ -52,21 +54,7 @@ fn Workload.draw_input(self, edit rng: random.Rng) -> Amount {
 // `least` or above. If none fits, there's no rung. Otherwise it ends at the largest size.
 fn ideal_grant(part: Part, needs: [Int], least: Int) -> Amount? {
   if least > part.largest() { return none }
-  var rungs = needs.map(need => min(max(need, least).round_up(part.step), part.largest())).sorted()
-  rungs.dedup()
-
-  // `onward[i]` is the least total waste of the jobs that need more than the first i rungs.
-  var onward = List.filled(rungs.size + 1, 0), first = 0
-  for i in reverse 0..rungs.size {
-    waiting = needs.filter(need => i == 0 or need > rungs[i - 1])
-    onward[i] = Int.max_value()
-    for j in i..rungs.size {
-      waste = waiting.sum(need => if need <= rungs[j] { rungs[j] - need } else { rungs[j] })
-      if waste + onward[j + 1] < onward[i] { (onward[i], first) = (waste + onward[j + 1], j) }
-    }
-  }
-
-  rungs[first]
+  ideal_plan(needs, need => min(max(need, least).round_up(part.step), part.largest())).grant
 }
 
 data Job { input: Amount, needs: List<Int> }
@@ -151,7 +139,7 @@ test "with two resources, or jobs that never fit, the waste is still near the id
   set_time_limit(120s)
   workload = each(Workload.all)
   parts = Part.all[..workload.parts]
-  var waste = parts.map(_ => 0), ideal = parts.map(_ => 0)
+  var waste = parts.map(_ => 0), ideal_waste = parts.map(_ => 0)
 
   // With seed 13, the first three runs of rare_disk pass for a steep line.
   for seed in [0, 1, 2, 13] {
@@ -168,10 +156,12 @@ test "with two resources, or jobs that never fit, the waste is still near the id
       if best.tries == 0 { expect ours.tries == 0 }
       for at in 0..parts.size {
         waste[at] += ours.waste[at]
-        ideal[at] += best.waste[at]
+        ideal_waste[at] += best.waste[at]
       }
     }
   }
 
-  for at in 0..parts.size { expect F64(waste[at]) <= workload.allowance * F64(ideal[at]) }
+  for at in 0..parts.size {
+    expect F64(waste[at]) <= workload.allowance * F64(ideal_waste[at])
+  }
 }

@@ -6,6 +6,7 @@ import random
 import adviser { Adviser, Amount, Resource, Run }
 
 import ./helpers { plan_for, run_of, used }
+import ./ideal { ideal_plan }
 
 // `allowance` is how many times the ideal waste the adviser may incur, once it has seen 60 jobs.
 table Workload | allowance: F64 {
@@ -32,26 +33,6 @@ fn Workload.needs(self, input: Int) -> List<Int> {
   })
 }
 
-// Returns the lowest expected waste of any ladder, if sizes are multiples of `step`. A
-// best ladder only has rungs that some need rounds up to.
-fn ideal_waste(needs: [Int], step: Int) -> F64 {
-  var rungs = needs.map(need => need.round_up(step)).sorted()
-  rungs.dedup()
-
-  // `onward[i]` is the least total waste of the jobs that need more than the first i rungs.
-  var onward = List.filled(rungs.size + 1, 0)
-  for i in reverse 0..rungs.size {
-    waiting = needs.filter(need => i == 0 or need > rungs[i - 1])
-    onward[i] = Int.max_value()
-    for j in i..rungs.size {
-      waste = waiting.sum(need => if need <= rungs[j] { rungs[j] - need } else { rungs[j] })
-      onward[i] = min(onward[i], waste + onward[j + 1])
-    }
-  }
-
-  F64(onward[0]) / F64(needs.size)
-}
-
 // Runs a job until it finishes, reports each try, and returns what they wasted.
 fn run_job(edit advice: Adviser, input_size: Amount, need: Amount, first_grant: Amount) -> Int {
   var grant = first_grant, waste = 0
@@ -67,7 +48,7 @@ fn run_job(edit advice: Adviser, input_size: Amount, need: Amount, first_grant: 
 test "following the advice wastes little more than the ideal, and no job that fits is refused" {
   set_time_limit(120s)
   workload = each(Workload.all)
-  var waste = 0, ideal = 0.0, failures = 0, expected_failures = 0.0
+  var waste = 0, ideal_waste = 0.0, failures = 0, expected_failures = 0.0
   for seed in 0..3 {
     var rng = random.new(seed)
     var advice = Adviser([Resource("memory", List.filled_by(160, i => Amount(256 * (i + 1))))])
@@ -85,13 +66,13 @@ test "following the advice wastes little more than the ideal, and no job that fi
       wasted = run_job(edit advice, input, need, plan.grant)
       if job < 60 { continue }
       waste += wasted
-      ideal += ideal_waste(needs, 256)
+      ideal_waste += ideal_plan(needs, each => each.round_up(256)).waste
       expected_failures += plan.risk
       if need > plan.grant { failures += 1 }
     }
   }
 
-  expect F64(waste) <= workload.allowance * ideal
+  expect F64(waste) <= workload.allowance * ideal_waste
 
   // The risks that it quotes are about right too. There were 420 first tries.
   expect F64(failures).is_near(expected_failures, 0.07 * 420.0)

@@ -217,7 +217,7 @@ test "no ladder that the floors allow wastes less than the plan" (seed: u32) {
   expect_best_plans(seed, has_ceilings: false)
 }
 
-test "nor does one under ceilings that come and go" (seed: u32) {
+test "under ceilings that come and go, no allowed ladder wastes less than the plan" (seed: u32) {
   set_time_limit(120s)
   expect_best_plans(seed, has_ceilings: true)
 }

@@ -187,7 +187,7 @@ test "however need grew at first, no job is refused once a dozen runs show it le
   expect advice.estimate_against(each(1000, 1_000_000)) is none
 }
 
-test "nor is one when thousands of runs rose before that dozen" (seed: u32) {
+test "no job is refused once a dozen runs show need level, after thousands rose" (seed: u32) {
   set_time_limit(120s)
   var rng = random.new(seed)
   rising = draw_runs(edit rng)

@@ -46,7 +46,7 @@ test "three runaways that climb together get the next job refused" {
   expect plan_after(climb_together(ids)) fails NoSizeFits { reason: :seen_above(16_384), .. }
 }
 
-test "two runaways don't, however often one is retried" {
+test "two runaways don't get the next job refused, however often one is retried" {
   again = List.filled(each(0, 1), retried("a", largest, too_much))
   expect plan_after(climb_together(["a", "b"]) + again).grant == largest
 }

@@ -93,6 +93,7 @@ test "a kind can have its own limit, and keeps it" {
   expect sizer.runs_of("nightly") == nightly[10..] and sizer.runs_of("sweep") == sweep[3..]
 }
 
+// This builds only while `Adviser` has no other failure, and `Invalid` no other case.
 fn without_limits(offered: [Resource]) -> Adviser fails Invalid {
   Adviser(offered) catch mistake {
     match mistake {
@@ -101,6 +102,6 @@ fn without_limits(offered: [Resource]) -> Adviser fails Invalid {
   }
 }
 
-test "a program from before limits, which names every failure, still builds" {
+test "an adviser with no limit fails only with the four cases of Invalid" {
   expect without_limits(resources()).kinds().is_empty()
 }

@@ -90,7 +90,7 @@ test "small jobs that agree with a curve never spoil the advice for the large on
   }
 }
 
-test "nor does a crowd with much the same peak, among the rare jobs or above them" (seed: u32) {
+test "a level crowd among the rare jobs, or above them, never spoils their advice" (seed: u32) {
   set_time_limit(120s)
   var rng = random.new(seed)
   curve = draw_curve(edit rng)

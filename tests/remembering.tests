@@ -1,5 +1,5 @@
 // Compares the adviser with a slow model of what it should remember, which follows the words of
-// the ticket. Its answers are compared with those of a new adviser that's told only those runs, and
+// README.md. Its answers are compared with those of a new adviser that's told only those runs, and
 // has no ceilings, but only the sizes that are within them.
 
 import json

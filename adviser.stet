@@ -14,7 +14,7 @@ part failures, proved, recall, terms
 import ./amount
 import ./answer { Answer, LastTry, Request, clears, fresh_answer, fresh_estimate }
 import ./evidence { Observation, has_fitted, has_three_runaways }
-import ./history { History, Runs, jobs_after }
+import ./history { History, Runs, in_fit_after }
 import ./journal { Journal }
 import ./resource as resources
 import ./run as runs

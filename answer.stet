@@ -117,7 +117,7 @@ type Outlook { input: Amount, model: read Model, peers: Peers }
 fn Outlook.new(study: Study, request: Request) -> Outlook {
   input = request.input
   model = study.models.at(input)
-  Outlook { input, model, peers: Peers(study.jobs, model, input, request.own_shortfall()) }
+  Outlook { input, model, peers: Peers(study.in_fit, model, input, request.own_shortfall()) }
 }
 
 // This goes by the model alone.

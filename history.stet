@@ -1,6 +1,7 @@
 // Records what one kind of job has used of one resource.
 
 import ./evidence { Observation }
+import ./matching { supersedes }
 import ./run { Run }
 import ./stopped { Label, Stopped, was_stopped }
 import ./study { Study }
@@ -11,27 +12,28 @@ pub type History {
   pub readonly runs: Runs,
   // This is made when it's first needed, and dropped by the next report.
   pub readonly study: Study?,
+  // A marked retry is looked up in the first for runaways, and in the second for the fit.
   stopped_runs: Stopped,
-  stopped_jobs: Stopped,
+  stopped_in_fit: Stopped,
 }
   claim @stopped_runs.is_of(@runs.observations, @runs.ids)
-  claim @stopped_jobs.is_of(@runs.jobs, @runs.ids)
+  claim @stopped_in_fit.is_of(@runs.in_fit, @runs.ids)
   claim if @study is some(study) { study.is_of(@runs.observations) }
   claim if @study is some(study) and not @runs.any_finished() { study.models.has_only_limits() }
   // A kept study is never stale.
   claim if @study is not none { identical(@study, @runs.study()) }
 
-// There's an observation for every run, but the fit is of `jobs`, in which a retry takes the place
-// of the run before it. Otherwise a job would count once for each try, and large jobs would look
-// commoner than they are.
+// There's an observation for every run, but in the fit a retry takes the place of the run before
+// it. Otherwise a job would count once for each try, and large jobs would look commoner than they
+// are.
 pub type Runs {
   pub readonly observations: List<Observation>,
-  pub readonly jobs: List<Observation>,
+  pub readonly in_fit: List<Observation>,
   // Each run's job id. A fit copies and sorts the observations, which is quicker without their
   // text.
   pub readonly ids: List<Text?>,
 }
-  claim @jobs.size > 0
+  claim @in_fit.size > 0
   // The next position is never the number of a job that's already here.
   claim every at, seen in @observations { seen.job <= at }
   // Runs with different ids are never one job, since each has the id of its job's first run.
@@ -39,15 +41,15 @@ pub type Runs {
   claim every at, seen in @observations { @ids[at] == @ids[seen.job] }
   // The fit sees only real runs, and loses no finished run and no limit. Only a run with the same
   // id can take another's place in it.
-  claim every job in @jobs { @observations.has(job) }
+  claim every kept in @in_fit { @observations.has(kept) }
   claim every seen in @observations {
     if seen.need is :exactly(_) {
-      @jobs.has(seen)
+      @in_fit.has(seen)
     } else {
-      any job in @jobs {
-        job.input == seen.input
-          and @ids[job.job] == @ids[seen.job]
-          and job.need.too_small() >= seen.need.too_small()
+      any kept in @in_fit {
+        kept.input == seen.input
+          and @ids[kept.job] == @ids[seen.job]
+          and kept.need.too_small() >= seen.need.too_small()
       }
     }
   }
@@ -60,15 +62,15 @@ pub fn History.new(first: Observation, job_id: Text?) -> History {
     runs: Runs(first, job_id),
     study: none,
     stopped_runs: Stopped(first, job_id),
-    stopped_jobs: Stopped(first, job_id),
+    stopped_in_fit: Stopped(first, job_id),
   }
 }
 
 pub fn Runs.new(first: Observation, job_id: Text?) -> Runs {
   proved require first.job == 0
-  claim result.observations == [first] and result.jobs == [first] and result.ids == [job_id]
+  claim result.observations == [first] and result.in_fit == [first] and result.ids == [job_id]
 
-  Runs { observations: [first], jobs: [first], ids: [job_id] }
+  Runs { observations: [first], in_fit: [first], ids: [job_id] }
 }
 
 // A new run starts the next job, or else belongs to one with its id.
@@ -80,7 +82,7 @@ pub spec fn Runs.can_number(self, job: Size, job_id: Text?) -> Bool {
 pub fn History.job_of(self, run: Run) -> Size {
   claim result == run.job(@runs.observations, @runs.ids) and @runs.can_number(result, run.job_id)
 
-  if run.is_retry and @stopped_runs.with_label(run.label()).last() is some(at) {
+  if matching.for_runaways(run, @stopped_runs) is some(at) {
     @runs.observations[at].job
   } else {
     @runs.observations.size
@@ -91,17 +93,21 @@ pub fn History.add(edit self, seen: Observation, job_id: Text?, is_retry: Bool) 
   proved require @runs.can_number(seen.job, job_id)
   claim @runs.observations == old @runs.observations + [seen]
   claim @runs.ids == old @runs.ids + [job_id]
-  claim @runs.jobs == jobs_after(old @runs.jobs, old @runs.ids, seen, job_id, is_retry)
+  claim @runs.in_fit == in_fit_after(old @runs.in_fit, old @runs.ids, seen, job_id, is_retry)
 
+  spec before = @stopped_in_fit
+  spec in_fit = @runs.in_fit
+  spec ids = @runs.ids
   @study = none
   @stopped_runs.add(seen, job_id, @runs.observations.size)
   label = Label { input: seen.input, job_id }
-  alike = @stopped_jobs.with_label(label)
-  if is_retry and alike.find_last_where(at => supersedes(seen, @runs.jobs[at])) is some(rank) {
+  alike = @stopped_in_fit.with_label(label)
+  if is_retry and matching.for_the_fit(seen, alike, @runs.in_fit) is some(rank) {
     @runs.add(seen, job_id, alike[rank])
-    if seen.need is :exactly(_) { @stopped_jobs.remove(label, rank) }
+    if seen.need is :exactly(_) { @stopped_in_fit.remove(label, rank) }
+    proof stopped.after_replacing(before, @stopped_in_fit, in_fit, ids, seen, job_id, rank)
   } else {
-    @stopped_jobs.add(seen, job_id, @runs.jobs.size)
+    @stopped_in_fit.add(seen, job_id, @runs.in_fit.size)
     @runs.add(seen, job_id, none)
   }
 }
@@ -109,18 +115,18 @@ pub fn History.add(edit self, seen: Observation, job_id: Text?, is_retry: Bool) 
 fn Runs.add(edit self, seen: Observation, job_id: Text?, replaced: Size?) {
   proved require @can_number(seen.job, job_id)
   proved require if replaced is some(at) {
-    at < @jobs.size and supersedes(seen, @jobs[at]) and @ids[@jobs[at].job] == job_id
+    at < @in_fit.size and supersedes(seen, @in_fit[at]) and @ids[@in_fit[at].job] == job_id
   }
 
   @observations.push(seen)
   @ids.push(job_id)
-  if replaced is some(at) { @jobs[at] = seen } else { @jobs.push(seen) }
+  if replaced is some(at) { @in_fit[at] = seen } else { @in_fit.push(seen) }
 }
 
 // A retry replaces the latest stopped run with its input and id whose limit it confirms. Any other
-// run is one more job.
-pub spec fn jobs_after(
-  jobs: [Observation],
+// run is added.
+pub spec fn in_fit_after(
+  in_fit: [Observation],
   ids: [Text?],
   seen: Observation,
   job_id: Text?,
@@ -128,20 +134,13 @@ pub spec fn jobs_after(
 ) -> [Observation] {
   opaque
 
-  repeated = jobs.find_last_where(job => {
-    was_stopped(job, Label { input: seen.input, job_id }, ids)
-      and job.need is :more_than(limit)
+  repeated = in_fit.find_last_where(earlier => {
+    was_stopped(earlier, Label { input: seen.input, job_id }, ids)
+      and earlier.need is :more_than(limit)
       and seen.need.too_small() >= limit
   })
 
-  if is_retry and repeated is some(at) { jobs.with_item_at(at, seen) } else { jobs + [seen] }
-}
-
-// A retry stands in for an earlier run only if it confirms that run's limit, so no limit is lost.
-fn supersedes(retry: Observation, earlier: Observation) -> Bool {
-  earlier.input == retry.input
-    and earlier.need is :more_than(limit)
-    and limit <= retry.need.too_small()
+  if is_retry and repeated is some(at) { in_fit.with_item_at(at, seen) } else { in_fit + [seen] }
 }
 
 // Studies the runs, unless that's been done since the last was added.
@@ -152,7 +151,7 @@ pub fn History.make_study(edit self) {
 }
 
 // This is optional only because a proof takes a call that doesn't return as none.
-pub fn Runs.study(self) -> Study? { Study(@observations, @jobs) }
+pub fn Runs.study(self) -> Study? { Study(@observations, @in_fit) }
 
 pub spec fn Runs.any_finished(self) -> Bool {
   any seen in @observations { seen.need is :exactly(_) }

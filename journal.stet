@@ -1,6 +1,7 @@
 // The remembered runs of one kind, and the jobs that they make up. Jobs are forgotten whole, in the
 // order of their latest runs.
 
+import ./matching
 import ./run { Run }
 import ./stopped { Label }
 
@@ -13,7 +14,7 @@ pub type Journal {
   jobs: Map<Size, List<Size>> = Map(),
   // The job of the latest stopped run with each label. An earlier job with that label can get no
   // more runs, and so is always forgotten first.
-  stopped_jobs: Map<Label, Size> = Map(),
+  latest_stopped: Map<Label, Size> = Map(),
   // No job has a lower number than this.
   oldest: Size = 0,
   next: Size = 0,
@@ -32,7 +33,7 @@ pub type Journal {
       job == other or every number in numbers { not others.has(number) }
     }
   }
-  claim every label, job in @stopped_jobs { @jobs.has(job) and @runs.get(job)?.label() == label }
+  claim every label, job in @latest_stopped { @jobs.has(job) and @runs.get(job)?.label() == label }
   claim @oldest <= @next
 
 pub fn Journal.new() -> Journal {
@@ -121,11 +122,11 @@ pub fn Journal.add(edit self, run: Run) {
   claim @has_one_more_run_than(old self, run)
 
   var numbers = List<Size>()
-  if run.is_retry and @stopped_jobs.get(run.label()) is some(job) {
+  if matching.for_forgetting(run, @latest_stopped) is some(job) {
     numbers = @jobs.swap_remove(job) else panic("a label is forgotten with its job")
   }
 
-  if run.ran_out() or not numbers.is_empty() { @stopped_jobs[run.label()] = @next }
+  if run.ran_out() or not numbers.is_empty() { @latest_stopped[run.label()] = @next }
   numbers.push(@next)
   @jobs[@next] = numbers
   spec before = @runs
@@ -155,7 +156,7 @@ pub fn Journal.forget(edit self, keep: Int) -> Size {
   if gone > keep {
     @runs.shrink_to_fit()
     @jobs.shrink_to_fit()
-    @stopped_jobs.shrink_to_fit()
+    @latest_stopped.shrink_to_fit()
   }
 
   gone
@@ -172,6 +173,6 @@ fn Journal.pass_oldest(edit self) {
   @oldest += 1
   numbers = @jobs.swap_remove(job) else return
   label = @runs[job].label()
-  if @stopped_jobs.get(label) == job { @stopped_jobs.swap_remove(label) }
+  if @latest_stopped.get(label) == job { @latest_stopped.swap_remove(label) }
   for number in numbers { @runs.swap_remove(number) }
 }

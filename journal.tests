@@ -10,5 +10,5 @@ test "nothing is kept of a forgotten job, even if each has its own id" {
     _ = journal.forget(5)
   }
 
-  expect journal.runs.size == 10 and journal.jobs.size == 5 and journal.stopped_jobs.size == 5
+  expect journal.runs.size == 10 and journal.jobs.size == 5 and journal.latest_stopped.size == 5
 }

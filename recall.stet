@@ -32,7 +32,7 @@ spec fn are_of(histories: Map<Text, History>, reported: [Run]) -> Bool {
 }
 
 // What some runs show of one resource.
-spec data Showing { observations: List<Observation>, ids: List<Text?>, jobs: List<Observation> }
+spec data Showing { observations: List<Observation>, ids: List<Text?>, in_fit: List<Observation> }
 
 spec fn holds(runs: Runs?, showing: Showing) -> Bool {
   opaque
@@ -40,10 +40,10 @@ spec fn holds(runs: Runs?, showing: Showing) -> Bool {
   held = runs
     else return showing.observations.is_empty()
       and showing.ids.is_empty()
-      and showing.jobs.is_empty()
+      and showing.in_fit.is_empty()
   held.observations == showing.observations
     and held.ids == showing.ids
-    and held.jobs == showing.jobs
+    and held.in_fit == showing.in_fit
 }
 
 spec fn shown_by(reported: [Run], name: Text) -> Showing {
@@ -52,7 +52,7 @@ spec fn shown_by(reported: [Run], name: Text) -> Showing {
   claim result.observations.size <= reported.size
   claim every at, seen in result.observations { seen.job <= at }
 
-  run = reported.last() else return Showing { observations: [], ids: [], jobs: [] }
+  run = reported.last() else return Showing { observations: [], ids: [], in_fit: [] }
   shown_by(reported[..reported.size - 1], name).and_by(run, name)
 }
 
@@ -70,7 +70,7 @@ spec fn Showing.and_by(self, run: Run, name: Text) -> Showing {
   Showing {
     observations: @observations + [seen],
     ids: @ids + [run.job_id],
-    jobs: jobs_after(@jobs, @ids, seen, run.job_id, run.is_retry),
+    in_fit: in_fit_after(@in_fit, @ids, seen, run.job_id, run.is_retry),
   }
 }
 
@@ -150,7 +150,7 @@ spec fn is_recorded(run: Run, usage: Usage, before: Runs?, after: Runs?) -> Bool
   seen = run.observe(usage, run.job(earlier.observations, earlier.ids))
   now.observations == earlier.observations + [seen]
     and now.ids == earlier.ids + [run.job_id]
-    and now.jobs == jobs_after(earlier.jobs, earlier.ids, seen, run.job_id, run.is_retry)
+    and now.in_fit == in_fit_after(earlier.in_fit, earlier.ids, seen, run.job_id, run.is_retry)
 }
 
 fn record(edit histories: Map<Text, History>, run: Run) {

@@ -14,6 +14,7 @@ pub data Run is Json {
   // The keys are the names of resources.
   usage: Map<Text, Usage>,
   // Whether this repeats a reported run that ran out. It keeps the job from being counted twice.
+  // Don't set it on any other rerun.
   is_retry: Bool = false,
   // Tells apart jobs with the same input, so that a retry is counted with its own.
   job_id: Text? = none,
@@ -26,6 +27,7 @@ pub fn Run.ran_out(self) -> Bool { @usage.any((_, usage) => usage.ran_out) }
 
 internal fn Run.label(self) -> Label { Label { input: @input_size, job_id: @job_id } }
 
+// This states the rule for runaways, which is one of three (matching.stet).
 // A retry is taken to repeat the latest stopped run with its input and id, whatever that run used.
 // Any other run starts a job.
 internal spec fn Run.job(self, earlier: [Observation], ids: [Text?]) -> Int {

@@ -70,3 +70,29 @@ pub fn Stopped.remove(edit self, label: Label, rank: Size) {
   edit positions = @by_label.get(label) else panic("a run with this label was stopped")
   _ = positions.remove(rank)
 }
+
+// The positions are still right once a run has replaced the stopped one at this rank among those
+// with its label, if that one's position was removed just when the new run finished.
+pub proof fn after_replacing(
+  before: Stopped,
+  after: Stopped,
+  observations: [Observation],
+  ids: [Text?],
+  seen: Observation,
+  job_id: Text?,
+  rank: Size,
+) {
+  spec label = Label { input: seen.input, job_id }
+  spec alike = before.with_label(label)
+
+  require before.is_of(observations, ids) and rank < alike.size
+  require seen.job <= ids.size and (ids + [job_id])[seen.job] == job_id
+  require every other: Label {
+    other == label or after.with_label(other) == before.with_label(other)
+  }
+
+  require after.with_label(label)
+    == if seen.need is :exactly(_) { alike[..rank] + alike[rank + 1..] } else { alike }
+
+  claim after.is_of(observations.with_item_at(alike[rank], seen), ids + [job_id])
+}

@@ -10,25 +10,26 @@ must only panic explicitly
 
 pub type Study {
   pub readonly models: Models,
-  pub readonly jobs: ByInput,
+  pub readonly in_fit: ByInput,
   pub readonly job_count: Size,
   standing: List<Observation>,
   // Which runaways count depends on the ceiling, so they're looked up in every run, by input.
-  runs: List<Observation>,
+  all_by_input: List<Observation>,
 }
 
-pub fn Study.new(observations: [Observation], jobs: [Observation]) -> Study {
-  require jobs.size > 0
+// `in_fit` is the observations, less those that a retry has replaced.
+pub fn Study.new(observations: [Observation], in_fit: [Observation]) -> Study {
+  require in_fit.size > 0
   claim result.is_of(observations)
-  claim if jobs.all(seen => seen.need is :more_than(_)) { result.models.has_only_limits() }
+  claim if in_fit.all(seen => seen.need is :more_than(_)) { result.models.has_only_limits() }
 
-  by_input = ByInput(jobs)
+  by_input = ByInput(in_fit)
   Study {
-    models: Models(jobs, by_input),
-    jobs: by_input,
+    models: Models(in_fit, by_input),
+    in_fit: by_input,
     job_count: evidence.count_jobs(observations),
     standing: evidence.standing(observations),
-    runs: observations.sorted_by(seen => seen.input),
+    all_by_input: observations.sorted_by(seen => seen.input),
   }
 }
 
@@ -40,10 +41,10 @@ pub spec fn Study.is_of(self, observations: [Observation]) -> Bool {
     and (every seen in observations {
       if seen.need is :exactly(peak) { has_fitted(seen.input, peak, @standing) }
     })
-    and (every seen in observations { @runs.has(seen) })
-    and (every seen in @runs { observations.has(seen) })
-    and every i in 0..@runs.size {
-      every j in 0..i { @runs[j].input <= @runs[i].input }
+    and (every seen in observations { @all_by_input.has(seen) })
+    and (every seen in @all_by_input { observations.has(seen) })
+    and every i in 0..@all_by_input.size {
+      every j in 0..i { @all_by_input[j].input <= @all_by_input[i].input }
     }
 }
 
@@ -126,6 +127,6 @@ fn Study.unfitted(self, input: Amount, largest: Amount) -> [Observation] {
 
   if @any_fitted(input, largest) { return [] }
   fitted = evidence.largest_fitted(largest, @standing)
-  no_larger = @runs[..@runs.partition_point(seen => seen.input <= input)]
+  no_larger = @all_by_input[..@all_by_input.partition_point(seen => seen.input <= input)]
   no_larger[no_larger.partition_point(seen => seen.input <= fitted)..]
 }

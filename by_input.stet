@@ -11,8 +11,8 @@ pub type ByInput { pub readonly finished: List<Observation>, stopped: List<Obser
 pub fn ByInput.new(observations: [Observation]) -> ByInput {
   ordered = observations.sorted_by(seen => (seen.input, Int(seen.need.too_small())))
   ByInput {
-    finished: ordered.filter(seen => seen.need is :exactly(_)),
-    stopped: ordered.filter(seen => seen.need is :more_than(_)),
+    finished: ordered.filter(seen => seen.has_finished()),
+    stopped: ordered.filter(seen => not seen.has_finished()),
   }
 }
 

@@ -8,6 +8,7 @@ import ./by_input { ByInput }
 import ./evidence { Observation }
 import ./forecast { Model }
 import ./odd { odd_runs }
+import ./sampling { sample_of }
 import ./surprise { contradict }
 import ./trend
 
@@ -86,7 +87,7 @@ fn Models.new_end(self, by_input: ByInput, edge: Edge, count: Size) -> End? {
   outermost = edge.nth_input(by_input, 0)
   if edge.distance(outermost) > reach { return none }
 
-  runs = trend.sample_of(by_input.nearest(edge.input(), count))
+  runs = sample_of(by_input.nearest(edge.input(), count))
   if runs.is_empty() { panic("an end has ten runs") }
   wider = @at(outermost)
   gain = trend.fit(runs).log_likelihood(runs) - wider.line.trend.log_likelihood(runs)

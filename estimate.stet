@@ -4,7 +4,8 @@
 import ./amount { Amount }
 import ./evidence { Observation }
 import ./line { Line }
-import ./odd { fewest_kept, median, odd_runs }
+import ./odd { fewest_kept, odd_runs }
+import ./sampling { median, sample_of }
 import ./trend { Trend }
 
 must only panic explicitly
@@ -28,7 +29,7 @@ fn Reading.new(trend: Trend, finished: [Observation]) -> Reading {
 pub fn Estimate.new(whole: Trend, finished: [Observation]) -> Estimate {
   require finished.size > 0
 
-  usual = usual_reading(whole, trend.sample_of(finished))
+  usual = usual_reading(whole, sample_of(finished))
   Estimate { readings: [Reading(whole, finished), usual] + slower_ends(whole, finished) }
 }
 
@@ -50,7 +51,7 @@ fn slower_ends(whole: Trend, runs: [Observation]) -> List<Reading> {
     decreases count
 
     // Each end is sampled by itself, since a sample of all the runs can miss a short one.
-    end = trend.sample_of(by_input.last_items(count))
+    end = sample_of(by_input.last_items(count))
 
     // The whole fit may have taken the bend for errors that widen, which would hide it here.
     of_end = whole.refit_evenly(end)

@@ -24,6 +24,8 @@ pub fn Need.too_small(self) -> Shortfall {
   }
 }
 
+pub fn Observation.has_finished(self) -> Bool { @need is :exactly(_) }
+
 // An observation stands until a job with at least as large an input finishes within an amount that
 // was too small for it.
 pub spec fn stands(seen: Observation, observations: [Observation]) -> Bool {
@@ -70,7 +72,7 @@ pub fn standing(observations: [Observation]) -> List<Observation> {
 
     if most_frugal is some(frugal) and frugal.need.too_small() < seen.need.too_small() { continue }
     kept.push(seen)
-    if seen.need is :exactly(_) { most_frugal = seen }
+    if seen.has_finished() { most_frugal = seen }
   }
 
   kept

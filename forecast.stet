@@ -5,7 +5,7 @@ import ./estimate { Estimate }
 import ./evidence { Observation }
 import ./line { Line }
 import ./odd { Split }
-import ./residuals { Residual, Residuals }
+import ./residuals { Residual, Residuals, errors_of }
 import ./trend
 
 must only panic explicitly
@@ -24,7 +24,7 @@ pub fn Model.new(observations: [Observation]) -> Model {
   claim if observations.all(seen => seen.need is :more_than(_)) { result.has_only_limits() }
 
   fitted = trend.fit(observations)
-  finished = observations.filter(seen => seen.need is :exactly(_))
+  finished = observations.filter(seen => seen.has_finished())
   line = if finished.is_empty() {
     Line.of_limits(fitted, observations)
   } else {
@@ -32,30 +32,26 @@ pub fn Model.new(observations: [Observation]) -> Model {
   }
 
   split = odd.split(line, observations, finished)
+  errors = if split is some(found) {
+    held_errors(line, found)
+  } else {
+    errors_of(observations, seen => line.trend.error(seen))
+  }
+
   Model {
     line,
     usual: split?.line,
     odd_jobs: if split is some(found) { found.odd.map(seen => seen.job) } else { [] },
-    residuals: Residuals(
-      if split is some(found) { held_errors(line, found) } else { errors(line, observations) }
-    ),
+    residuals: Residuals(errors),
     estimate: if finished.is_empty() { none } else { Estimate(fitted, finished) },
   }
-}
-
-fn errors(line: Line, observations: [Observation]) -> List<Residual> {
-  observations.map(seen => Residual {
-    error: line.trend.error(seen),
-    is_exact: seen.need is :exactly(_),
-  })
 }
 
 // An odd run counts toward risks by as much as the line is held back from it.
 fn held_errors(line: Line, split: Split) -> List<Residual> {
   usual = split.line
-  errors(usual, split.usual) + split.odd.map(seen => Residual {
-    error: (trend.height(seen) - line.held_at(seen.input, usual)) / usual.trend.width(seen.input),
-    is_exact: seen.need is :exactly(_),
+  errors_of(split.usual, seen => usual.trend.error(seen)) + errors_of(split.odd, seen => {
+    (trend.height(seen) - line.held_at(seen.input, usual)) / usual.trend.width(seen.input)
   })
 }
 

@@ -104,7 +104,7 @@ pub fn History.add(edit self, seen: Observation, job_id: Text?, is_retry: Bool) 
   alike = @stopped_in_fit.with_label(label)
   if is_retry and matching.for_the_fit(seen, alike, @runs.in_fit) is some(rank) {
     @runs.add(seen, job_id, alike[rank])
-    if seen.need is :exactly(_) { @stopped_in_fit.remove(label, rank) }
+    if seen.has_finished() { @stopped_in_fit.remove(label, rank) }
     proof stopped.after_replacing(before, @stopped_in_fit, in_fit, ids, seen, job_id, rank)
   } else {
     @stopped_in_fit.add(seen, job_id, @runs.in_fit.size)

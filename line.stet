@@ -71,7 +71,7 @@ pub fn Line.range(self, input: Amount) -> (F64, F64) {
 pub fn Line.bears_out(self, seen: Observation) -> Bool {
   rises = @slowest_rate() > clear_rise * @proportional_rate(@largest, @trend.at(@largest))
   error = @trend.error(seen)
-  distance = if seen.need is :exactly(_) { error.abs() } else { error }
+  distance = if seen.has_finished() { error.abs() } else { error }
   rises and distance <= errors_to_be_off * @trend.scale
 }
 

@@ -6,6 +6,7 @@
 import ./amount { Amount }
 import ./evidence { Observation }
 import ./line { Line }
+import ./sampling { median, sample_of }
 import ./trend { Trend }
 
 must only panic explicitly
@@ -58,24 +59,22 @@ fn set_aside(suspects: [Int], runs: [Observation], whole: Trend) -> Split? {
     if suspects.has(at) { odd.push(seen) } else { usual.push(seen) }
   }
 
-  finished = usual.filter(has_finished)
+  finished = usual.filter(seen => seen.has_finished())
   if finished.is_empty() { panic("six finished runs are kept") }
   same_shape = Line(whole.refit(usual), finished)
   if odd.all(seen => same_shape.bears_out(seen)) { return none }
 
   // Odd runs can also make a straight line pass for a curve, so the shape is chosen again.
-  line = Line(trend.fit(usual, left_out: odd.count(has_finished)), finished)
+  line = Line(trend.fit(usual, left_out: odd.count(seen => seen.has_finished())), finished)
   Split { usual, odd, line }
 }
-
-fn has_finished(seen: Observation) -> Bool { seen.need is :exactly(_) }
 
 // The inputs of the finished runs, at which lines are compared, and their middle need.
 data Gauge { smallest: Amount, middle: Amount, largest: Amount, middle_need: F64 }
 
 fn Gauge.new(finished: [Observation]) -> Gauge {
   inputs = finished.map(seen => seen.input)
-  sample = trend.sample_of(finished)
+  sample = sample_of(finished)
   Gauge {
     smallest: inputs.min() else panic("some runs finished"),
     // Nothing is in proportion to an input of 0.
@@ -83,10 +82,6 @@ fn Gauge.new(finished: [Observation]) -> Gauge {
     largest: inputs.max() else panic("some runs finished"),
     middle_need: median(sample.map(trend.height)),
   }
-}
-
-pub fn median<T: Ordered + Plain>(values: [T]) -> T {
-  values.sorted_by(value => value).get(values.size / 2) else panic("there are values")
 }
 
 // The finished runs at each end say how far a line is trusted. Any run can pull on its slope, and
@@ -102,7 +97,8 @@ fn Gauge.likely_pairs(self, runs: [Observation], spare: Size) -> List<List<Int>>
     mixed = suspects[..sort].map(others => found.first_items(1) + others.first_items(1))
     for pair in [found] + mixed {
       distinct = Set.of(pair).keys().sorted()
-      finished = distinct.count(at => has_finished(runs.get(at) else panic("it was found there")))
+      finished =
+        distinct.count(at => (runs.get(at) else panic("it was found there")).has_finished())
       if finished <= spare {
         pairs.push_unique(distinct)
       } else {
@@ -120,7 +116,7 @@ fn Gauge.likeliest(self, suspect: Suspect, runs: [Observation], can_spare: Bool)
   for _ in 0..odd_runs {
     var likeliest: Int? = none, most: (Int, F64) = (Int.min_value(), 0.0)
     for at, seen in runs {
-      if has_finished(seen) and not can_spare { continue }
+      if seen.has_finished() and not can_spare { continue }
       suspicion = @suspicion(suspect, seen) else continue
       if suspicion > most and not found.has(at) { (likeliest, most) = (at, suspicion) }
     }
@@ -136,9 +132,9 @@ fn Gauge.suspicion(self, suspect: Suspect, seen: Observation) -> (Int, F64)? {
   above = trend.height(seen) - @middle_need * @times_middle(seen.input)
   pull = F64(seen.input - @middle) * above
   match suspect {
-    :smallest_input if has_finished(seen) => (-seen.input, pull)
-    :largest_input if has_finished(seen) => (seen.input, pull)
-    :strongest_pull if has_finished(seen) => (0, pull)
+    :smallest_input if seen.has_finished() => (-seen.input, pull)
+    :largest_input if seen.has_finished() => (seen.input, pull)
+    :strongest_pull if seen.has_finished() => (0, pull)
     // A limit can only pull a line up. At a small input, that bends it into a square.
     :strongest_pull if above > 0.0 => (0, pull.abs())
     :highest_need => (seen.need.too_small(), pull)
@@ -159,7 +155,7 @@ fn Gauge.steepness(self, line: Line, runs: [Observation]) -> Steepness {
   // Even where the trend isn't trusted, it can hide a stopped run's error by rising to meet it.
   var top = @scaled_back(line.range(@largest).1, @largest)
   for seen in runs {
-    if has_finished(seen) or seen.input <= @middle { continue }
+    if seen.has_finished() or seen.input <= @middle { continue }
     reached = min(line.trend.at(seen.input), trend.height(seen))
     top = max(top, @scaled_back(reached, seen.input))
   }

@@ -7,7 +7,7 @@ import ./amount { Amount }
 import ./by_input { ByInput }
 import ./evidence { Observation, Shortfall }
 import ./forecast { Model }
-import ./residuals { Residual, Residuals }
+import ./residuals { Residuals, errors_of }
 import ./surprise { contradict }
 import ./trend
 
@@ -90,13 +90,9 @@ fn Group.new(peers: [Observation], input: Amount) -> Group {
   if peers.is_empty() { panic("a group has twenty runs") }
 
   // The model's rate would let the other jobs back in.
-  finished = peers.filter(seen => seen.need is :exactly(_))
+  finished = peers.filter(seen => seen.has_finished())
   rate = if clearly_rise(finished) { trend.fit_straight(finished).rate } else { 0.0 }
-  needs = peers.map(seen => Residual {
-    error: trend.height(seen) + rate * F64(input - seen.input),
-    is_exact: seen.need is :exactly(_),
-  })
-
+  needs = errors_of(peers, seen => trend.height(seen) + rate * F64(input - seen.input))
   Group { rate, needs: Residuals(needs) }
 }
 

@@ -1,6 +1,8 @@
 // The errors that a fit leaves over, as a distribution. It assumes no shape, so a kind of job that
 // is usually small and sometimes huge shows up as just that.
 
+import ./evidence { Observation }
+
 must only panic explicitly
 
 // A job that beats the record tends to beat it by at least this share.
@@ -8,6 +10,11 @@ const least_overshoot = 0.1
 
 // If `is_exact` is false, the run was cut short and its true error is more than `error`.
 pub data Residual { error: F64, is_exact: Bool }
+
+// Returns a residual for each run, given how to measure its error.
+pub fn errors_of(runs: [Observation], error: fn(Observation) -> F64) -> List<Residual> {
+  runs.map(seen => Residual { error: error(seen), is_exact: seen.has_finished() })
+}
 
 // `risk` is the chance that the next job's error is more than `error`.
 data Step { error: F64, risk: F64 }

@@ -57,7 +57,7 @@ pub spec fn Stopped.is_of(self, observations: [Observation], ids: [Text?]) -> Bo
 
 // Takes note of a run that was put at the end of the list.
 pub fn Stopped.add(edit self, seen: Observation, job_id: Text?, at: Size) {
-  if seen.need is :more_than(_) {
+  if not seen.has_finished() {
     @by_label.get_or_insert(Label { input: seen.input, job_id }, []).push(at)
   }
 }

@@ -5,11 +5,9 @@
 // freedom. Its heavy tails keep a few runaway jobs from tilting the line. A run that was cut short
 // counts for the chance of needing more than its limit, and not as a point on the line.
 
-import random
-import sorted
-
 import ./amount { Amount }
 import ./evidence { Observation }
+import ./sampling { runs_to_compare_on, sample_of }
 import ./shape { Shape }
 
 must only panic explicitly
@@ -27,12 +25,6 @@ const least_runs_for_curve = 10
 
 // A run that's more than this many times the scale from a line is an outlier.
 const errors_to_be_outlier = 10.0
-
-// Comparing shapes and widenings takes 18 fits, and this many runs are plenty to choose by.
-const runs_to_compare_on = 2000
-
-// A sample has up to this many of the runs with the largest inputs, and as many with the smallest.
-const outer_runs = 100
 
 // Amounts are whole numbers, so even a perfect line has this much noise.
 const least_scale = 0.25
@@ -91,27 +83,6 @@ pub fn fit(observations: [Observation], left_out: Size = 0) -> Trend {
   best_trend(sample_of(observations), left_out).refit(observations)
 }
 
-// Returns enough of the observations to compare fits on. The outermost inputs say the most about
-// the shape, and may be too rare to be drawn, so they're always kept.
-pub fn sample_of(observations: [Observation]) -> List<Observation> {
-  // The seed is fixed, so that the same runs always give the same advice.
-  var rng = random.new(0)
-  if observations.size <= runs_to_compare_on { return rng.sample(observations, observations.size) }
-
-  var inputs = observations.map(seen => seen.input)
-  (low, high) = (nth(edit inputs, outer_runs), nth(edit inputs, observations.size - 1 - outer_runs))
-  outer = observations.filter(seen => seen.input < low or seen.input > high)
-  drawn = rng.sample(observations, runs_to_compare_on - 2 * outer_runs)
-  outer + drawn.filter(seen => low <= seen.input <= high)
-}
-
-fn nth(edit inputs: [Amount], rank: Size) -> Amount {
-  require rank < inputs.size
-
-  sorted.select_nth(edit inputs, rank, (a, b) => a < b)
-  inputs[rank]
-}
-
 // Fits a trend with the same shape and widening to these observations.
 pub fn Trend.refit(self, observations: [Observation]) -> Trend {
   fit_line(observations, @shape, @origin, @widening_rate)
@@ -134,7 +105,7 @@ fn best_trend(observations: [Observation], left_out: Size) -> Trend {
   inputs = observations.map(seen => seen.input)
   origin = inputs.min() else panic("there are observations")
   largest = inputs.max() else panic("there are observations")
-  finished_runs = observations.count(seen => seen.need is :exactly(_))
+  finished_runs = observations.count(seen => seen.has_finished())
   if origin == largest or finished_runs == 0 {
     return fit_line(observations, :straight, origin, 0.0)
   }
@@ -197,7 +168,7 @@ fn fit_line(
   trend.scale = max(variance.sqrt(), least_scale)
 
   // With only limits to go by, a higher line is always likelier, so this one stays through them.
-  if observations.all(seen => seen.need is :more_than(_)) { return trend }
+  if observations.all(seen => not seen.has_finished()) { return trend }
   for _ in 0..max_rounds {
     if trend.improve(observations) < negligible_gain { break }
   }
@@ -213,7 +184,7 @@ fn Trend.improve(edit self, observations: [Observation]) -> F64 {
     width = @width(seen.input)
     z = @error(seen) / @scale
     var weight = 3.0 / (2.0 + z * z), target = z
-    if seen.need is :exactly(_) {
+    if seen.has_finished() {
       wider += weight * z * z
       narrower += 1.0
     } else {

@@ -164,8 +164,8 @@ If it finishes within that size, no input up to that job's is refused on an esti
 ## How it decides
 1. It fits use against input size, for each kind and resource. A run that ran out counts as a lower bound, and a few runaway jobs don't tilt the fit (trend.stet).
 2. If one or two runs alone make that fit rise faster than in proportion to the input, and six others have finished, it holds the line to what the others allow (odd.stet). The odd runs still count toward risks, and a job with as large an input still gets what they needed, until one finishes with less.
-3. If a few jobs lie far from the rest, and that fit serves them badly, it fits them again without most of the others (ends.stet). So a crowd of small jobs can't outvote the large ones.
-4. It takes the leftover errors as they are, without assuming a bell curve, and allows for a new record (residuals.stet, forecast.stet).
+3. If a few jobs lie far from the rest, and that fit serves them badly, it fits them again without most of the others (models.stet). So a crowd of small jobs can't outvote the large ones.
+4. It takes the leftover errors as they are, without assuming a bell curve, and allows for a new record (residuals.stet, model.stet).
 5. It holds those risks to what the jobs with nearby inputs needed, and goes by those jobs alone if they clearly contradict the fit (peers.stet, surprise.stet).
 6. Of all the ladders of allowed sizes, it picks the one whose headroom and failures are expected to waste least (ladder.stet).
 

@@ -30,7 +30,7 @@ pub fn Estimate.new(whole: Trend, finished: [Observation]) -> Estimate {
   require finished.size > 0
 
   usual = usual_reading(whole, sample_of(finished))
-  Estimate { readings: [Reading(whole, finished), usual] + slower_ends(whole, finished) }
+  Estimate { readings: [Reading(whole, finished), usual] + levelled_readings(whole, finished) }
 }
 
 fn usual_reading(whole: Trend, runs: [Observation]) -> Reading {
@@ -44,20 +44,22 @@ fn usual_reading(whole: Trend, runs: [Observation]) -> Reading {
 // Need may level off, as when a program fills a buffer and then streams. So this reads the half of
 // the runs with the largest inputs, then half of those, and so on, if they clearly rise more
 // slowly.
-fn slower_ends(whole: Trend, runs: [Observation]) -> List<Reading> {
+fn levelled_readings(whole: Trend, runs: [Observation]) -> List<Reading> {
+  // `ByInput` won't do here. It puts runs with one input in order of need, so a part that began
+  // among them would get just their highest peaks. This keeps them in the order that they came.
   by_input = runs.sorted_by(seen => seen.input)
   var readings = List<Reading>(), count = runs.size / 2
   while count >= fewest_kept {
     decreases count
 
-    // Each end is sampled by itself, since a sample of all the runs can miss a short one.
-    end = sample_of(by_input.last_items(count))
+    // Each part is sampled by itself, since a sample of all the runs can miss a short one.
+    top = sample_of(by_input.last_items(count))
 
     // The whole fit may have taken the bend for errors that widen, which would hide it here.
-    of_end = whole.refit_evenly(end)
-    if of_end.rate + errors_to_be_slower * of_end.rate_error(end.map(seen => seen.input))
+    of_top = whole.refit_evenly(top)
+    if of_top.rate + errors_to_be_slower * of_top.rate_error(top.map(seen => seen.input))
         < whole.rate {
-      readings.push(Reading(of_end, end))
+      readings.push(Reading(of_top, top))
     }
 
     count /= 2

@@ -6,7 +6,7 @@
 import ./amount { Amount }
 import ./by_input { ByInput }
 import ./evidence { Observation, Shortfall }
-import ./forecast { Model }
+import ./model as forecast { Model }
 import ./residuals { Residuals, errors_of }
 import ./surprise { contradict }
 import ./trend

@@ -3,7 +3,7 @@
 
 import ./amount { Amount }
 import ./by_input { ByInput }
-import ./ends { Models }
+import ./models { Models }
 import ./evidence { Observation, Shortfall, counts, has_fitted, has_three_runaways, stands }
 
 must only panic explicitly

@@ -89,7 +89,7 @@ fn draw_input(edit rng: random.Rng) -> Amount {
 }
 
 // The usual runs have input 1000, and need from 2700 to 3300. The odd ones have any input and need,
-// and may have run out. forecast.tests has usual runs whose inputs differ.
+// and may have run out. model.tests has usual runs whose inputs differ.
 test "whatever two odd runs did, plans take need to be from level to proportional" (seed: u32) {
   set_time_limit(120s)
   var rng = random.new(seed)

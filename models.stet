@@ -1,4 +1,5 @@
-// Gives the rare jobs at either end of the inputs a model of their own, if the others outvote them.
+// Keeps a model of all the runs, and gives the rare jobs at either end of the inputs a model of
+// their own, if the others outvote them.
 //
 // A fit takes whatever most runs disagree with for outliers, and most of its errors are theirs. So
 // a crowd of small jobs can set a level line, the wrong shape or narrow errors for the large ones.
@@ -6,7 +7,7 @@
 import ./amount { Amount }
 import ./by_input { ByInput }
 import ./evidence { Observation }
-import ./forecast { Model }
+import ./model as forecast { Model }
 import ./odd { odd_runs }
 import ./sampling { sample_of }
 import ./surprise { contradict }

@@ -31,7 +31,7 @@ pub fn split(whole: Line, runs: [Observation], finished: [Observation]) -> Split
   spare = try Size.of(finished.size - fewest_kept)
   gauge = Gauge(finished)
   steepness = gauge.steepness(whole, runs)
-  if steepness.all(excess => excess == 0.0) { return none }
+  if steepness.total() == 0.0 { return none }
   pairs = gauge.likely_pairs(runs, spare)
 
   // Most steep fits stand without all of the suspects at once, which is quicker to show.
@@ -43,7 +43,7 @@ pub fn split(whole: Line, runs: [Observation], finished: [Observation]) -> Split
   var gentlest: Split? = none, least_left = F64.infinity()
   for pair in pairs {
     tried = set_aside(pair, runs, whole.trend) else continue
-    left = gauge.steepness(tried.line, tried.usual).sum()
+    left = gauge.steepness(tried.line, tried.usual).total()
     if left < least_left and gauge.blames(tried, steepness) {
       (gentlest, least_left) = (tried, left)
     }
@@ -144,9 +144,10 @@ fn Gauge.suspicion(self, suspect: Suspect, seen: Observation) -> (Int, F64)? {
 
 fn Gauge.times_middle(self, input: Amount) -> F64 { F64(input) / F64(@middle) }
 
-// How much further than in proportion a line goes from the middle input: down to the smallest, up
-// to the largest, and up far beyond that.
-type Steepness = [F64; 3]
+// How much further than in proportion a line goes from the middle input, in each direction.
+data Steepness { down_to_smallest: F64, up_to_largest: F64, up_far_beyond: F64 }
+
+fn Steepness.total(self) -> F64 { @down_to_smallest + @up_to_largest + @up_far_beyond }
 
 fn Gauge.steepness(self, line: Line, runs: [Observation]) -> Steepness {
   need = line.trend.at(@middle)
@@ -160,11 +161,11 @@ fn Gauge.steepness(self, line: Line, runs: [Observation]) -> Steepness {
     top = max(top, @scaled_back(reached, seen.input))
   }
 
-  [
-    excess(need * @times_middle(@smallest), line.range(@smallest).0),
-    excess(top, need),
-    excess(@scaled_back(line.range(far).1, far), need),
-  ]
+  Steepness {
+    down_to_smallest: excess(need * @times_middle(@smallest), line.range(@smallest).0),
+    up_to_largest: excess(top, need),
+    up_far_beyond: excess(@scaled_back(line.range(far).1, far), need),
+  }
 }
 
 // Needs are whole numbers, so less than a half is only rounding.
@@ -181,6 +182,12 @@ fn Gauge.blames(self, tried: Split, before: Steepness) -> Bool {
   if tried.odd.all(seen => tried.line.bears_out(seen)) { return false }
   after = @steepness(tried.line, tried.usual)
   noise = tried.line.trend.scale * tried.line.trend.width(@middle)
-  [0, 1, 2].sum(at => (before[at] - after[at]) / max(max(before[at], after[at]), noise))
-    > least_share
+  lost = share_lost(before.down_to_smallest, after.down_to_smallest, noise)
+    + share_lost(before.up_to_largest, after.up_to_largest, noise)
+    + share_lost(before.up_far_beyond, after.up_far_beyond, noise)
+  lost > least_share
+}
+
+fn share_lost(before: F64, after: F64, noise: F64) -> F64 {
+  (before - after) / max(max(before, after), noise)
 }

@@ -19,61 +19,85 @@ const most_peers = 200
 
 // How far a risk may be from the share of close peers that needed more. With less, their luck would
 // add waste where the model is right.
-const leeway = 0.08
+const most_leeway = 0.08
 
 // Noise among close inputs can look like a rise, so one must show by this many standard errors.
 const errors_to_rise = 4.0
 
 // Each group is nearer to the job than the one before it, so the last has the last word.
-pub type Peers { too_small: Shortfall, groups: List<Group> }
+// `own_shortfall` is what the job's own last run showed to be too small.
+pub type Peers { own_shortfall: Shortfall, groups: List<Group> }
 
-// `needs` are what the group's jobs would have needed at the job's own input. A risk may be so far
-// `below` or `above` theirs.
-data Group { rate: F64, needs: Residuals, below: F64 = 0.0, above: F64 = 0.0 }
+// `needs` are what the group's jobs would have needed at the job's own input.
+data Group { rate: F64, needs: Residuals, say: Say }
 
-// For a retry, `too_small` is what the job's own last run showed.
-pub fn Peers.new(runs: ByInput, model: Model, input: Amount, too_small: Shortfall) -> Peers {
-  close = runs.finished_within(input, input / 100).size
-  var groups = List<Group>(), replacement: Group? = none
-  for count in group_sizes(runs, input) {
-    peers = runs.nearest(input, count)
-    is_contradicted = if replacement is some(wider) {
-      contradict(peers, (other, size) => wider.risk(size, other - input))
-    } else {
-      contradict(peers, (other, size) => model.risk(other, size))
-    }
+// A group that contradicts the risks so far replaces them with its own, and leaves no leeway. Any
+// other only holds them to within so far below and above its own.
+type Say = replaces | holds(Leeway)
 
-    if is_contradicted {
-      group = Group(peers, input)
-      replacement = group
-      groups.push(group)
-    } else if count <= close and with_leeway(peers, input, too_small) is some(group) {
-      groups.push(group)
-    }
-  }
+data Leeway { below: F64, above: F64 }
 
-  // Of a great many jobs with this input, those taken above may have too few for a retry to go by.
-  if runs.finished_within(input, 0).size > most_peers
-      and too_small >= 0
-      and with_leeway(runs.above(input, too_small, most_peers), input, too_small) is some(group) {
-    groups.push(group)
-  }
+// Some runs near the job, which may become a group.
+data Circle { runs: List<Observation>, sort: Sort }
 
-  Peers { too_small, groups }
+// `near` runs are within a tenth of the job's input, and `close` ones within a hundredth. Those
+// that `needed_more` than a retry's last run aren't a fair sample, so they can contradict nothing.
+table Sort    | may_replace: Bool | may_hold: Bool {
+  near        | true              | false
+  close       | true              | true
+  needed_more | false             | true
 }
 
-// Returns none if too few of the peers needed more than `too_small`.
-fn with_leeway(peers: [Observation], input: Amount, too_small: Shortfall) -> Group? {
-  waiting = peers.count(seen => seen.need is :exactly(peak) and peak > too_small)
+pub fn Peers.new(runs: ByInput, model: Model, input: Amount, own_shortfall: Shortfall) -> Peers {
+  var peers = Peers { own_shortfall, groups: [] }
+  for circle in circles(runs, input, own_shortfall) {
+    if circle.sort.may_replace and peers.are_contradicted_by(circle.runs, model, input) {
+      peers.groups.push(Group(circle.runs, input, :replaces))
+    } else if circle.sort.may_hold and leeway_of(circle.runs, own_shortfall) is some(leeway) {
+      peers.groups.push(Group(circle.runs, input, :holds(leeway)))
+    }
+  }
+
+  peers
+}
+
+// The risks so far are the model's, unless a wider group has replaced them.
+fn Peers.are_contradicted_by(self, runs: [Observation], model: Model, input: Amount) -> Bool {
+  if @groups.last_where(group => group.say is :replaces) is some(wider) {
+    contradict(runs, (other, size) => wider.risk(size, other - input))
+  } else {
+    contradict(runs, (other, size) => model.risk(other, size))
+  }
+}
+
+// Returns none if too few of the peers needed more than the job is known to.
+fn leeway_of(peers: [Observation], own_shortfall: Shortfall) -> Leeway? {
+  waiting = peers.count(seen => seen.need is :exactly(peak) and peak > own_shortfall)
   if waiting < fewest_peers { return none }
 
   // The group's own risks allow for a new record, which takes up some of the leeway.
-  Group { ..Group(peers, input), below: leeway, above: leeway - 1.0 / F64(waiting + 1) }
+  Leeway { below: most_leeway, above: most_leeway - 1.0 / F64(waiting + 1) }
+}
+
+// Returns the widest circle first.
+fn circles(runs: ByInput, input: Amount, own_shortfall: Shortfall) -> List<Circle> {
+  close_runs = runs.finished_within(input, input / 100).size
+  var found = circle_sizes(runs, input).map(count => Circle {
+    runs: runs.nearest(input, count),
+    sort: if count <= close_runs { :close } else { :near },
+  })
+
+  // Of a great many jobs with this input, those taken above may have too few for a retry to go by.
+  if own_shortfall >= 0 and runs.finished_within(input, 0).size > most_peers {
+    found.push(Circle { runs: runs.above(input, own_shortfall, most_peers), sort: :needed_more })
+  }
+
+  found
 }
 
 // Returns how many finished runs to take from those within a tenth of the input, a hundredth, a
 // thousandth and none, as long as there are enough.
-fn group_sizes(runs: ByInput, input: Amount) -> List<Size> {
+fn circle_sizes(runs: ByInput, input: Amount) -> List<Size> {
   // Need could have moved on from runs that are a tenth away, if they're all on one side.
   near = runs.finished_within(input, input / 10)
   is_among = near.size > 0 and near[0].input <= input <= near[near.size - 1].input
@@ -86,14 +110,14 @@ fn group_sizes(runs: ByInput, input: Amount) -> List<Size> {
   sizes
 }
 
-fn Group.new(peers: [Observation], input: Amount) -> Group {
+fn Group.new(peers: [Observation], input: Amount, say: Say) -> Group {
   if peers.is_empty() { panic("a group has twenty runs") }
 
   // The model's rate would let the other jobs back in.
   finished = peers.filter(seen => seen.has_finished())
   rate = if clearly_rise(finished) { trend.fit_straight(finished).rate } else { 0.0 }
   needs = errors_of(peers, seen => trend.height(seen) + rate * F64(input - seen.input))
-  Group { rate, needs: Residuals(needs) }
+  Group { rate, needs: Residuals(needs), say }
 }
 
 // This is Kendall's test, which goes by order alone. A line can fit well by passing through one or
@@ -123,12 +147,16 @@ fn Group.risk(self, size: Int, extra: Int = 0) -> F64 {
 pub fn Peers.have_a_say(self) -> Bool { not @groups.is_empty() }
 
 // Returns the model's `risk` for this size, or as near to it as the peers allow. Like that risk,
-// it's a part of `waiting`, which is the model's chance of needing more than `too_small`.
+// it's a part of `waiting`, which is the model's chance of needing more than the job is known to.
 pub fn Peers.hold(self, risk: F64, size: Int, waiting: F64) -> F64 {
   var held = risk
   for group in @groups {
-    own = group.risk(size) / group.risk(@too_small)
-    held = min(max(held, (own - group.below) * waiting), (own + group.above) * waiting)
+    own = group.risk(size) / group.risk(@own_shortfall)
+    held = match group.say {
+      :replaces => own * waiting
+      :holds(leeway) =>
+        min(max(held, (own - leeway.below) * waiting), (own + leeway.above) * waiting)
+    }
   }
 
   held

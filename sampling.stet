@@ -19,6 +19,10 @@ const outer_runs = 100
 pub fn sample_of(observations: [Observation]) -> List<Observation> {
   // The seed is fixed, so that the same runs always give the same advice.
   var rng = random.new(0)
+
+  // Drawing all of a short list shuffles it. Callers break ties by position, so as in a long list,
+  // the draw picks among equal runs, and not their age or input. Returning the list as it is would
+  // change some estimates and risks.
   if observations.size <= runs_to_compare_on { return rng.sample(observations, observations.size) }
 
   var inputs = observations.map(seen => seen.input)

@@ -6,7 +6,7 @@ These, and the other rules below, speak of remembered runs alone. Under a ceilin
 - **1.** I'm never told to request a size that I can't request, or more than the kind's ceiling.
 - **2.** A retry always gets more of the resource that ran out, and the ladder only goes up, to the largest size.
 - **3.** A run that hit its limit counts as needing more than that limit, and never as having fitted in it. While it stands as a floor, no job with as large an input is offered that limit or less, unless it's offered the largest size.
-- **4.** When no size is large enough, I'm told so, and I'm not told so while one is likely to do. An estimate may refuse a job, and needn't get any sharper, so beyond the inputs that were seen this holds only most of the time.
+- **4.** When no size is large enough, I'm told so, and I'm not told so while one is likely to do. An estimate may refuse a job, and needn't get any sharper, so beyond the inputs that were seen this holds only most of the time. README.md gives the limits, and how to overrule it.
 - **5.** Of the first grants and ladders that the floors allow, none has a lower expected waste, going by the runs that I reported.
 - **6.** A report that's refused changes nothing, and one kind's runs, limit and ceilings never affect another kind.
 - **7.** I'm never told that my job was seen to need too much on the word of only one or two other jobs.
@@ -17,7 +17,7 @@ These, and the other rules below, speak of remembered runs alone. Under a ceilin
 - **13.** A kind never remembers more jobs than its limit, and under a limit, memory doesn't grow with the number of jobs that have passed.
 - **14.** A job is forgotten whole, only for its own kind's limit or at my request, and never before one whose latest run is older.
 - **19.** Where 20 jobs with my input, or within 1% of it, have finished, my risks are within 10 points of the share of them that needed more, however the other jobs behave. This outranks one run's floor, which then only bounds the grant. README.md says which jobs those are.
-- **21.** When the runs follow a line, a square or a square root, more small jobs that agree with it never spoil the advice for three or more large ones. One or two may be treated as outliers, though their floors stand.
+- **21.** When the runs follow a line, a square or a square root, more small jobs that agree with it never spoil the advice for three or more large ones. One or two may be treated as outliers, though their floors stand. Rounded peaks can still get a large job twice its need, as README.md says under [Known limits](README.md#known-limits).
 
 ## Other rules
 **What a run shows**

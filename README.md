@@ -1,8 +1,19 @@
 # adviser
 
-A Stet package that recommends how much memory, or other capacity, to grant each kind of batch job. You report runs, and it returns the first grant with the lowest expected waste and a ladder of larger grants for retries, all in sizes that you can request.
+This Stet package recommends how much memory, or other capacity, to grant a batch job. A grant that's too large wastes space, and one that's too small gets the job killed and run again. You tell the adviser what earlier runs used, and it picks the grant that's expected to waste least. It also gives you a ladder of larger grants for retries, and it says so when no size is large enough.
 
-Add it to your project with `stet add PATH/TO/THIS/FOLDER local/adviser`, and then:
+Read the next two sections to get started, and look through [Known limits](#known-limits) before you rely on it. The rest is for reference.
+
+## Getting started
+Make a project, and add this package to it:
+
+```sh
+stet new sizing tool empty
+cd sizing
+stet add PATH/TO/THIS/FOLDER local/adviser
+```
+
+Put this program in src/main.stet, and run it with `stet run`. It reports three runs of a kind of job named "align", asks what to grant a fourth, and asks again when that one runs out. The comments show what it prints.
 
 ```stet
 import local/adviser { Adviser, Amount, Resource, Run, Usage }
@@ -26,7 +37,52 @@ fn main() {
 }
 ```
 
-demo/main.stet is a whole scheduler loop, which also handles a kind's first job and a job that can't fit. Build it with `stet build demo/main.stet -o tmp/demo`, and run tmp/demo.
+`advise` fails if the kind has no runs yet, and both `advise` and `retry` fail if the job can't fit. demo/main.stet is a whole scheduler loop that handles those failures. To try it, run `stet run demo/main.stet` in this package's folder.
+
+## What you can rely on
+The compiler proves these rules for every call that doesn't panic:
+- Every grant is a size that you can request, and each ladder rises to the largest one that the kind may ask for.
+- A retry gets more of whatever ran out, or else it's refused.
+- A run that ran out counts as needing more than it was granted.
+- A job is refused only if its own run needed more than the largest size, three jobs with no larger an input did, or an estimate says that it would.
+- A kind's answers depend only on the resources, its remembered runs and its ceilings, so one kind never affects another.
+
+How good the advice is isn't proved. That a plan wastes least, that its risks are about right and that an estimate is seldom wrong are only tested, on generated and simulated histories. [What's proved](#whats-proved) and [What's only tested](#whats-only-tested) have the full lists.
+
+## Known limits
+The rates here are from simulated histories.
+
+**A refusal on an estimate can be wrong,** mostly for an input well beyond those that have run. You can [overrule one](#overruling-an-estimate).
+- With a noise of a fifth, and an input half again as large as any seen, a job with an even chance is refused in about 10% of histories of 3 to 9 runs, and under 1% of those of 20 to 60. At a quarter larger, a job that's sure to fit is refused in under 0.1%. A hopeless job still gets a plan in up to 7%.
+- Ties make that worse. With four runs in five at the largest input, and peaks rounded up to 256, a job that's a quarter larger and just fits is refused in about one history in ten.
+- If need is level with a noise of a tenth, and the inputs are all within 0.5% of each other, an input 20 times as large is refused in up to 10% of histories.
+- If need levels off, noise or too few runs can hide that. With 50 runs, a noise of a tenth and only the last seventh level, a far larger input is refused in 86%.
+- If most peaks are rounded to the same amount, and only a few large jobs show the rise, a job that's up to twice as large as any seen, and only just fits, is refused in up to 8% of histories.
+- With fewer than eight finished runs, one or two odd ones can still cause a refusal.
+- If the only run finished above the largest size, every input as large is refused, and so are somewhat smaller ones. After a run with input 1000 needed 9000, under a ceiling of 8192, input 999 is refused on an estimate of 8991, while input 500 gets 8192.
+
+**A plan can be too large.**
+- With rounded peaks, a crowd of small jobs can still get a large one twice its need. With three large jobs, that happened in 2 drawn histories of 167, both rounded up to 256, and coarser rounding is known to do it too.
+- One or two large jobs among many small ones can be taken for outliers.
+- If every run so far had an input of 0, a retry of a job with a larger input can go straight to the largest size. After 20 such jobs needed about 500, input 1000 gets 1024, and its only retry is the largest size, even if that's 131,072.
+- Noise among close inputs can pass for a steep rise. And with under about 15 runs, two at the end of a real rise can be taken for odd.
+
+**A risk can be wrong.**
+- With fewer than 20 finished jobs within 1% of your input, risks come from jobs of other sizes too, and can be far out if those behave differently.
+- With more, the share that a risk goes by is itself a sample. With 20 jobs it can be some 20 points from the true chance, and with 200 about 7.
+- Jobs that were killed early can give a low risk on no evidence. If 20 jobs ran out of disk when they'd used only 50 of memory, and none has finished, the next gets 1024 of memory at a risk under 1%.
+- A limit that's small beside the number of jobs in flight overstates risks, and a small limit forgets rare large jobs. See [Choosing a limit](#choosing-a-limit).
+
+**Retries can be matched with the wrong job.**
+- Set `is_retry` only on a run that repeats one that ran out. Any other marked rerun, such as one after a machine failed, joins the last job with its input and id that ran out, even if that job has since finished. That can keep an old job for good, in spite of a limit.
+- A limit counts jobs, and not runs, so a job that's retried for good keeps all of its runs.
+- Jobs with the same input need [ids](#job-ids) if they overlap, or if their runs report different resources. Say that three such jobs run in turn. Each runs out of disk and reports only that, and its retry then runs out of the largest size of memory. Without ids they count as one runaway, so the fourth job isn't refused.
+
+**Some histories are slow.** [Time and memory](#time-and-memory) has the usual costs.
+- When a million runs tie, each repeated advice takes about a millisecond, or up to 4 ms on a slower machine.
+- If the inputs have a long tail, the first advice can take 200 ms for 10,000 runs, and 2 s for a million.
+- A fit that's steeper than proportional is checked for odd runs. That takes about 3 s for a million, and has taken 9 s when need grew as a cube.
+- Reporting a retry is slow if it needed less than many stopped runs with its very input and id, since it looks at each: 100,000 of those take 40 s. The first advice after a job is forgotten repeats that work, so if every job has such a retry, it takes 70 ms at a limit of 10,000 and 6 s at 100,000. Distinct ids avoid both.
 
 ## Calls
 | Call | What it does |
@@ -34,16 +90,16 @@ demo/main.stet is a whole scheduler loop, which also handles a kind's first job 
 | `Resource(name, sizes, lost_percent: 100, failure_penalty: 0)` | Describes a resource. A failed run is taken to waste `lost_percent` of its grant, plus `failure_penalty`, in the resource's unit. Raise the penalty if lost hours hurt more than idle capacity. |
 | `Adviser(resources)` | Makes an adviser with no runs, which remembers every job. |
 | `Adviser.with_limit(resources, limit)` | Makes one that remembers at most `limit` jobs of each kind. |
-| `report(run)` | Records a run. Set `is_retry: true` on one that repeats a failed run, so that the job isn't counted twice. |
+| `report(run)` | Records a run. Set `is_retry: true` only on one that repeats a run that ran out, so that the job isn't counted twice. |
 | `advise(kind, input_size)` | Returns a `Plan` for each resource that the kind's remembered runs report. |
-| `retry(run)` | Returns a `Plan` for each resource of a run that ran out. It doesn't record the run. |
+| `retry(run)` | Returns a `Plan` for each resource of a run that ran out. It takes only that run as the job's own, and doesn't record it. |
 | `set_limit(kind, limit)` | Gives a kind its own limit, or `none`, even before its first run. Lowering it forgets at once, and raising it brings nothing back. |
 | `set_ceiling(kind, resource, ceiling)` | Sets the most of a resource that a kind may ask for, even before its first run. `none` takes the ceiling away. |
 | `forget(kind, keep: 0)` | Forgets all but the kind's latest `keep` jobs, and returns how many went. The kind keeps its limit and its ceilings. |
 | `kinds()` | Returns the kinds that have remembered runs, sorted by name. |
 | `runs_of(kind)` | Returns a kind's remembered runs, as they were reported and in that order. |
 
-A `Plan` has the `grant`, its `retries`, the `risk` that the grant is too small, and the `risk_of_no_fit` in even the largest size. Amounts are whole numbers from 0 up, in any unit.
+A `Plan` has the `grant`, its `retries`, the `risk` that the grant is too small, and the `risk_of_no_fit` in even the largest size. Amounts are whole numbers from 0 up, in any unit. A negative amount, or a negative number of jobs to keep, panics, or is refused if it's read from JSON.
 
 `advise` and `retry` fail with `NoSizeFits` when no size is large enough, and its `reason` says whether that was seen or estimated. `advise` fails with `NoRuns` for a kind with no remembered runs, so make your own guess for its first job. `Invalid`, `NoSizes`, `InvalidLimit` (a limit below 1) and `InvalidCeiling` (a ceiling below the smallest size) are mistakes in what you passed.
 
@@ -54,9 +110,7 @@ It takes **20 finished jobs** with inputs **within 1%** of yours. Then `risk` an
 - A run that ran out, and whose retry hasn't finished, counts as needing more than its limit. So it can raise a risk above the share of the finished jobs.
 - For a retry, the share is of the jobs that needed more than its last run showed, and it takes 20 of those.
 
-That share is itself a sample. With 20 jobs it can be some 20 points from the true chance, and with 200 about 7.
-
-With fewer jobs that close, risks come from the errors of jobs of other sizes too, and can be far out if those behave differently. The exception is when 20 jobs within 10%, on both sides of your input, clearly contradict those risks. Then theirs are used.
+With fewer jobs that close, risks come from the errors of jobs of other sizes too. The exception is when 20 jobs within 10%, on both sides of your input, clearly contradict those risks. Then theirs are used.
 
 ## Ceilings
 If a kind runs on a queue with smaller machines, give it a ceiling. To carry on from the first example:
@@ -98,10 +152,8 @@ Start with 100 to 200, and go higher if large jobs are rare or many jobs run at 
 - **It also forgets rare large jobs,** so the next one climbs through many retries. If one job in N is large, choose about four times N.
 - **A limit below the number of jobs in flight overstates risks.** A failed job is forgotten before its retry is reported, and then counts again. A limit somewhat above that number does too, since each retry keeps its job remembered for longer than one that finished at once. Choose at least five times that number.
 
-A limit counts jobs, and not runs, so a job that's retried for good keeps all of its runs.
-
 ## Restarting
-The adviser writes no files. Save the remembered runs, which can be written as JSON, and report them to a new adviser with the same resources, limits and ceilings. It then answers and forgets as the first would have. Limits and ceilings aren't in the runs, so set them again, and limits before you report.
+The adviser writes no files. Save the remembered runs, which can be written as JSON, and report them to a new adviser with the same resources, limits and ceilings. It then answers and forgets as the first would have. Limits and ceilings aren't in the runs, so set them again, and limits before you report. If your project limits the files that it may use, its package.stet has to allow runs.json.
 
 ```stet
 import io
@@ -126,7 +178,7 @@ fn restore() -> Adviser {
 ```
 
 ## Job ids
-Give each run a `job_id`, which is any text, if jobs of one kind can have the same input and overlap, as in a sweep. Without ids, their retries get mixed up, so runaways are miscounted and risks are wrong. You needn't give one if inputs differ, or if each job's runs are all reported before the next job's.
+Give each run a `job_id`, which is any text, if jobs of one kind can have the same input, and either overlap, as in a sweep, or report different resources from run to run. Without ids, their retries get mixed up, so runaways are miscounted and risks are wrong. You needn't give one if inputs differ, or if every run reports the same resources and each job's runs are all reported before the next job's.
 
 - A run marked `is_retry` repeats the latest stopped run with the same kind, input and id. If there's none, it starts a job.
 - A run with no id matches only runs with no id. The empty text is an id like any other.
@@ -139,15 +191,8 @@ A runaway is a job that needed more than the largest size, perhaps because it le
 
 To lift that refusal, run a job anyway at the largest size, with an input at least as large as the runaways', and report it. If it finishes within that size, they stop counting for as long as it's remembered.
 
-## Refusals on an estimate
-A refusal whose reason is `estimated` can be wrong, mostly for an input well beyond those that have run. These rates are from simulated histories.
-- With a noise of a fifth, and an input half again as large as any seen, a job with an even chance is refused in about 10% of histories of 3 to 9 runs, and under 1% of those of 20 to 60. At a quarter larger, a job that's sure to fit is refused in under 0.1%. A hopeless job still gets a plan in up to 7%.
-- If need is level with a noise of a tenth, and the inputs are all within 0.5% of each other, an input 20 times as large is refused in up to 10% of histories.
-- If need levels off, noise or too few runs can hide that. With 50 runs, a noise of a tenth and only the last seventh level, a far larger input is refused in 86%.
-- If most peaks are rounded to the same amount, and only a few large jobs show the rise, a job that's up to twice as large as any seen, and only just fits, is refused in up to 8% of histories.
-- With fewer than eight finished runs, one or two odd ones can still cause a refusal. If the only run finished above the largest size, every input as large is refused.
-
-A refused job never runs, so a wrong refusal lasts. To overrule one, run the job at the largest size, which the refusal gives. With `NoSizeFits` imported:
+## Overruling an estimate
+A refused job never runs, so a wrong refusal lasts. To overrule one whose reason is `estimated`, run the job at the largest size, which the refusal gives. With `NoSizeFits` imported:
 
 ```stet
 grant = sizer.advise("align", 1000)["memory"].grant catch NoSizeFits(refusal) {
@@ -169,12 +214,12 @@ If it finishes within that size, no input up to that job's is refused on an esti
 5. It holds those risks to what the jobs with nearby inputs needed, and goes by those jobs alone if they clearly contradict the fit (peers.stet, surprise.stet).
 6. Of all the ladders of allowed sizes, it picks the one whose headroom and failures are expected to waste least (ladder.stet).
 
-It refuses a job on an estimate only if the most hopeful of several readings of the runs says that it can't fit (estimate.stet).
+answer.stet puts those together, and has every reason for a refusal. It refuses a job on an estimate only if the most hopeful of several readings of the runs says that it can't fit (estimate.stet).
 
 ## Time and memory
-The first advice after a report fits that kind again, which takes about 10 to 40 ms for 10,000 runs and half a second to a second for a million. If the inputs have a long tail, it can take 200 ms and 2 s. A fit that's steeper than proportional is checked for odd runs, which takes about 3 s for a million, and has taken 9 s when need grew as a cube. Each advice takes up to about 0.1 ms more where many jobs have inputs near its own. A report takes about a microsecond. The exception is a retry that needed less than many stopped runs with its very input and id, since it looks at each: 100,000 of those take 40 s. Distinct ids avoid that.
+The first advice after a report fits that kind again, which takes about 10 to 40 ms for 10,000 runs and half a second to a second for a million. Each advice takes up to about 0.1 ms more where many jobs have inputs near its own. A report takes about a microsecond.
 
-The first advice after a job is forgotten also goes through the kind's remembered runs again. With two resources, it takes about 1 ms in all at a limit of 100, 30 ms at 10,000 and 130 ms at 100,000. It repeats those slow retries too, so if every job has one, it takes 70 ms at 10,000 and 6 s at 100,000.
+The first advice after a job is forgotten also goes through the kind's remembered runs again. With two resources, it takes about 1 ms in all at a limit of 100, 30 ms at 10,000 and 130 ms at 100,000.
 
 Under a ceiling, each advice copies the sizes that are within it, which takes 0.2 ms for a million.
 
@@ -217,10 +262,10 @@ These rules speak of remembered runs, and "the largest size" is the largest with
 - The fit and the risks, which are estimates. On simulated workloads, after 60 jobs, the waste is within 1.2 to 1.4 times that of a planner who knows the true distribution, or 3 times if a tenth of the jobs are eight times the usual size.
 - The same with two resources, or with jobs that never fit, against such a planner who also plans each resource alone. The waste is within 1.2 to 1.4 times, or twice if a tenth of the jobs need far more disk.
 - That risks are within 10 points of the share of 20 or more jobs like yours, on generated histories in which the other jobs have nothing to do with them.
-- That up to 10,000 small jobs on a line, a square or a square root don't spoil the advice for five or more large ones, with peaks rounded or not. A large job that lies on the curve then gets at most half as much again as it needs. One or two large jobs can still be taken for outliers.
-- That an estimate seldom refuses a job that would fit, and usually refuses one that clearly can't before it runs. It's wrong most often when a kind has under ten runs and the input is well beyond theirs. The rates are above.
+- That up to 10,000 small jobs on a line, a square or a square root don't spoil the advice for five or more large ones, with peaks rounded or not. A large job that lies on the curve then gets at most half as much again as it needs. That's for the histories that the test draws, and [Known limits](#known-limits) has the exceptions.
+- That an estimate seldom refuses a job that would fit, and usually refuses one that clearly can't before it runs. It's wrong most often when a kind has under ten runs and the input is well beyond theirs. The rates are under [Known limits](#known-limits).
 - That an estimate doesn't follow one or two odd runs, given six others, or a slope that has since levelled off, given a dozen level runs, however long the history. Those runs are tested without noise. Beyond the inputs seen, it never falls, and rises at most twice as fast as the input.
-- That one or two odd runs don't make a plan or a risk steeper than proportional, given six others. Those are tested with noise only where they share an input. Noise among close inputs can pass for a steep rise by itself, and with under about 15 runs, two at the end of a real one can be taken for odd.
+- That one or two odd runs don't make a plan or a risk steeper than proportional, given six others. Those are tested with noise only where they share an input.
 - That under a ceiling, `risk_of_no_fit` is the forecast's chance of needing more than the largest size within it.
 - That one or two runaways always show in `risk_of_no_fit`, and that `risk` is never below it.
 - That a marked retry is forgotten with the right job, and that a restored adviser goes on to forget as the first does. Both are compared with a slow model on generated histories.
@@ -228,4 +273,4 @@ These rules speak of remembered runs, and "the largest size" is the largest with
 - That marked retries don't slow reporting, even if they share an input, so long as their ids differ.
 - Which amount a `seen_above` refusal quotes, and that a plan with one or two runaways doesn't take its job to be another.
 
-That amounts, and the number of jobs to keep, aren't negative is checked at run time. A negative one panics, or is refused if it's read from JSON.
+That amounts, and the number of jobs to keep, aren't negative is checked at run time.

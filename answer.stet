@@ -2,7 +2,7 @@
 
 import ./amount { Amount }
 import ./evidence { Observation, Shortfall, counts, has_fitted, has_three_runaways, stands }
-import ./model as forecast { Model }
+import ./model { Model }
 import ./history { History, Runs }
 import ./peers { Peers }
 import ./resource { Plan, Resource }

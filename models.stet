@@ -7,7 +7,7 @@
 import ./amount { Amount }
 import ./by_input { ByInput }
 import ./evidence { Observation }
-import ./model as forecast { Model }
+import ./model { Model }
 import ./odd { odd_runs }
 import ./sampling { sample_of }
 import ./surprise { contradict }

@@ -6,7 +6,7 @@
 import ./amount { Amount }
 import ./by_input { ByInput }
 import ./evidence { Observation, Shortfall }
-import ./model as forecast { Model }
+import ./model { Model }
 import ./residuals { Residuals, errors_of }
 import ./surprise { contradict }
 import ./trend

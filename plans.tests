@@ -8,7 +8,7 @@ import random
 import ./adviser { Adviser, Amount, Invalid, NoRuns, NoSizeFits, Plan, Resource, Run, Usage }
 
 import ./evidence { Need, Observation }
-import ./model as forecast { Model }
+import ./model { Model }
 import ./tests/helpers { finished, ran_out, run_of }
 
 // One resource, and what the runs so far have shown of it.
